@@ -1,0 +1,63 @@
+fn day(number: Int) -> Date { Date.from_day_number(20_000 + number) }
+
+// A lot of steel, on which a duty of 1.00 was paid for each of 100 units.
+fn steel(imported: Int, expires: Int, unclaimed: Quantity = 100) -> Lot {
+  Lot {
+    id: 0,
+    material: "STEEL",
+    stands_in_for: [],
+    imported_on: day(imported),
+    expires_on: day(expires),
+    quantity: 100,
+    duty: 100,
+    unclaimed,
+  }
+}
+
+fn need_of(quantity: Quantity, exported: Int, material: Str = "STEEL") -> Need {
+  usage = Usage { amount: 1, salable_waste: 0.1 }
+  Need { export_line_id: 0, material, exported_on: day(exported), usage, quantity }
+}
+
+// Each draw's need, lot and whole units.
+fn matched(needs: [Need], lots: [Lot]) -> List<(Int, Int, Int)> {
+  match_needs(needs, lots).map(draw => (Int(draw.need), Int(draw.lot), draw.quantity.to_int(:down)))
+}
+
+test "an export has to leave after the import, and by its last day" {
+  lots = [steel(10, 20)]
+  for exported in [9, 10, 21, 2_000_000] { expect matched([need_of(5, exported)], lots).is_empty() }
+  for exported in [11, 20] { expect matched([need_of(5, exported)], lots) == [(0, 0, 5)] }
+}
+
+test "the lot that expires soonest goes first, even if it came later" {
+  lots = [steel(5, 20, unclaimed: 30), steel(1, 40)]
+  expect matched([need_of(50, 10), need_of(90, 10)], lots) == [(0, 0, 30), (0, 1, 20), (1, 1, 80)]
+}
+
+test "a lot that's too new for one export is kept for the next" {
+  lots = [steel(15, 20), steel(1, 40)]
+  expect matched([need_of(5, 10), need_of(5, 16)], lots) == [(0, 1, 5), (1, 0, 5)]
+}
+
+test "lots that expire together go in the order given" {
+  expect matched([need_of(101, 10)], [steel(1, 20), steel(1, 20)]) == [(0, 0, 100), (0, 1, 1)]
+}
+
+test "a substitute shares its units between the materials that it supplies" {
+  alloy = Lot { ..steel(1, 20), material: "ALLOY", stands_in_for: ["STEEL"] }
+  needs = [need_of(60, 10), need_of(60, 10, "ALLOY"), need_of(1, 10, "TIN")]
+  expect matched(needs, [alloy, steel(1, 30)]) == [(0, 0, 60), (1, 0, 40)]
+}
+
+test "a draw is refunded its share of the duty, less the waste's" {
+  expect match_needs([need_of(40, 10)], [steel(1, 20)])
+    == [Draw { need: 0, lot: 0, quantity: 40, duty: 40, refund: 36 }]
+}
+
+test "nothing comes of nothing" {
+  expect matched([], [steel(1, 20)]).is_empty()
+  expect matched([need_of(5, 10)], []).is_empty()
+  expect matched([need_of(0, 10)], [steel(1, 20)]).is_empty()
+  expect matched([need_of(5, 10)], [steel(1, 20, unclaimed: 0)]).is_empty()
+}
