@@ -37,6 +37,16 @@ pub fn sign_in(request: http.SignInRequest, admin_token: keys.Key) -> auth.SignI
   })
 }
 
+pub check Officer { staff: Staff<Text> }
+
+pub Officer is verbs.Caller<Text> {
+  checks = ["officer"]
+  role = Int(Role.officer)
+  fn admit(take by: Staff<Text>, _given: (), edit _tx: NoDatabase) -> Officer {
+    Officer { staff: by }
+  }
+}
+
 pub check Admin { staff: Staff<Text> }
 
 pub Admin is verbs.Caller<Text> {
@@ -56,4 +66,33 @@ Accounts is tables.OfMember {
 
 pub fn Admin.accounts(self) -> sql.Writable<Accounts, sql.Everyone> {
   Accounts.whole().for_staff(@staff)
+}
+
+// ## The program, which everyone reads and officers change
+
+pub type TimeLimits {}
+pub data TimeLimit is Json, Row { applies_to: Text, days: Int }
+
+TimeLimits is tables.Unowned {
+  name = "time_limit"
+  Public = TimeLimit
+}
+
+pub type Substitutes {}
+pub data Substitute is Json, Row { material: Text, substitute: Text }
+
+Substitutes is tables.Unowned {
+  name = "substitute"
+  Public = Substitute
+}
+
+pub fn time_limits() -> sql.Rows<TimeLimit> { TimeLimits.readable() }
+pub fn substitutes() -> sql.Rows<Substitute> { Substitutes.readable() }
+
+pub fn Officer.time_limits(self) -> sql.Writable<TimeLimits, sql.Everyone> {
+  TimeLimits.whole().for_staff(@staff)
+}
+
+pub fn Officer.substitutes(self) -> sql.Writable<Substitutes, sql.Everyone> {
+  Substitutes.whole().for_staff(@staff)
 }

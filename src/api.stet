@@ -7,3 +7,10 @@ import server/owned
 pub type Paging = owned.Wanted<500>
 
 pub data Added is Json, Row { id: Int }
+
+// Names a material or a product. It has no lower case, so that each has one spelling.
+pub type Code = Text where is_code(it), "must be 1 to 40 capital letters, digits, dots or hyphens"
+
+fn is_code(text: Str) -> Bool {
+  1 <= text.size <= 40 and text.bytes.all(byte => byte is 'A'..='Z' | '0'..='9' | '.' | '-')
+}

@@ -21,5 +21,18 @@ pub Migrations is db.Schema {
         insert into account (name, role) values ('admin', 'admin')
         """,
     ),
+    db.step(
+      "create_program",
+      """
+        create table time_limit (
+          applies_to text primary key,
+          days integer not null check (days > 0));
+        create table substitute (
+          material text not null,
+          substitute text not null check (substitute <> material),
+          primary key (material, substitute));
+        create index substitute_by_substitute on substitute (substitute)
+        """,
+    ),
   ]
 }
