@@ -1,11 +1,12 @@
 // Who is calling, and which rows they may reach. A statement takes each table from one of these
 // functions, and the library adds the owner's condition, so a handler can't forget it.
 
+import error
 import json { Json }
 import keys
 import sql { Row }
 import server/auth
-import server/http { Staff }
+import server/http { MaybeStaff, SignedIn, Staff }
 import server/tables
 import server/verbs { NoDatabase }
 
@@ -36,6 +37,20 @@ pub fn sign_in(request: http.SignInRequest, admin_token: keys.Key) -> auth.SignI
     :found("{owner.id}", Int(owner.role))
   })
 }
+
+// Staff have no goods of their own, so they aren't traders.
+pub check Trader { member: SignedIn<Text> }
+
+pub Trader is verbs.Caller<Text> {
+  checks = ["trader"]
+  fn admit(take by: SignedIn<Text>, _given: (), edit _tx: NoDatabase) -> Trader {
+    if by.role != Int(Role.trader) { fail error.forbidden("Only a trader may do that.") }
+    Trader { member: by }
+  }
+}
+
+// Staff may read every trader's records, and a trader only their own.
+pub type Reader = MaybeStaff<Text>
 
 pub check Officer { staff: Staff<Text> }
 
@@ -96,3 +111,30 @@ pub fn Officer.time_limits(self) -> sql.Writable<TimeLimits, sql.Everyone> {
 pub fn Officer.substitutes(self) -> sql.Writable<Substitutes, sql.Everyone> {
   Substitutes.whole().for_staff(@staff)
 }
+
+// ## Traders' records
+
+fn visible<T: tables.OfMember>(reader: Reader) -> sql.Rows<T> {
+  if reader.staff is some(staff) { return T.whole().for_staff(staff).read_only() }
+  T.readable(reader.caller.owner())
+}
+
+pub type Products {}
+
+Products is tables.OfMember {
+  name = "product"
+  member_column = "trader_id"
+}
+
+pub fn products(reader: Reader) -> sql.Rows<Products> { visible<Products>(reader) }
+pub fn Trader.products(self) -> sql.Writable<Products> { Products.writable(@member.owner()) }
+
+pub type Components {}
+
+Components is tables.OfMember {
+  name = "component"
+  member_column = "trader_id"
+}
+
+pub fn components(reader: Reader) -> sql.Rows<Components> { visible<Components>(reader) }
+pub fn Trader.components(self) -> sql.Writable<Components> { Components.writable(@member.owner()) }

@@ -1,6 +1,7 @@
 // What several routes' requests and replies have in common.
 import json { Json }
 import sql { Row }
+import server/http
 import server/owned
 
 // Reads a list's `after` and `limit` from the query string.
@@ -13,4 +14,11 @@ pub type Code = Text where is_code(it), "must be 1 to 40 capital letters, digits
 
 fn is_code(text: Str) -> Bool {
   1 <= text.size <= 40 and text.bytes.all(byte => byte is 'A'..='Z' | '0'..='9' | '.' | '-')
+}
+
+// Lets staff narrow a list to one trader's records.
+pub data ByTrader is http.Query { trader_id: Int? = none }
+
+pub fn ByTrader.narrow<T: sql.Named>(self, take rows: sql.Rows<T>) -> sql.Rows<T> {
+  if @trader_id is some(id) { rows.where("trader_id = {id}") } else { rows }
 }

@@ -34,5 +34,24 @@ pub Migrations is db.Schema {
         create index substitute_by_substitute on substitute (substitute)
         """,
     ),
+    db.step(
+      "create_product",
+      """
+        create table product (
+          id bigserial primary key,
+          trader_id bigint not null references account,
+          code text not null,
+          unique (trader_id, code),
+          unique (trader_id, id));
+        create table component (
+          trader_id bigint not null,
+          product_id bigint not null,
+          material text not null,
+          amount numeric(19, 6) not null,
+          salable_waste numeric(19, 6) not null check (0 <= salable_waste and salable_waste < amount),
+          primary key (trader_id, product_id, material),
+          foreign key (trader_id, product_id) references product (trader_id, id))
+        """,
+    ),
   ]
 }

@@ -11,11 +11,13 @@ import server/http
 import ./access { Role }
 import ./accounts
 import ./database
+import ./products
 import ./program
 
 fn add_routes(edit router: http.Router<Text>) {
   accounts.add_routes(edit router)
   program.add_routes(edit router)
+  products.add_routes(edit router)
   router.health("/healthz", () => true)
 }
 
