@@ -138,3 +138,29 @@ Components is tables.OfMember {
 
 pub fn components(reader: Reader) -> sql.Rows<Components> { visible<Components>(reader) }
 pub fn Trader.components(self) -> sql.Writable<Components> { Components.writable(@member.owner()) }
+
+pub type Declarations {}
+
+Declarations is tables.OfMember {
+  name = "declaration"
+  member_column = "trader_id"
+}
+
+pub fn declarations(reader: Reader) -> sql.Rows<Declarations> { visible<Declarations>(reader) }
+
+pub fn Trader.declarations(self) -> sql.Writable<Declarations> {
+  Declarations.writable(@member.owner())
+}
+
+pub type ImportLines {}
+
+ImportLines is tables.OfMember {
+  name = "import_line"
+  member_column = "trader_id"
+}
+
+pub fn import_lines(reader: Reader) -> sql.Rows<ImportLines> { visible<ImportLines>(reader) }
+
+pub fn Trader.import_lines(self) -> sql.Writable<ImportLines> {
+  ImportLines.writable(@member.owner())
+}

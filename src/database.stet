@@ -53,5 +53,35 @@ pub Migrations is db.Schema {
           foreign key (trader_id, product_id) references product (trader_id, id))
         """,
     ),
+    db.step(
+      "create_declaration",
+      """
+        create table declaration (
+          id bigserial primary key,
+          trader_id bigint not null references account,
+          kind text not null,
+          number text not null,
+          date date not null,
+          unique (trader_id, id));
+        create unique index declaration_number on declaration (kind, number)
+        """,
+    ),
+    db.step(
+      "create_import_line",
+      """
+        create table import_line (
+          id bigserial primary key,
+          trader_id bigint not null,
+          declaration_id bigint not null,
+          line integer not null,
+          imported_on date not null,
+          material text not null,
+          quantity numeric(19, 6) not null check (quantity > 0),
+          duty numeric(15, 2) not null check (duty >= 0),
+          unique (trader_id, id),
+          foreign key (trader_id, declaration_id) references declaration (trader_id, id));
+        create unique index import_line_number on import_line (trader_id, declaration_id, line)
+        """,
+    ),
   ]
 }

@@ -11,6 +11,7 @@ import server/http
 import ./access { Role }
 import ./accounts
 import ./database
+import ./imports
 import ./products
 import ./program
 
@@ -18,6 +19,7 @@ fn add_routes(edit router: http.Router<Text>) {
   accounts.add_routes(edit router)
   program.add_routes(edit router)
   products.add_routes(edit router)
+  imports.add_routes(edit router)
   router.health("/healthz", () => true)
 }
 
@@ -31,7 +33,7 @@ fn main() {
     fail config.invalid("ADMIN_TOKEN", "it's under 16 bytes, so it could be guessed")
   }
 
-  http_config = http.Config { max_body: 65_536, staff_role: Int(Role.analyst) }
+  http_config = http.Config { max_body: 1 << 20, staff_role: Int(Role.analyst) }
 
   // Check the settings first, since a migration can't be undone.
   http_config.validate(host)

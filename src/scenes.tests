@@ -3,7 +3,7 @@
 import json
 import keys { FakeKeys }
 import server/db { Schema }
-import server/scenarios { TestClient, as_user }
+import server/scenarios { Reply, TestClient, as_user }
 import server/test_db
 import ./access { Role }
 import ./database
@@ -29,4 +29,31 @@ pub fn join(name: Str, role: Role) -> TestClient {
   body = json.object().text("name", name).text("role", role.name).finish()
   id = admin().post("/accounts", body).int_at("id")
   with_token(name, admin().post("/accounts/{id}/token", "").text_at("token"))
+}
+
+// A declaration's lines are written as "STEEL 100 50.00, TIN 5 1.25", and are numbered from 1. Each
+// has a material, its quantity and its duty.
+pub fn import_lines(lines: Str) -> Text {
+  numbered(
+    lines,
+    words => `"material":"` + words[0] + `","quantity":` + words[1] + `,"duty":` + words[2],
+  )
+}
+
+fn numbered(lines: Str, fields: fn([Str]) -> Text) -> Text {
+  var items = List<Text>()
+  for line in lines.split(',') {
+    if line.is_blank() { continue }
+    items.push("\{\"line\":{items.size + 1},{fields(line.words().list())}}")
+  }
+
+  "[{items.join(",")}]"
+}
+
+pub fn declaration(number: Str, date: Str, lines: Str) -> Text {
+  "\{\"number\":\"{number}\",\"date\":\"{date}\",\"lines\":{lines}}"
+}
+
+pub fn send_import(trader: TestClient, number: Str, date: Str, lines: Str) -> Reply {
+  trader.post("/imports", declaration(number, date, import_lines(lines)))
 }

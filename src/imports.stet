@@ -1,0 +1,68 @@
+// Import declarations, whose lines say what came in and how much duty was paid on it.
+import format
+import json { Json }
+import sql { Row }
+import time { Date }
+import server/db { Page, Tx }
+import server/http { Created }
+import server/verbs { Verbs }
+import ./access { ImportLines, Reader, Trader }
+import ./amounts { Duty, PositiveQuantity }
+import ./api { Added, Code, Paging }
+import ./declarations { Declaration, LineNumber, Number, Search, max_lines }
+
+pub fn add_routes(edit router: http.Router<Text>) {
+  router.read("GET /imports", list_imports)
+  router.query("GET /imports/:id", show_import)
+  router.change("POST /imports", add_import)
+}
+
+data ImportLine is Json, Row {
+  line: LineNumber,
+  material: Code,
+  quantity: PositiveQuantity,
+  duty: Duty,
+}
+
+ImportLine is declarations.Line {
+  fn number(self) -> LineNumber { @line }
+}
+
+type Lines = List<ImportLine> where 1 <= it.size <= max_lines
+
+data NewImport is Json { number: Number, date: Date, lines: Lines }
+data Import is Json { declaration: format.Flat<Declaration>, lines: List<ImportLine> }
+data LineRow is Row { declaration_id: Int, imported_on: Date, line: ImportLine }
+
+fn list_imports(reader: Reader, search: Search, paging: Paging) -> Page<Declaration> {
+  declarations.list(reader, :imported, search, paging)
+}
+
+fn show_import(reader: Reader, edit tx: Tx, id: Int) -> Import {
+  declaration = declarations.find(edit tx, access.declarations(reader), :imported, id)
+  lines = lines_of(edit tx, access.import_lines(reader), declaration)
+  Import { declaration: format.Flat(declaration), lines }
+}
+
+fn add_import(trader: Trader, edit tx: Tx, new: NewImport) -> Created<Added> {
+  declarations.validate(new.date, new.lines)
+  added = declarations.add(trader, edit tx, :imported, new.number, new.date)
+  add_lines(trader, edit tx, added.id, new.date, new.lines)
+  Created(added)
+}
+
+fn lines_of(
+  edit tx: Tx,
+  rows: sql.Rows<ImportLines>,
+  declaration: Declaration,
+) -> List<ImportLine> {
+  tx.all<ImportLine>("""
+    select * from {rows}
+    where trader_id = {declaration.trader_id} and declaration_id = {declaration.id} order by line
+    """)
+}
+
+fn add_lines(trader: Trader, edit tx: Tx, declaration_id: Int, date: Date, lines: [ImportLine]) {
+  rows = lines.map(line => LineRow { declaration_id, imported_on: date, line })
+  _ = tx.insert_all(trader.import_lines(), rows)
+}
