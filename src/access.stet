@@ -164,3 +164,16 @@ pub fn import_lines(reader: Reader) -> sql.Rows<ImportLines> { visible<ImportLin
 pub fn Trader.import_lines(self) -> sql.Writable<ImportLines> {
   ImportLines.writable(@member.owner())
 }
+
+pub type ExportLines {}
+
+ExportLines is tables.OfMember {
+  name = "export_line"
+  member_column = "trader_id"
+}
+
+pub fn export_lines(reader: Reader) -> sql.Rows<ExportLines> { visible<ExportLines>(reader) }
+
+pub fn Trader.export_lines(self) -> sql.Writable<ExportLines> {
+  ExportLines.writable(@member.owner())
+}

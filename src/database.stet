@@ -83,5 +83,23 @@ pub Migrations is db.Schema {
         create unique index import_line_number on import_line (trader_id, declaration_id, line)
         """,
     ),
+    db.step(
+      "create_export_line",
+      """
+        create table export_line (
+          id bigserial primary key,
+          trader_id bigint not null,
+          declaration_id bigint not null,
+          line integer not null,
+          exported_on date not null,
+          product text not null,
+          quantity numeric(19, 6) not null check (quantity > 0),
+          unique (trader_id, id),
+          foreign key (trader_id, declaration_id) references declaration (trader_id, id),
+          foreign key (trader_id, product) references product (trader_id, code));
+        create unique index export_line_number on export_line (trader_id, declaration_id, line);
+        create index export_line_by_product on export_line (trader_id, product)
+        """,
+    ),
   ]
 }

@@ -11,6 +11,7 @@ import server/http
 import ./access { Role }
 import ./accounts
 import ./database
+import ./exports
 import ./imports
 import ./products
 import ./program
@@ -20,6 +21,7 @@ fn add_routes(edit router: http.Router<Text>) {
   program.add_routes(edit router)
   products.add_routes(edit router)
   imports.add_routes(edit router)
+  exports.add_routes(edit router)
   router.health("/healthz", () => true)
 }
 

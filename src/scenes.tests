@@ -57,3 +57,26 @@ pub fn declaration(number: Str, date: Str, lines: Str) -> Text {
 pub fn send_import(trader: TestClient, number: Str, date: Str, lines: Str) -> Reply {
   trader.post("/imports", declaration(number, date, import_lines(lines)))
 }
+
+// These have a product and its quantity, as in "BIKE 10, CAN 5".
+pub fn export_lines(lines: Str) -> Text {
+  numbered(lines, words => `"product":"` + words[0] + `","quantity":` + words[1])
+}
+
+pub fn send_export(trader: TestClient, number: Str, date: Str, lines: Str) -> Reply {
+  trader.post("/exports", declaration(number, date, export_lines(lines)))
+}
+
+// A product's materials each have an amount and its salable waste, as in "STEEL 2.5 0.25, TIN 1 0".
+pub fn materials(list: Str) -> Text {
+  items = list.split(',').map(item => {
+    words = item.words().list()
+    "\{\"material\":\"{words[0]}\",\"amount\":{words[1]},\"salable_waste\":{words[2]}}"
+  })
+
+  "[{items.join(",")}]"
+}
+
+pub fn add_product(trader: TestClient, code: Str, list: Str) -> Int {
+  trader.post("/products", "\{\"code\":\"{code}\",\"materials\":{materials(list)}}").int_at("id")
+}

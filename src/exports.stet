@@ -1,0 +1,74 @@
+// Export declarations, whose lines say how much of each product left.
+import error
+import format
+import json { Json }
+import sql { Row }
+import time { Date }
+import server/db { Page, Tx }
+import server/http { Created }
+import server/verbs { Verbs }
+import ./access { ExportLines, Reader, Trader }
+import ./amounts { PositiveQuantity }
+import ./api { Added, Code, Paging }
+import ./declarations { Declaration, LineNumber, Number, Search, max_lines }
+
+pub fn add_routes(edit router: http.Router<Text>) {
+  router.read("GET /exports", list_exports)
+  router.query("GET /exports/:id", show_export)
+  router.change("POST /exports", add_export)
+}
+
+data ExportLine is Json, Row { line: LineNumber, product: Code, quantity: PositiveQuantity }
+
+ExportLine is declarations.Line {
+  fn number(self) -> LineNumber { @line }
+}
+
+type Lines = List<ExportLine> where 1 <= it.size <= max_lines
+
+data NewExport is Json { number: Number, date: Date, lines: Lines }
+data Export is Json { declaration: format.Flat<Declaration>, lines: List<ExportLine> }
+data LineRow is Row { declaration_id: Int, exported_on: Date, line: ExportLine }
+
+fn list_exports(reader: Reader, search: Search, paging: Paging) -> Page<Declaration> {
+  declarations.list(reader, :exported, search, paging)
+}
+
+fn show_export(reader: Reader, edit tx: Tx, id: Int) -> Export {
+  declaration = declarations.find(edit tx, access.declarations(reader), :exported, id)
+  lines = lines_of(edit tx, access.export_lines(reader), declaration)
+  Export { declaration: format.Flat(declaration), lines }
+}
+
+fn add_export(trader: Trader, edit tx: Tx, new: NewExport) -> Created<Added> {
+  declarations.validate(new.date, new.lines)
+  added = declarations.add(trader, edit tx, :exported, new.number, new.date)
+  add_lines(trader, edit tx, added.id, new.date, new.lines)
+  Created(added)
+}
+
+fn lines_of(
+  edit tx: Tx,
+  rows: sql.Rows<ExportLines>,
+  declaration: Declaration,
+) -> List<ExportLine> {
+  tx.all<ExportLine>("""
+    select * from {rows}
+    where trader_id = {declaration.trader_id} and declaration_id = {declaration.id} order by line
+    """)
+}
+
+fn add_lines(trader: Trader, edit tx: Tx, declaration_id: Int, date: Date, lines: [ExportLine]) {
+  codes: List<Text> = lines.map(line => copy line.product)
+  known = Set.of(tx.all<Text>("select code from {trader.products()} where code = any({codes})"))
+  if lines.first_where(line => not known.has(line.product)) is some(unknown) {
+    fail error.new(
+      422,
+      "Line {unknown.line} has a product that you haven't entered.",
+      code: "unknown_product",
+    )
+  }
+
+  rows = lines.map(line => LineRow { declaration_id, exported_on: date, line })
+  _ = tx.insert_all(trader.export_lines(), rows)
+}

@@ -1,0 +1,35 @@
+import keys
+import server/scenarios
+import ./scenes { add_product, join, send_export, send_import, test_keys, with_server }
+
+with scenarios
+with Keys, keys.KeyChecks = test_keys()
+
+test "a trader submits an export once, and it's kept apart from imports" {
+  with_server(() => {
+    acme = join("acme", :trader)
+    _ = add_product(acme, "BIKE", "STEEL 2 0")
+    import_id = send_import(acme, "D1", "2027-01-01", "STEEL 1 1").int_at("id")
+    id = send_export(acme, "D1", "2027-02-01", "BIKE 10, BIKE 5").int_at("id")
+    expect send_export(acme, "D1", "2027-02-02", "BIKE 1").text_at("code") == "number_taken"
+    expect send_export(acme, "E2", "2027-03-02", "BIKE 1").status() == 400
+
+    expect acme.get("/exports/{id}").json_at("lines.1")
+      == `{"line":2,"product":"BIKE","quantity":5.000000}`
+    expect acme.get("/exports").int_at("items.size") == 1
+    expect acme.get("/exports/{import_id}").status() == 404
+    expect acme.get("/imports/{id}").status() == 404
+  })
+}
+
+test "an export can only have the trader's own products" {
+  with_server(() => {
+    (acme, bolt) = (join("acme", :trader), join("bolt", :trader))
+    _ = add_product(acme, "BIKE", "STEEL 2 0")
+    _ = add_product(bolt, "CAN", "TIN 1 0")
+    refusal = send_export(acme, "E1", "2027-02-01", "BIKE 1, CAN 1")
+    expect refusal.status() == 422
+    expect refusal.text_at("error") == "Line 2 has a product that you haven't entered."
+    expect send_export(acme, "E1", "2027-02-01", "BIKE 1").status() == 201
+  })
+}
