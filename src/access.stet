@@ -177,3 +177,23 @@ pub fn export_lines(reader: Reader) -> sql.Rows<ExportLines> { visible<ExportLin
 pub fn Trader.export_lines(self) -> sql.Writable<ExportLines> {
   ExportLines.writable(@member.owner())
 }
+
+pub type Claims {}
+
+Claims is tables.OfMember {
+  name = "claim"
+  member_column = "trader_id"
+}
+
+pub fn claims(reader: Reader) -> sql.Rows<Claims> { visible<Claims>(reader) }
+pub fn Trader.claims(self) -> sql.Writable<Claims> { Claims.writable(@member.owner()) }
+
+pub type ClaimLines {}
+
+ClaimLines is tables.OfMember {
+  name = "claim_line"
+  member_column = "trader_id"
+}
+
+pub fn claim_lines(reader: Reader) -> sql.Rows<ClaimLines> { visible<ClaimLines>(reader) }
+pub fn Trader.claim_lines(self) -> sql.Writable<ClaimLines> { ClaimLines.writable(@member.owner()) }

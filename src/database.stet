@@ -101,5 +101,37 @@ pub Migrations is db.Schema {
         create index export_line_by_product on export_line (trader_id, product)
         """,
     ),
+    db.step(
+      "create_claim",
+      """
+        create table claim (
+          id bigserial primary key,
+          trader_id bigint not null references account,
+          number bigint not null,
+          prepared_at timestamptz not null default now(),
+          duty numeric(19, 2) not null,
+          refund numeric(19, 2) not null,
+          unique (trader_id, number),
+          unique (trader_id, id));
+        create table claim_line (
+          id bigserial primary key,
+          trader_id bigint not null,
+          claim_id bigint not null,
+          export_line_id bigint not null,
+          material text not null,
+          import_line_id bigint not null,
+          expires_on date not null,
+          quantity numeric(19, 6) not null check (quantity > 0),
+          duty numeric(15, 2) not null,
+          refund numeric(15, 2) not null check (0 <= refund and refund <= duty),
+          foreign key (trader_id, claim_id) references claim (trader_id, id),
+          foreign key (trader_id, export_line_id) references export_line (trader_id, id),
+          foreign key (trader_id, import_line_id) references import_line (trader_id, id));
+        create index claim_line_by_claim on claim_line (claim_id, id);
+        create index claim_line_by_export on claim_line (export_line_id, material);
+        create index claim_line_by_import on claim_line (import_line_id);
+        create index import_line_by_material on import_line (trader_id, material, imported_on)
+        """,
+    ),
   ]
 }

@@ -10,6 +10,7 @@ import server/db { Db }
 import server/http
 import ./access { Role }
 import ./accounts
+import ./claims
 import ./database
 import ./exports
 import ./imports
@@ -22,6 +23,7 @@ fn add_routes(edit router: http.Router<Text>) {
   products.add_routes(edit router)
   imports.add_routes(edit router)
   exports.add_routes(edit router)
+  claims.add_routes(edit router)
   router.health("/healthz", () => true)
 }
 

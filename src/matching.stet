@@ -1,4 +1,5 @@
 // Matches exports to imports. Nothing here reads the database or the clock.
+import sql { Row }
 import time { Date }
 import ./amounts { Duty, PositiveQuantity, Quantity }
 import ./refunds { Usage }
@@ -14,6 +15,8 @@ pub data Lot {
   duty: Duty,
   unclaimed: Quantity,
 } where unclaimed <= quantity
+
+pub Lot is Row
 
 // The quantity of one material that went into an export line, and hasn't been claimed for yet.
 pub data Need {

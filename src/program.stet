@@ -18,10 +18,14 @@ pub fn add_routes(edit router: http.Router<Text>) {
 }
 
 // A time limit applies to a material, or else is the general one. No Code is in lower case.
-pub const general: Str = "general"
+const general: Str = "general"
 
 pub type Days = Int where 1 <= it <= 36_500
 data NewLimit is Json { days: Days }
+
+pub fn general_limit(edit tx: Tx) -> Days? {
+  tx.one<Days>("select days from {access.time_limits()} where applies_to = {general}")
+}
 
 fn list_time_limits(_: SignedIn<Text>, paging: Paging) -> Page<TimeLimit> {
   db.page<TimeLimit>(access.time_limits(), "applies_to", paging.page())

@@ -1,10 +1,12 @@
 // How much material an export accounts for, and how much duty comes back for it. Everything is
 // rounded down, so that rounding never pays out more than was paid in.
+import sql { Row }
 import ./amounts { Duty, Measure, Money, PositiveQuantity, Quantity }
 
 // How much of a material goes into one unit of a product, and how much of that ends as waste that
 // can be sold.
 pub data Usage { amount: PositiveQuantity, salable_waste: Quantity } where salable_waste < amount
+pub Usage is Row
 
 // The material that went into `exported` units of a product, with its waste. Returns none if that's
 // more than a Quantity can hold.

@@ -80,3 +80,32 @@ pub fn materials(list: Str) -> Text {
 pub fn add_product(trader: TestClient, code: Str, list: Str) -> Int {
   trader.post("/products", "\{\"code\":\"{code}\",\"materials\":{materials(list)}}").int_at("id")
 }
+
+pub fn set_limit(applies_to: Str, days: Int) {
+  expect admin().put("/time-limits/{applies_to}", json.object().int("days", days).finish()).status()
+    == 204
+}
+
+pub fn send_claim(trader: TestClient, exports: [Int]) -> Reply {
+  trader.post("/claims", json.object().put("exports", exports).finish())
+}
+
+// Starts the server with a general limit of 100 days, and a trader whose bikes take 2 units of
+// steel each, a tenth of which ends as salable waste.
+pub fn with_bike_maker(scene: fn(TestClient)) {
+  with_server(() => {
+    set_limit("general", 100)
+    acme = join("acme", :trader)
+    _ = add_product(acme, "BIKE", "STEEL 2 0.2")
+    scene(acme)
+  })
+}
+
+// These two return the new declaration's id.
+pub fn imported(trader: TestClient, number: Str, date: Str, lines: Str) -> Int {
+  send_import(trader, number, date, lines).int_at("id")
+}
+
+pub fn exported(trader: TestClient, number: Str, date: Str, lines: Str) -> Int {
+  send_export(trader, number, date, lines).int_at("id")
+}

@@ -1,0 +1,118 @@
+// Prepares numbered claims, and shows them.
+import error
+import json { Json }
+import sql { Row }
+import time { Date }
+import server/db { Page, Tx }
+import server/http { Created }
+import server/row
+import server/verbs { Verbs }
+import ./access { Reader, Trader }
+import ./amounts { Duty, Money, PositiveQuantity }
+import ./api { ByTrader, Paging }
+import ./declarations { Kind, max_lines }
+import ./matching { Draw }
+import ./unclaimed
+
+pub fn add_routes(edit router: http.Router<Text>) {
+  router.read("GET /claims", list_claims)
+  router.read("GET /claims/:id", show_claim)
+  router.change("POST /claims", prepare_claim)
+}
+
+// `duty` was paid on the units that were matched, and `refund` is that less `waste_deduction`.
+data Claim is Json, Row {
+  id: Int,
+  trader_id: Int,
+  number: Int,
+  prepared_at: Moment,
+  duty: Money,
+  waste_deduction: Money,
+  refund: Money,
+}
+
+fn summaries(claims: sql.Rows<access.Claims>) -> sql.Rows<Claim> {
+  "select id, trader_id, number, prepared_at, duty, duty - refund as waste_deduction, refund from {claims}"
+}
+
+fn list_claims(reader: Reader, by: ByTrader, paging: Paging) -> Page<Claim> {
+  db.page<Claim>(by.narrow(summaries(access.claims(reader))), "id", paging.page())
+}
+
+fn show_claim(reader: Reader, id: Int) -> Claim {
+  error.found(db.find<Claim>(summaries(access.claims(reader)), id))
+}
+
+type ExportIds = List<Int> where 1 <= it.size <= max_lines
+data NewClaim is Json { exports: ExportIds }
+
+data LineRow is Row {
+  claim_id: Int,
+  export_line_id: Int,
+  material: Text,
+  import_line_id: Int,
+  expires_on: Date,
+  quantity: PositiveQuantity,
+  duty: Duty,
+  refund: Duty,
+}
+
+// Claims whatever can be matched now. The rest of those exports stays open for a later claim.
+fn prepare_claim(trader: Trader, edit tx: Tx, new: NewClaim) -> Created<Claim> {
+  check_exports(trader, edit tx, new.exports)
+  needs = unclaimed.needs_of(trader, edit tx, new.exports)
+  lots = unclaimed.lots_for(trader, edit tx, needs)
+  draws = matching.match_needs(needs, lots)
+  if draws.is_empty() {
+    fail error.conflict(
+      "No import can support what's unclaimed of those exports.",
+      code: "nothing_to_claim",
+    )
+  }
+
+  claim_id = add_claim(trader, edit tx, draws)
+  rows = draws.map(draw => LineRow {
+    claim_id,
+    export_line_id: needs[draw.need].export_line_id,
+    material: needs[draw.need].material,
+    import_line_id: lots[draw.lot].id,
+    expires_on: lots[draw.lot].expires_on,
+    quantity: draw.quantity,
+    duty: draw.duty,
+    refund: draw.refund,
+  })
+
+  _ = tx.insert_all(trader.claim_lines(), rows)
+  Created(row.required(tx.find<Claim>(summaries(trader.claims().read_only()), claim_id)))
+}
+
+// A claim can cover as many lines as a declaration can have, so that every export fits in one.
+fn check_exports(trader: Trader, edit tx: Tx, ids: [Int]) {
+  found = row.required(tx.one<Int>("""
+    select count(*) from {trader.declarations()} where kind = {Kind.exported} and id = any({ids})
+    """))
+  if found != Set.of(ids).size { fail error.not_found("One of those exports wasn't found.") }
+
+  lines = row.required(tx.one<Int>("""
+    select count(*) from {trader.export_lines()} where declaration_id = any({ids})
+    """))
+  if lines > max_lines {
+    fail error.new(422, "A claim can cover at most {max_lines} export lines.", code: "too_large")
+  }
+}
+
+// Gives the claim the trader's next number, which a sequence couldn't do without gaps.
+fn add_claim(trader: Trader, edit tx: Tx, draws: [Draw]) -> Int {
+  var duty = Money(0)
+  for draw in draws {
+    duty = duty.checked_add(draw.duty)
+      else fail error.new(422, "That claim's total is too large.", code: "too_large")
+  }
+
+  refund: Money = draws.sum(draw => draw.refund)
+  number = row.required(tx.one<Int>("select coalesce(max(number), 0) + 1 from {trader.claims()}"))
+  row.required(tx.execute_one<Int>("""
+    insert into {trader.claims()} (number, duty, refund) values ({number}, {duty}, {refund})
+    returning id
+    """))
+}

@@ -1,0 +1,114 @@
+// What's left to claim, on imports and on exports. It's always worked out from the claims' lines,
+// so there's no balance that could drift from them.
+import error
+import sql { Row }
+import time { Date }
+import server/db { Tx }
+import ./access { ClaimLines, ImportLines, Trader }
+import ./amounts { Duty, PositiveQuantity, Quantity }
+import ./matching { Lot, Need }
+import ./program
+import ./refunds { Usage }
+
+// An import line that still has unclaimed units.
+pub data Stock is Row {
+  id: Int,
+  trader_id: Int,
+  declaration_id: Int,
+  line: Int,
+  material: Text,
+  imported_on: Date,
+  expires_on: Date,
+  quantity: PositiveQuantity,
+  duty: Duty,
+  unclaimed: Quantity,
+}
+
+// Fails until there's a general time limit, since nobody can say when an import expires.
+pub fn stock(
+  edit tx: Tx,
+  lines: sql.Rows<ImportLines>,
+  claim_lines: sql.Rows<ClaimLines>,
+) -> sql.Rows<Stock> {
+  general_days = program.general_limit(edit tx) else fail error.conflict(
+    "An officer has to set the general time limit first.",
+    code: "no_time_limit",
+  )
+
+  """
+    select import_line.id, import_line.trader_id, declaration_id, line, material, imported_on,
+      imported_on + coalesce(time_limit.days, {general_days}::int) as expires_on,
+      quantity, duty, quantity - claimed.total as unclaimed
+    from {lines}
+    left join {access.time_limits()} on time_limit.applies_to = import_line.material
+    cross join lateral (
+      select coalesce(sum(claim_line.quantity), 0) as total from {claim_lines}
+      where claim_line.import_line_id = import_line.id) claimed
+    where claimed.total < quantity
+    """
+}
+
+// The trader's lots that might meet some of `needs`, in order of expiry. Of those that expire
+// together, the older import comes first, and then the one that was submitted first.
+pub fn lots_for(trader: Trader, edit tx: Tx, needs: [Need]) -> List<Lot> {
+  rows = stock(edit tx, trader.import_lines().read_only(), trader.claim_lines().read_only())
+  earliest = needs.min_by(need => need.exported_on) else return []
+  latest = needs.max_by(need => need.exported_on) else return []
+  materials = Set.of(needs.map(need => copy need.material)).keys()
+  substitutes =
+    tx.all<Text>("select substitute from {access.substitutes()} where material = any({materials})")
+
+  tx.all<Lot>("""
+    select stock.*, array(
+      select substitute.material from {access.substitutes()}
+      where substitute.substitute = stock.material) as stands_in_for
+    from {rows} stock
+    where stock.material = any({materials + substitutes})
+      and imported_on < {latest.exported_on} and expires_on >= {earliest.exported_on}
+    order by expires_on, imported_on, declaration_id, line
+    """)
+}
+
+// One material of an export line.
+data Content is Row {
+  export_line_id: Int,
+  exported_on: Date,
+  exported: PositiveQuantity,
+  material: Text,
+  usage: Usage,
+  claimed: Quantity,
+}
+
+// What the trader's exports with these ids have still to be claimed for, earliest export first.
+pub fn needs_of(trader: Trader, edit tx: Tx, export_ids: [Int]) -> List<Need> {
+  contents = tx.all<Content>("""
+    select export_line.id as export_line_id, exported_on, export_line.quantity as exported,
+      component.material, amount, salable_waste, (
+        select coalesce(sum(claim_line.quantity), 0) from {trader.claim_lines()}
+        where claim_line.export_line_id = export_line.id
+          and claim_line.material = component.material) as claimed
+    from {trader.export_lines()}
+    join {trader.products()} on product.code = export_line.product
+    join {trader.components()} on component.product_id = product.id
+    where declaration_id = any({export_ids})
+    order by exported_on, declaration_id, line, component.material
+    """)
+
+  contents.map(content => need_of(content)).filter(need => need.quantity > 0)
+}
+
+fn need_of(content: Content) -> Need {
+  used = refunds.material_used(content.exported, content.usage) else fail error.new(
+    422,
+    "An export line has over a trillion units of a material.",
+    code: "too_large",
+  )
+
+  Need {
+    export_line_id: content.export_line_id,
+    material: content.material,
+    exported_on: content.exported_on,
+    usage: content.usage,
+    quantity: used - content.claimed,
+  }
+}
