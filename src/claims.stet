@@ -9,7 +9,7 @@ import server/row
 import server/verbs { Verbs }
 import ./access { Reader, Trader }
 import ./amounts { Duty, Money, PositiveQuantity }
-import ./api { ByTrader, Paging }
+import ./api { Added, ByTrader, Paging }
 import ./declarations { Kind, max_lines }
 import ./matching { Draw }
 import ./unclaimed
@@ -17,6 +17,7 @@ import ./unclaimed
 pub fn add_routes(edit router: http.Router<Text>) {
   router.read("GET /claims", list_claims)
   router.read("GET /claims/:id", show_claim)
+  router.query("GET /claims/:id/lines", list_lines)
   router.change("POST /claims", prepare_claim)
 }
 
@@ -41,6 +42,45 @@ fn list_claims(reader: Reader, by: ByTrader, paging: Paging) -> Page<Claim> {
 
 fn show_claim(reader: Reader, id: Int) -> Claim {
   error.found(db.find<Claim>(summaries(access.claims(reader)), id))
+}
+
+// Some units of an import line that went to one material of an export line. `imported_material`
+// differs from `material` if it's a substitute.
+data ClaimLine is Json, Row {
+  id: Int,
+  export_number: Text,
+  export_line: Int,
+  exported_on: Date,
+  product: Text,
+  material: Text,
+  import_number: Text,
+  import_line: Int,
+  imported_on: Date,
+  expires_on: Date,
+  imported_material: Text,
+  quantity: PositiveQuantity,
+  duty: Duty,
+  waste_deduction: Duty,
+  refund: Duty,
+}
+
+fn list_lines(reader: Reader, edit tx: Tx, id: Int, paging: Paging) -> Page<ClaimLine> {
+  _ = error.found(tx.find<Added>(access.claims(reader), id))
+  lines: sql.Rows<ClaimLine> = """
+    select claim_line.id,
+      export.number as export_number, export_line.line as export_line, exported_on, product,
+      claim_line.material,
+      import.number as import_number, import_line.line as import_line, imported_on, expires_on,
+      import_line.material as imported_material,
+      claim_line.quantity, claim_line.duty, claim_line.duty - refund as waste_deduction, refund
+    from {access.claim_lines(reader)}
+    join {access.export_lines(reader)} on export_line.id = export_line_id
+    join {access.declarations(reader)} export on export.id = export_line.declaration_id
+    join {access.import_lines(reader)} on import_line.id = import_line_id
+    join {access.declarations(reader)} import on import.id = import_line.declaration_id
+    where claim_id = {id}
+    """
+  tx.page<ClaimLine>(lines, "id", paging.page())
 }
 
 type ExportIds = List<Int> where 1 <= it.size <= max_lines

@@ -2,8 +2,8 @@ import keys
 import tasks
 import server/scenarios
 import ./scenes {
-  add_product, exported, imported, join, send_claim, set_limit, test_keys, with_bike_maker,
-  with_server,
+  add_product, admin, claimed, exported, imported, join, send_claim, set_limit, test_keys,
+  with_bike_maker, with_server,
 }
 
 with scenarios
@@ -84,5 +84,64 @@ test "an export that's too large to count is refused" {
   with_bike_maker(acme => {
     expect send_claim(acme, [exported(acme, "E1", "2027-02-01", "BIKE 500000000001")]).status()
       == 422
+  })
+}
+
+test "a claim's line shows how its refund came about" {
+  with_bike_maker(acme => {
+    _ = imported(acme, "I1", "2027-01-01", "TIN 1 1, STEEL 30 10")
+    id = send_claim(acme, [exported(acme, "E1", "2027-02-01", "BIKE 10")]).int_at("id")
+    expect join("ana", :analyst).get("/claims/{id}/lines").json_at("items.0")
+      == `{"id":1,"export_number":"E1","export_line":1,"exported_on":"2027-02-01","product":"BIKE",`
+        + `"material":"STEEL","import_number":"I1","import_line":2,"imported_on":"2027-01-01",`
+        + `"expires_on":"2027-04-11","imported_material":"STEEL","quantity":20.000000,`
+        + `"duty":6.66,"waste_deduction":0.67,"refund":5.99}`
+    expect join("bolt", :trader).get("/claims/{id}/lines").status() == 404
+  })
+}
+
+test "only imports from the day before an export back to the time limit support it" {
+  with_bike_maker(acme => {
+    set_limit("general", 10)
+    _ = imported(acme, "LATER", "2027-01-21", "STEEL 1 1")
+    _ = imported(acme, "SAMEDAY", "2027-01-20", "STEEL 1 1")
+    _ = imported(acme, "DAYBEFORE", "2027-01-19", "STEEL 1 1")
+    _ = imported(acme, "LASTDAY", "2027-01-10", "STEEL 1 1")
+    _ = imported(acme, "EXPIRED", "2027-01-09", "STEEL 1 1")
+    expect claimed(acme, [exported(acme, "E1", "2027-01-20", "BIKE 10")])
+      == ["E1 LASTDAY 1", "E1 DAYBEFORE 1"]
+  })
+}
+
+test "a newer substitute goes first if its own time limit ends sooner" {
+  with_bike_maker(acme => {
+    set_limit("ALLOY", 30)
+    expect admin().put("/substitutes/STEEL/ALLOY", "").status() == 204
+    _ = imported(acme, "OLD", "2027-01-01", "STEEL 100 100")
+    _ = imported(acme, "NEW", "2027-01-15", "ALLOY 5 5")
+    expect claimed(acme, [exported(acme, "E1", "2027-02-01", "BIKE 10")])
+      == ["E1 NEW 5", "E1 OLD 15"]
+  })
+}
+
+test "a substitution works one way, doesn't chain, and ends when it's withdrawn" {
+  with_bike_maker(acme => {
+    for pair in ["IRON/STEEL", "STEEL/ALLOY", "ALLOY/TIN", "STEEL/ZINC"] {
+      expect admin().put("/substitutes/{pair}", "").status() == 204
+    }
+
+    expect admin().delete("/substitutes/STEEL/ZINC").status() == 204
+    _ = imported(acme, "I1", "2027-01-01", "IRON 9 9, TIN 9 9, ZINC 9 9, ALLOY 3 3")
+    expect claimed(acme, [exported(acme, "E1", "2027-02-01", "BIKE 10")]) == ["E1 I1 3"]
+  })
+}
+
+test "the earliest export is served first, so that an old import isn't taken from it" {
+  with_bike_maker(acme => {
+    _ = imported(acme, "I1", "2027-01-01", "STEEL 20 20")
+    _ = imported(acme, "I2", "2027-02-01", "STEEL 20 20")
+    late = exported(acme, "LATE", "2027-02-15", "BIKE 10")
+    early = exported(acme, "EARLY", "2027-01-15", "BIKE 10")
+    expect claimed(acme, [late, early]) == ["EARLY I1 20", "LATE I2 20"]
   })
 }

@@ -109,3 +109,17 @@ pub fn imported(trader: TestClient, number: Str, date: Str, lines: Str) -> Int {
 pub fn exported(trader: TestClient, number: Str, date: Str, lines: Str) -> Int {
   send_export(trader, number, date, lines).int_at("id")
 }
+
+// Some fields of each item on a list's page, with spaces between them.
+pub fn columns(page: Reply, fields: [Str]) -> List<Text> {
+  List.filled_by(page.int_at("items.size"), at => {
+    fields.map(field => page.json_at("items.{at}.{field}").replace("\"", "")).join(" ")
+  })
+}
+
+// Prepares a claim, and returns the export, the import and the quantity on each of its lines.
+pub fn claimed(trader: TestClient, exports: [Int]) -> List<Text> {
+  id = send_claim(trader, exports).int_at("id")
+  columns(trader.get("/claims/{id}/lines"), ["export_number", "import_number", "quantity"])
+    .map(line => line.replace(".000000", ""))
+}
