@@ -7,7 +7,7 @@ import keys
 import sql { Row }
 import server/auth
 import server/http { MaybeStaff, SignedIn, Staff }
-import server/tables
+import server/tables { Hidden }
 import server/verbs { NoDatabase }
 
 // ## Callers
@@ -114,9 +114,9 @@ pub fn Officer.substitutes(self) -> sql.Writable<Substitutes, sql.Everyone> {
 
 // ## Traders' records
 
-fn visible<T: tables.OfMember>(reader: Reader) -> sql.Rows<T> {
-  if reader.staff is some(staff) { return T.whole().for_staff(staff).read_only() }
-  T.readable(reader.caller.owner())
+fn visible<T: tables.OfMember>(reader: Reader, hidden: Hidden = :left_out) -> sql.Rows<T> {
+  if reader.staff is some(staff) { return T.whole(hidden).for_staff(staff).read_only() }
+  T.readable(reader.caller.owner(), hidden)
 }
 
 pub type Products {}
@@ -152,31 +152,15 @@ pub fn Trader.declarations(self) -> sql.Writable<Declarations> {
   Declarations.writable(@member.owner())
 }
 
-pub type ImportLines {}
+pub type Amendments {}
 
-ImportLines is tables.OfMember {
-  name = "import_line"
+Amendments is tables.OfMember {
+  name = "amendment"
   member_column = "trader_id"
 }
 
-pub fn import_lines(reader: Reader) -> sql.Rows<ImportLines> { visible<ImportLines>(reader) }
-
-pub fn Trader.import_lines(self) -> sql.Writable<ImportLines> {
-  ImportLines.writable(@member.owner())
-}
-
-pub type ExportLines {}
-
-ExportLines is tables.OfMember {
-  name = "export_line"
-  member_column = "trader_id"
-}
-
-pub fn export_lines(reader: Reader) -> sql.Rows<ExportLines> { visible<ExportLines>(reader) }
-
-pub fn Trader.export_lines(self) -> sql.Writable<ExportLines> {
-  ExportLines.writable(@member.owner())
-}
+pub fn amendments(reader: Reader) -> sql.Rows<Amendments> { visible<Amendments>(reader) }
+pub fn Trader.amendments(self) -> sql.Writable<Amendments> { Amendments.writable(@member.owner()) }
 
 pub type Claims {}
 
@@ -188,12 +172,53 @@ Claims is tables.OfMember {
 pub fn claims(reader: Reader) -> sql.Rows<Claims> { visible<Claims>(reader) }
 pub fn Trader.claims(self) -> sql.Writable<Claims> { Claims.writable(@member.owner()) }
 
+// ## Lines
+// A line is never edited. An amendment replaces a declaration's line, and strikes the claims' lines
+// that relied on it. Both are kept as history, which a statement only sees if it asks.
+
+pub type ImportLines {}
+
+ImportLines is tables.OfMember {
+  name = "import_line"
+  member_column = "trader_id"
+  shown_if = "replaced_by is null"
+}
+
+pub fn import_lines(reader: Reader, hidden: Hidden = :left_out) -> sql.Rows<ImportLines> {
+  visible<ImportLines>(reader, hidden)
+}
+
+pub fn Trader.import_lines(self) -> sql.Writable<ImportLines> {
+  ImportLines.writable(@member.owner())
+}
+
+pub type ExportLines {}
+
+ExportLines is tables.OfMember {
+  name = "export_line"
+  member_column = "trader_id"
+  shown_if = "replaced_by is null"
+}
+
+pub fn export_lines(reader: Reader, hidden: Hidden = :left_out) -> sql.Rows<ExportLines> {
+  visible<ExportLines>(reader, hidden)
+}
+
+pub fn Trader.export_lines(self) -> sql.Writable<ExportLines> {
+  ExportLines.writable(@member.owner())
+}
+
 pub type ClaimLines {}
 
 ClaimLines is tables.OfMember {
   name = "claim_line"
   member_column = "trader_id"
+  shown_if = "struck_by is null"
+  outlives = ["import_line_id", "export_line_id"]
 }
 
-pub fn claim_lines(reader: Reader) -> sql.Rows<ClaimLines> { visible<ClaimLines>(reader) }
+pub fn claim_lines(reader: Reader, hidden: Hidden = :left_out) -> sql.Rows<ClaimLines> {
+  visible<ClaimLines>(reader, hidden)
+}
+
 pub fn Trader.claim_lines(self) -> sql.Writable<ClaimLines> { ClaimLines.writable(@member.owner()) }

@@ -21,7 +21,8 @@ pub fn add_routes(edit router: http.Router<Text>) {
   router.change("POST /claims", prepare_claim)
 }
 
-// `duty` was paid on the units that were matched, and `refund` is that less `waste_deduction`.
+// `duty` was paid on the units that were matched. `refund` is that less `waste_deduction`, and less
+// the `struck_refund` that amendments have since taken off the claim.
 data Claim is Json, Row {
   id: Int,
   trader_id: Int,
@@ -29,19 +30,27 @@ data Claim is Json, Row {
   prepared_at: Moment,
   duty: Money,
   waste_deduction: Money,
+  struck_refund: Money,
   refund: Money,
 }
 
-fn summaries(claims: sql.Rows<access.Claims>) -> sql.Rows<Claim> {
-  "select id, trader_id, number, prepared_at, duty, duty - refund as waste_deduction, refund from {claims}"
+fn summaries(reader: Reader) -> sql.Rows<Claim> {
+  """
+    select id, trader_id, number, prepared_at, duty, duty - refund as waste_deduction,
+      struck.total as struck_refund, refund - struck.total as refund
+    from {access.claims(reader)} cross join lateral (
+      select coalesce(sum(claim_line.refund), 0) as total
+      from {access.claim_lines(reader, :included)}
+      where claim_line.claim_id = claim.id and struck_by is not null) struck
+    """
 }
 
 fn list_claims(reader: Reader, by: ByTrader, paging: Paging) -> Page<Claim> {
-  db.page<Claim>(by.narrow(summaries(access.claims(reader))), "id", paging.page())
+  db.page<Claim>(by.narrow(summaries(reader)), "id", paging.page())
 }
 
 fn show_claim(reader: Reader, id: Int) -> Claim {
-  error.found(db.find<Claim>(summaries(access.claims(reader)), id))
+  error.found(db.find<Claim>(summaries(reader), id))
 }
 
 // Some units of an import line that went to one material of an export line. `imported_material`
@@ -62,6 +71,7 @@ data ClaimLine is Json, Row {
   duty: Duty,
   waste_deduction: Duty,
   refund: Duty,
+  struck_by: Int?,  // The amendment that took this line off the claim, if one has.
 }
 
 fn list_lines(reader: Reader, edit tx: Tx, id: Int, paging: Paging) -> Page<ClaimLine> {
@@ -72,11 +82,12 @@ fn list_lines(reader: Reader, edit tx: Tx, id: Int, paging: Paging) -> Page<Clai
       claim_line.material,
       import.number as import_number, import_line.line as import_line, imported_on, expires_on,
       import_line.material as imported_material,
-      claim_line.quantity, claim_line.duty, claim_line.duty - refund as waste_deduction, refund
-    from {access.claim_lines(reader)}
-    join {access.export_lines(reader)} on export_line.id = export_line_id
+      claim_line.quantity, claim_line.duty, claim_line.duty - refund as waste_deduction, refund,
+      struck_by
+    from {access.claim_lines(reader, :included)}
+    join {access.export_lines(reader, :included)} on export_line.id = export_line_id
     join {access.declarations(reader)} export on export.id = export_line.declaration_id
-    join {access.import_lines(reader)} on import_line.id = import_line_id
+    join {access.import_lines(reader, :included)} on import_line.id = import_line_id
     join {access.declarations(reader)} import on import.id = import_line.declaration_id
     where claim_id = {id}
     """
@@ -110,9 +121,9 @@ fn prepare_claim(trader: Trader, edit tx: Tx, new: NewClaim) -> Created<Claim> {
     )
   }
 
-  claim_id = add_claim(trader, edit tx, draws)
+  prepared = add_claim(trader, edit tx, draws)
   rows = draws.map(draw => LineRow {
-    claim_id,
+    claim_id: prepared.id,
     export_line_id: needs[draw.need].export_line_id,
     material: needs[draw.need].material,
     import_line_id: lots[draw.lot].id,
@@ -123,7 +134,7 @@ fn prepare_claim(trader: Trader, edit tx: Tx, new: NewClaim) -> Created<Claim> {
   })
 
   _ = tx.insert_all(trader.claim_lines(), rows)
-  Created(row.required(tx.find<Claim>(summaries(trader.claims().read_only()), claim_id)))
+  Created(prepared)
 }
 
 // A claim can cover as many lines as a declaration can have, so that every export fits in one.
@@ -142,7 +153,7 @@ fn check_exports(trader: Trader, edit tx: Tx, ids: [Int]) {
 }
 
 // Gives the claim the trader's next number, which a sequence couldn't do without gaps.
-fn add_claim(trader: Trader, edit tx: Tx, draws: [Draw]) -> Int {
+fn add_claim(trader: Trader, edit tx: Tx, draws: [Draw]) -> Claim {
   var duty = Money(0)
   for draw in draws {
     duty = duty.checked_add(draw.duty)
@@ -151,8 +162,8 @@ fn add_claim(trader: Trader, edit tx: Tx, draws: [Draw]) -> Int {
 
   refund: Money = draws.sum(draw => draw.refund)
   number = row.required(tx.one<Int>("select coalesce(max(number), 0) + 1 from {trader.claims()}"))
-  row.required(tx.execute_one<Int>("""
+  row.required(tx.execute_one<Claim>("""
     insert into {trader.claims()} (number, duty, refund) values ({number}, {duty}, {refund})
-    returning id
+    returning *, duty - refund as waste_deduction, 0 as struck_refund
     """))
 }

@@ -62,8 +62,20 @@ pub Migrations is db.Schema {
           kind text not null,
           number text not null,
           date date not null,
+          is_withdrawn boolean not null default false,
           unique (trader_id, id));
-        create unique index declaration_number on declaration (kind, number)
+        create unique index declaration_number on declaration (number, kind) where not is_withdrawn;
+        create index declaration_by_number on declaration (number);
+        create table amendment (
+          id bigserial primary key,
+          trader_id bigint not null,
+          declaration_id bigint not null,
+          amended_at timestamptz not null default now(),
+          reason text not null,
+          changed_lines bigint[] not null,
+          unique (trader_id, id),
+          foreign key (trader_id, declaration_id) references declaration (trader_id, id));
+        create index amendment_by_declaration on amendment (declaration_id, id)
         """,
     ),
     db.step(
@@ -78,9 +90,12 @@ pub Migrations is db.Schema {
           material text not null,
           quantity numeric(19, 6) not null check (quantity > 0),
           duty numeric(15, 2) not null check (duty >= 0),
+          replaced_by bigint,
           unique (trader_id, id),
+          foreign key (trader_id, replaced_by) references amendment (trader_id, id),
           foreign key (trader_id, declaration_id) references declaration (trader_id, id));
         create unique index import_line_number on import_line (trader_id, declaration_id, line)
+          where replaced_by is null
         """,
     ),
     db.step(
@@ -94,10 +109,13 @@ pub Migrations is db.Schema {
           exported_on date not null,
           product text not null,
           quantity numeric(19, 6) not null check (quantity > 0),
+          replaced_by bigint,
           unique (trader_id, id),
+          foreign key (trader_id, replaced_by) references amendment (trader_id, id),
           foreign key (trader_id, declaration_id) references declaration (trader_id, id),
           foreign key (trader_id, product) references product (trader_id, code));
-        create unique index export_line_number on export_line (trader_id, declaration_id, line);
+        create unique index export_line_number on export_line (trader_id, declaration_id, line)
+          where replaced_by is null;
         create index export_line_by_product on export_line (trader_id, product)
         """,
     ),
@@ -124,12 +142,17 @@ pub Migrations is db.Schema {
           quantity numeric(19, 6) not null check (quantity > 0),
           duty numeric(15, 2) not null,
           refund numeric(15, 2) not null check (0 <= refund and refund <= duty),
+          struck_by bigint,
+          foreign key (trader_id, struck_by) references amendment (trader_id, id),
           foreign key (trader_id, claim_id) references claim (trader_id, id),
           foreign key (trader_id, export_line_id) references export_line (trader_id, id),
           foreign key (trader_id, import_line_id) references import_line (trader_id, id));
         create index claim_line_by_claim on claim_line (claim_id, id);
         create index claim_line_by_export on claim_line (export_line_id, material);
         create index claim_line_by_import on claim_line (import_line_id);
+        create index struck_by_claim on claim_line (claim_id) where struck_by is not null;
+        create index struck_by_amendment on claim_line (struck_by, claim_id)
+          where struck_by is not null;
         create index import_line_by_material on import_line (trader_id, material, imported_on)
         """,
     ),

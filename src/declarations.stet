@@ -34,7 +34,13 @@ pub type LineNumber = Int where 1 <= it <= 999_999
 
 pub trait Line: Equal + Copy + Owned { number(self) -> LineNumber }
 
-pub data Declaration is Json, Row { id: Int, trader_id: Int, number: Text, date: Date }
+pub data Declaration is Json, Row {
+  id: Int,
+  trader_id: Int,
+  number: Text,
+  date: Date,
+  is_withdrawn: Bool,
+}
 
 pub data Search is http.Query { trader_id: Int? = none, number: Number? = none }
 

@@ -8,6 +8,7 @@ import server/db { Page, Tx }
 import server/http { Created }
 import server/verbs { Verbs }
 import ./access { ExportLines, Reader, Trader }
+import ./amendments { Reason }
 import ./amounts { PositiveQuantity }
 import ./api { Added, Code, Paging }
 import ./declarations { Declaration, LineNumber, Number, Search, max_lines }
@@ -16,6 +17,7 @@ pub fn add_routes(edit router: http.Router<Text>) {
   router.read("GET /exports", list_exports)
   router.query("GET /exports/:id", show_export)
   router.change("POST /exports", add_export)
+  router.change("POST /exports/:id/amendments", amend_export)
 }
 
 data ExportLine is Json, Row { line: LineNumber, product: Code, quantity: PositiveQuantity }
@@ -25,8 +27,10 @@ ExportLine is declarations.Line {
 }
 
 type Lines = List<ExportLine> where 1 <= it.size <= max_lines
+type AmendedLines = List<ExportLine> where it.size <= max_lines
 
 data NewExport is Json { number: Number, date: Date, lines: Lines }
+data AmendedExport is Json { reason: Reason, date: Date, lines: AmendedLines }
 data Export is Json { declaration: format.Flat<Declaration>, lines: List<ExportLine> }
 data LineRow is Row { declaration_id: Int, exported_on: Date, line: ExportLine }
 
@@ -45,6 +49,24 @@ fn add_export(trader: Trader, edit tx: Tx, new: NewExport) -> Created<Added> {
   added = declarations.add(trader, edit tx, :exported, new.number, new.date)
   add_lines(trader, edit tx, added.id, new.date, new.lines)
   Created(added)
+}
+
+fn amend_export(trader: Trader, edit tx: Tx, id: Int, new: AmendedExport) -> Created<Added> {
+  declaration = declarations.find(edit tx, trader.declarations().read_only(), :exported, id)
+  before = lines_of(edit tx, trader.export_lines().read_only(), declaration)
+  (amendment, changed) =
+    amendments.record(trader, edit tx, declaration, before, new.reason, new.date, new.lines)
+
+  replaced = tx.execute_all<Int>("""
+    update {trader.export_lines()} set replaced_by = {amendment.id}
+    where declaration_id = {id} and line = any({changed.stale}) returning id
+    """)
+  tx.execute("""
+    update {trader.claim_lines()} set struck_by = {amendment.id}
+    where export_line_id = any({replaced})
+    """)
+  add_lines(trader, edit tx, id, new.date, changed.fresh)
+  Created(amendment)
 }
 
 fn lines_of(

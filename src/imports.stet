@@ -7,6 +7,7 @@ import server/db { Page, Tx }
 import server/http { Created }
 import server/verbs { Verbs }
 import ./access { ImportLines, Reader, Trader }
+import ./amendments { Reason }
 import ./amounts { Duty, PositiveQuantity }
 import ./api { Added, Code, Paging }
 import ./declarations { Declaration, LineNumber, Number, Search, max_lines }
@@ -15,6 +16,7 @@ pub fn add_routes(edit router: http.Router<Text>) {
   router.read("GET /imports", list_imports)
   router.query("GET /imports/:id", show_import)
   router.change("POST /imports", add_import)
+  router.change("POST /imports/:id/amendments", amend_import)
 }
 
 data ImportLine is Json, Row {
@@ -29,8 +31,10 @@ ImportLine is declarations.Line {
 }
 
 type Lines = List<ImportLine> where 1 <= it.size <= max_lines
+type AmendedLines = List<ImportLine> where it.size <= max_lines
 
 data NewImport is Json { number: Number, date: Date, lines: Lines }
+data AmendedImport is Json { reason: Reason, date: Date, lines: AmendedLines }
 data Import is Json { declaration: format.Flat<Declaration>, lines: List<ImportLine> }
 data LineRow is Row { declaration_id: Int, imported_on: Date, line: ImportLine }
 
@@ -49,6 +53,24 @@ fn add_import(trader: Trader, edit tx: Tx, new: NewImport) -> Created<Added> {
   added = declarations.add(trader, edit tx, :imported, new.number, new.date)
   add_lines(trader, edit tx, added.id, new.date, new.lines)
   Created(added)
+}
+
+fn amend_import(trader: Trader, edit tx: Tx, id: Int, new: AmendedImport) -> Created<Added> {
+  declaration = declarations.find(edit tx, trader.declarations().read_only(), :imported, id)
+  before = lines_of(edit tx, trader.import_lines().read_only(), declaration)
+  (amendment, changed) =
+    amendments.record(trader, edit tx, declaration, before, new.reason, new.date, new.lines)
+
+  replaced = tx.execute_all<Int>("""
+    update {trader.import_lines()} set replaced_by = {amendment.id}
+    where declaration_id = {id} and line = any({changed.stale}) returning id
+    """)
+  tx.execute("""
+    update {trader.claim_lines()} set struck_by = {amendment.id}
+    where import_line_id = any({replaced})
+    """)
+  add_lines(trader, edit tx, id, new.date, changed.fresh)
+  Created(amendment)
 }
 
 fn lines_of(

@@ -10,6 +10,7 @@ import server/db { Db }
 import server/http
 import ./access { Role }
 import ./accounts
+import ./amendments
 import ./claims
 import ./database
 import ./exports
@@ -24,6 +25,7 @@ fn add_routes(edit router: http.Router<Text>) {
   imports.add_routes(edit router)
   exports.add_routes(edit router)
   claims.add_routes(edit router)
+  amendments.add_routes(edit router)
   router.health("/healthz", () => true)
 }
 

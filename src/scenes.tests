@@ -123,3 +123,15 @@ pub fn claimed(trader: TestClient, exports: [Int]) -> List<Text> {
   columns(trader.get("/claims/{id}/lines"), ["export_number", "import_number", "quantity"])
     .map(line => line.replace(".000000", ""))
 }
+
+fn amendment(date: Str, lines: Str) -> Text {
+  "\{\"reason\":\"Recounted\",\"date\":\"{date}\",\"lines\":{lines}}"
+}
+
+pub fn amend_import(trader: TestClient, id: Int, date: Str, lines: Str) -> Reply {
+  trader.post("/imports/{id}/amendments", amendment(date, import_lines(lines)))
+}
+
+pub fn amend_export(trader: TestClient, id: Int, date: Str, lines: Str) -> Reply {
+  trader.post("/exports/{id}/amendments", amendment(date, export_lines(lines)))
+}

@@ -1,0 +1,85 @@
+// An amendment restates a whole declaration. imports.stet and exports.stet take the requests, and
+// replace their own lines.
+import error
+import json { Json }
+import sql { Row }
+import time { Date }
+import server/db { Page, Tx }
+import server/http
+import server/row
+import server/verbs { Verbs }
+import ./access { Reader, Trader }
+import ./api { Added, ByTrader, Paging }
+import ./declarations { Declaration, Line }
+
+pub fn add_routes(edit router: http.Router<Text>) {
+  router.read("GET /amendments", list_amendments)
+}
+
+pub type Reason = Text where 1 <= it.char_count() <= 1000
+
+// The numbers of the lines that no longer hold, and the lines to add.
+pub data Changes<L> { stale: List<Int>, fresh: List<L> }
+
+// A new date changes every line, since it decides which imports and exports go together.
+pub fn changes<L: Line>(before: [L], after: [L], has_new_date: Bool) -> Changes<L> {
+  Changes {
+    stale: before
+      .filter(line => has_new_date or not after.has(line))
+      .map(line => Int(line.number())),
+    fresh: after.filter(line => has_new_date or not before.has(line)),
+  }
+}
+
+// Saves the amendment and the declaration's new date. One that leaves no lines withdraws the
+// declaration, which frees its number.
+pub fn record<L: Line>(
+  trader: Trader,
+  edit tx: Tx,
+  declaration: Declaration,
+  before: [L],
+  reason: Reason,
+  date: Date,
+  after: [L],
+) -> (Added, Changes<L>) {
+  declarations.validate(date, after)
+  if declaration.is_withdrawn {
+    fail error.conflict("That declaration was withdrawn.", code: "withdrawn")
+  }
+
+  changed = changes(before, after, has_new_date: date != declaration.date)
+  numbers = Set.of(changed.stale + changed.fresh.map(line => Int(line.number()))).keys().sorted()
+  if numbers.is_empty() {
+    fail error.conflict("That would change nothing.", code: "no_change")
+  }
+
+  tx.must_change("""
+    update {trader.declarations()} set date = {date}, is_withdrawn = {after.is_empty()}
+    where id = {declaration.id}
+    """)
+  added = row.required(tx.execute_one<Added>("""
+    insert into {trader.amendments()} (declaration_id, reason, changed_lines)
+    values ({declaration.id}, {reason}, {numbers}::int8[]) returning id
+    """))
+  (added, changed)
+}
+
+data Amendment is Json, Row {
+  id: Int,
+  trader_id: Int,
+  declaration_id: Int,
+  amended_at: Moment,
+  reason: Text,
+  changed_lines: List<Int>,
+}
+
+pub data ByDeclaration is http.Query { trader_id: Int? = none, declaration_id: Int? = none }
+
+pub fn ByDeclaration.amendments(self, reader: Reader) -> sql.Rows<access.Amendments> {
+  rows = ByTrader { trader_id: @trader_id }.narrow(access.amendments(reader))
+  if @declaration_id is some(id) { rows.where("declaration_id = {id}") } else { rows }
+}
+
+fn list_amendments(reader: Reader, by: ByDeclaration, paging: Paging) -> Page<Amendment> {
+  db.page<Amendment>(by.amendments(reader), "id", paging.page())
+}

@@ -1,0 +1,98 @@
+import keys
+import tasks
+import server/scenarios { TestClient }
+import ./scenes {
+  amend_export, amend_import, claimed, columns, exported, imported, join, send_claim, send_import,
+  test_keys, with_bike_maker,
+}
+
+with scenarios
+with Keys, keys.KeyChecks = test_keys()
+
+fn refunds(trader: TestClient) -> List<Text> {
+  columns(trader.get("/claims"), ["struck_refund", "refund"])
+}
+
+test "an amended import line is struck from its claims, and can be claimed afresh" {
+  with_bike_maker(acme => {
+    import_id = imported(acme, "I1", "2027-01-01", "STEEL 10 10, STEEL 10 20")
+    export_id = exported(acme, "E1", "2027-02-01", "BIKE 10")
+    expect send_claim(acme, [export_id]).json_at("refund") == "27.00"
+
+    expect amend_import(acme, import_id, "2027-01-01", "STEEL 10 10, STEEL 4 4").status() == 201
+    expect acme.get("/imports/{import_id}").json_at("lines.1.duty") == "4.00"
+    expect acme.get("/amendments").json_at("items.0.changed_lines") == "[2]"
+    expect not acme.get("/claims/1/lines?limit=1").contains("struck_by")
+    expect acme.get("/claims/1/lines").int_at("items.1.struck_by") == 1
+
+    expect claimed(acme, [export_id]) == ["E1 I1 4"]
+    expect refunds(acme) == ["18.00 9.00", "0.00 3.60"]
+  })
+}
+
+test "a new date strikes every line, and an added line strikes none" {
+  with_bike_maker(acme => {
+    import_id = imported(acme, "I1", "2027-01-01", "STEEL 20 20")
+    export_id = exported(acme, "E1", "2027-02-01", "BIKE 10")
+    _ = claimed(acme, [export_id])
+    expect amend_import(acme, import_id, "2027-01-01", "STEEL 20 20, TIN 1 1").status() == 201
+    expect refunds(acme) == ["0.00 18.00"]
+
+    expect amend_import(acme, import_id, "2027-02-01", "STEEL 20 20, TIN 1 1").status() == 201
+    expect refunds(acme) == ["18.00 0.00"]
+    expect send_claim(acme, [export_id]).text_at("code") == "nothing_to_claim"
+  })
+}
+
+test "an amended export gives its units back to the import" {
+  with_bike_maker(acme => {
+    _ = imported(acme, "I1", "2027-01-01", "STEEL 20 20")
+    (first, second) =
+      (exported(acme, "E1", "2027-02-01", "BIKE 10"), exported(acme, "E2", "2027-02-02", "BIKE 10"))
+    expect claimed(acme, [first, second]) == ["E1 I1 20"]
+    expect amend_export(acme, first, "2027-02-01", "BIKE 3").status() == 201
+    expect claimed(acme, [first, second]) == ["E1 I1 6", "E2 I1 14"]
+    expect refunds(acme) == ["18.00 0.00", "0.00 18.00"]
+  })
+}
+
+test "a declaration with no lines left is withdrawn, and its number is free again" {
+  with_bike_maker(acme => {
+    id = imported(acme, "I1", "2027-01-01", "STEEL 20 20")
+    _ = claimed(acme, [exported(acme, "E1", "2027-02-01", "BIKE 10")])
+    expect amend_import(acme, id, "2027-01-01", "").status() == 201
+    expect refunds(acme) == ["18.00 0.00"]
+    expect acme.get("/imports/{id}").json_at("is_withdrawn") == "true"
+    expect send_import(join("bolt", :trader), "I1", "2027-01-01", "STEEL 20 20").status() == 201
+    expect amend_import(acme, id, "2027-01-01", "STEEL 20 20").text_at("code") == "withdrawn"
+  })
+}
+
+test "an amendment that's refused leaves the claims alone" {
+  with_bike_maker(acme => {
+    import_id = imported(acme, "I1", "2027-01-01", "STEEL 20 20")
+    export_id = exported(acme, "E1", "2027-02-01", "BIKE 10")
+    _ = claimed(acme, [export_id])
+    expect amend_import(acme, import_id, "2027-01-01", "STEEL 20.0 20.00").text_at("code")
+      == "no_change"
+    expect amend_import(acme, import_id, "2027-03-02", "STEEL 20 20").status() == 400
+    expect amend_import(acme, export_id, "2027-01-01", "").status() == 404
+    expect amend_import(join("bolt", :trader), import_id, "2027-01-01", "").status() == 404
+    expect amend_export(acme, export_id, "2027-02-01", "CAR 1").status() == 422
+    expect refunds(acme) == ["0.00 18.00"] and acme.get("/amendments").int_at("items.size") == 0
+  })
+}
+
+test "a claim that races an amendment is struck, or goes by the amended line" {
+  with_bike_maker(acme => {
+    import_id = imported(acme, "I1", "2027-01-01", "STEEL 20 20")
+    export_id = exported(acme, "E1", "2027-02-01", "BIKE 10")
+    statuses = tasks.map_index(2, at => {
+      if at == 0 { return send_claim(acme, [export_id]).status() }
+      amend_import(acme, import_id, "2027-01-01", "STEEL 5 5").status()
+    })
+
+    expect statuses == [201, 201]
+    expect refunds(acme) == ["18.00 0.00"] or refunds(acme) == ["0.00 4.50"]
+  })
+}
