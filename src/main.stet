@@ -17,6 +17,7 @@ import ./exports
 import ./imports
 import ./products
 import ./program
+import ./reports
 
 fn add_routes(edit router: http.Router<Text>) {
   accounts.add_routes(edit router)
@@ -26,6 +27,7 @@ fn add_routes(edit router: http.Router<Text>) {
   exports.add_routes(edit router)
   claims.add_routes(edit router)
   amendments.add_routes(edit router)
+  reports.add_routes(edit router)
   router.health("/healthz", () => true)
 }
 

@@ -1,0 +1,78 @@
+// What analysts watch. They see every trader's rows, and a trader sees their own.
+import json { Json }
+import sql { Row }
+import time { Date }
+import server/db { Page, Tx }
+import server/http
+import server/verbs { Verbs }
+import ./access { Reader }
+import ./amendments { ByDeclaration }
+import ./amounts { Duty, Money, PositiveQuantity }
+import ./api { ByTrader, Paging }
+import ./declarations { Kind }
+import ./unclaimed
+
+pub fn add_routes(edit router: http.Router<Text>) {
+  router.query("GET /reports/expiring", list_expiring)
+  router.read("GET /reports/affected-claims", list_affected_claims)
+}
+
+type Horizon = Int where 0 <= it <= 36_500
+data Soon is http.Query { within_days: Horizon = 30, trader_id: Int? = none }
+
+data Expiring is Json, Row {
+  trader_id: Int,
+  declaration_id: Int,
+  number: Text,
+  line: Int,
+  material: Text,
+  imported_on: Date,
+  expires_on: Date,
+  quantity: PositiveQuantity,
+  duty: Duty,
+  unclaimed: PositiveQuantity,
+}
+
+// Import lines with unclaimed units, whose last day is today or soon after.
+fn list_expiring(reader: Reader, edit tx: Tx, soon: Soon, paging: Paging) -> Page<Expiring> {
+  today = time.date(Clock.now())
+  lines = ByTrader { trader_id: soon.trader_id }.narrow(access.import_lines(reader))
+  stock = unclaimed.stock(edit tx, lines, access.claim_lines(reader))
+  rows: sql.Rows<Expiring> = """
+    select stock.*, declaration.number from {stock} stock
+    join {access.declarations(reader)} on declaration.id = stock.declaration_id
+    where expires_on between {today} and {today}::date + {soon.within_days}::int
+    """
+  tx.page<Expiring>(rows, "expires_on, declaration_id, line", paging.page())
+}
+
+// What one amendment took off one claim.
+data AffectedClaim is Json, Row {
+  amendment_id: Int,
+  amended_at: Moment,
+  reason: Text,
+  trader_id: Int,
+  declaration_id: Int,
+  declaration_kind: Kind,
+  declaration_number: Text,
+  claim_id: Int,
+  claim_number: Int,
+  struck_lines: Int,
+  struck_refund: Money,
+}
+
+fn list_affected_claims(reader: Reader, by: ByDeclaration, paging: Paging) -> Page<AffectedClaim> {
+  rows: sql.Rows<AffectedClaim> = """
+    select amendment.id as amendment_id, amended_at, reason, amendment.trader_id, declaration_id,
+      declaration.kind as declaration_kind, declaration.number as declaration_number,
+      claim_id, claim.number as claim_number, struck_lines, struck_refund
+    from {by.amendments(reader)}
+    cross join lateral (
+      select claim_id, count(*) as struck_lines, sum(claim_line.refund) as struck_refund
+      from {access.claim_lines(reader, :included)}
+      where struck_by = amendment.id group by claim_id) struck
+    join {access.declarations(reader)} on declaration.id = declaration_id
+    join {access.claims(reader)} on claim.id = claim_id
+    """
+  db.page<AffectedClaim>(rows, "amendment_id, claim_id", paging.page())
+}
