@@ -1,5 +1,6 @@
 // The tables, and the rules that the database keeps whichever route writes to them.
 import server/db
+import server/db_rules
 import server/idempotency_sql
 
 pub type Migrations {}
@@ -154,6 +155,45 @@ pub Migrations is db.Schema {
         create index struck_by_amendment on claim_line (struck_by, claim_id)
           where struck_by is not null;
         create index import_line_by_material on import_line (trader_id, material, imported_on)
+        """,
+    ),
+
+    // The matching is proved to keep these rules within one claim. Here they're checked across all
+    // claims, at every commit.
+    db_rules.always(
+      "import_covers_its_claims",
+      "import_line",
+      """
+        (select coalesce(sum(quantity), 0) <= import_line.quantity
+          and coalesce(sum(refund), 0) <= import_line.duty
+          and (import_line.replaced_by is null or count(*) = 0)
+        from claim_line where import_line_id = import_line.id and struck_by is null)
+        """,
+    ),
+    db_rules.on_update(
+      "replaced_export_is_struck",
+      "export_line",
+      """
+        not exists (select 1 from claim_line where export_line_id = old.id and struck_by is null)
+        """,
+    ),
+    db_rules.on_insert(
+      "claim_line_is_supported",
+      "claim_line",
+      """
+        exists (
+          select 1 from export_line
+          join product on product.trader_id = export_line.trader_id and product.code = export_line.product
+          join component on component.trader_id = product.trader_id and component.product_id = product.id
+          join import_line on import_line.id = new.import_line_id
+          where export_line.id = new.export_line_id and export_line.replaced_by is null
+            and component.material = new.material
+            and import_line.imported_on < export_line.exported_on
+            and export_line.exported_on <= new.expires_on
+            and export_line.quantity * component.amount >= (
+              select sum(quantity) from claim_line
+              where export_line_id = new.export_line_id and material = new.material
+                and struck_by is null))
         """,
     ),
   ]

@@ -56,8 +56,19 @@ fn add_product(trader: Trader, edit tx: Tx, new: NewProduct) -> Created<Added> {
   Created(added)
 }
 
+// A product's materials are fixed while a claim relies on them. Otherwise its exports could be
+// claimed once for the old materials, and again for the new.
 fn correct_product(trader: Trader, edit tx: Tx, id: Int, correction: Correction) {
-  _ = error.found(tx.find<Product>(trader.products(), id))
+  product = error.found(tx.find<Product>(trader.products(), id))
+  claim_id = tx.one<Int>("""
+    select claim_id from {trader.claim_lines()}
+    join {trader.export_lines()} on export_line.id = export_line_id
+    where export_line.product = {product.code} limit 1
+    """)
+  if claim_id is not none {
+    fail error.conflict("A claim relies on that product's materials.", code: "product_claimed")
+  }
+
   tx.execute("delete from {trader.components()} where product_id = {id}")
   add_components(trader, edit tx, id, correction.materials)
 }

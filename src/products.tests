@@ -1,6 +1,8 @@
 import keys
 import server/scenarios
-import ./scenes { join, test_keys, with_server }
+import ./scenes {
+  amend_export, claimed, exported, imported, join, test_keys, with_bike_maker, with_server,
+}
 
 with scenarios
 with Keys, keys.KeyChecks = test_keys()
@@ -54,5 +56,19 @@ test "staff read every trader's products, and a trader only their own" {
     expect ana.get("/products").int_at("items.size") == 2
     expect ana.get("/products?trader_id=2").json_at("items")
       == `[{"id":1,"trader_id":2,"code":"BIKE"}]`
+  })
+}
+
+test "a product's materials can't change while a claim relies on them" {
+  with_bike_maker(acme => {
+    tin = `{"materials":[{"material":"TIN","amount":1}]}`
+    _ = imported(acme, "I1", "2027-01-01", "STEEL 20 20, TIN 20 20")
+    id = exported(acme, "E1", "2027-02-01", "BIKE 10")
+    _ = claimed(acme, [id])
+    expect acme.put("/products/1", tin).text_at("code") == "product_claimed"
+
+    _ = amend_export(acme, id, "2027-02-01", "BIKE 9")
+    expect acme.put("/products/1", tin).status() == 204
+    expect claimed(acme, [id]) == ["E1 I1 9"]
   })
 }
