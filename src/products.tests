@@ -52,6 +52,8 @@ test "staff read every trader's products, and a trader only their own" {
     expect bolt.post("/products", bike).status() == 201
     expect ana.post("/products", bike).status() == 403
     expect bolt.get("/products/{id}").status() == 404
+    expect bolt.put("/products/{id}", `{"materials":[{"material":"TIN","amount":1}]}`).status()
+      == 404
     expect bolt.get("/products?trader_id=2").int_at("items.size") == 0
     expect ana.get("/products").int_at("items.size") == 2
     expect ana.get("/products?trader_id=2").json_at("items")
