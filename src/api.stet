@@ -22,3 +22,6 @@ pub data ByTrader is http.Query { trader_id: Int? = none }
 pub fn ByTrader.narrow<T: sql.Named>(self, take rows: sql.Rows<T>) -> sql.Rows<T> {
   if @trader_id is some(id) { rows.where("trader_id = {id}") } else { rows }
 }
+
+// For a route that may write a hundred thousand of a claim's lines.
+pub const large_change = http.Options { time_limit: 5m, cpu: 10s, memory: 1 << 30 }

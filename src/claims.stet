@@ -18,7 +18,7 @@ pub fn add_routes(edit router: http.Router<Text>) {
   router.read("GET /claims", list_claims)
   router.read("GET /claims/:id", show_claim)
   router.query("GET /claims/:id/lines", list_lines)
-  router.change("POST /claims", prepare_claim)
+  router.with(api.large_change, group => group.change("POST /claims", prepare_claim))
 }
 
 // `duty` was paid on the units that were matched. `refund` is that less `waste_deduction`, and less

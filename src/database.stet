@@ -170,30 +170,34 @@ pub Migrations is db.Schema {
         from claim_line where import_line_id = import_line.id and struck_by is null)
         """,
     ),
-    db_rules.on_update(
-      "replaced_export_is_struck",
+    db_rules.always(
+      "export_covers_its_claims",
       "export_line",
       """
-        not exists (select 1 from claim_line where export_line_id = old.id and struck_by is null)
+        not exists (
+          select 1 from claim_line
+          where claim_line.export_line_id = export_line.id and claim_line.struck_by is null
+          group by claim_line.material
+          having export_line.replaced_by is not null
+            or sum(claim_line.quantity) > export_line.quantity * (
+              select coalesce(sum(component.amount), 0) from product
+              join component
+                on component.trader_id = product.trader_id and component.product_id = product.id
+              where product.trader_id = export_line.trader_id and product.code = export_line.product
+                and component.material = claim_line.material))
         """,
     ),
+
+    // This runs once for each new line, so a sum here would take quadratic time.
     db_rules.on_insert(
-      "claim_line_is_supported",
+      "export_is_in_time",
       "claim_line",
       """
         exists (
-          select 1 from export_line
-          join product on product.trader_id = export_line.trader_id and product.code = export_line.product
-          join component on component.trader_id = product.trader_id and component.product_id = product.id
-          join import_line on import_line.id = new.import_line_id
-          where export_line.id = new.export_line_id and export_line.replaced_by is null
-            and component.material = new.material
+          select 1 from import_line, export_line
+          where import_line.id = new.import_line_id and export_line.id = new.export_line_id
             and import_line.imported_on < export_line.exported_on
-            and export_line.exported_on <= new.expires_on
-            and export_line.quantity * component.amount >= (
-              select sum(quantity) from claim_line
-              where export_line_id = new.export_line_id and material = new.material
-                and struck_by is null))
+            and export_line.exported_on <= new.expires_on)
         """,
     ),
   ]

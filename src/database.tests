@@ -66,6 +66,7 @@ test "the database refuses to change a line under a claim that isn't struck" {
     expect not is_saved("update import_line set replaced_by = 1 where id = 1")
     expect not is_saved("update import_line set duty = 17 where id = 1")
     expect not is_saved("update export_line set replaced_by = 1 where id = 1")
+    expect not is_saved("delete from component")
     expect is_saved("update export_line set replaced_by = 1 where id = 2")
     expect not is_saved(claim_line())
   })

@@ -17,7 +17,7 @@ pub fn add_routes(edit router: http.Router<Text>) {
   router.read("GET /exports", list_exports)
   router.query("GET /exports/:id", show_export)
   router.change("POST /exports", add_export)
-  router.change("POST /exports/:id/amendments", amend_export)
+  router.with(api.large_change, group => group.change("POST /exports/:id/amendments", amend_export))
 }
 
 data ExportLine is Json, Row { line: LineNumber, product: Code, quantity: PositiveQuantity }

@@ -16,7 +16,7 @@ pub fn add_routes(edit router: http.Router<Text>) {
   router.read("GET /imports", list_imports)
   router.query("GET /imports/:id", show_import)
   router.change("POST /imports", add_import)
-  router.change("POST /imports/:id/amendments", amend_import)
+  router.with(api.large_change, group => group.change("POST /imports/:id/amendments", amend_import))
 }
 
 data ImportLine is Json, Row {

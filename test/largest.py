@@ -1,0 +1,143 @@
+#!/usr/bin/env python3
+"""Runs the largest requests through the built program, and races two copies of it."""
+import concurrent.futures
+import json
+import os
+import subprocess
+import time
+import urllib.error
+import urllib.request
+from decimal import Decimal
+
+ADMIN = "an-admin-token-for-this-script"
+PORTS = [int(os.environ["PORT"]), int(os.environ["PORT"]) + 1]
+LINES, MATERIALS = 1000, 100
+OPENER = urllib.request.build_opener(urllib.request.ProxyHandler({}))
+
+
+def send(token, method, path, body=None, port=PORTS[0]):
+    request = urllib.request.Request(
+        f"http://127.0.0.1:{port}{path}",
+        method=method,
+        data=None if body is None else json.dumps(body).encode(),
+        headers={"authorization": f"Bearer {token}", "content-type": "application/json"},
+    )
+    began = time.monotonic()
+    try:
+        reply = OPENER.open(request, timeout=300)
+    except urllib.error.HTTPError as refusal:
+        reply = refusal
+    text = reply.read()
+    if time.monotonic() - began > 0.5:
+        print(f"{method} {path}: {reply.status} in {time.monotonic() - began:.1f} s", flush=True)
+    return reply.status, json.loads(text, parse_float=Decimal) if text else None
+
+
+def call(token, method, path, body=None):
+    status, reply = send(token, method, path, body)
+    assert status < 300, (method, path, status, reply)
+    return reply
+
+
+def start(port):
+    settings = {**os.environ, "PORT": str(port), "ADMIN_TOKEN": ADMIN}
+    return subprocess.Popen([os.environ["PROGRAM"]], env=settings)
+
+
+def wait_until_up(port):
+    for _ in range(600):
+        try:
+            if OPENER.open(f"http://127.0.0.1:{port}/healthz", timeout=5).status == 200:
+                return
+        except OSError:
+            time.sleep(0.1)
+    raise AssertionError("the server didn't start")
+
+
+def join(name, role="trader"):
+    account = call(ADMIN, "POST", "/accounts", {"name": name, "role": role})
+    return call(ADMIN, "POST", f"/accounts/{account['id']}/token")["token"]
+
+
+def numbered(lines):
+    return [{"line": at + 1, **line} for at, line in enumerate(lines)]
+
+
+def declare(trader, path, number, date, lines):
+    body = {"number": number, "date": date, "lines": numbered(lines)}
+    return call(trader, "POST", path, body)["id"]
+
+
+def largest_claim():
+    """1,000 export lines of 100 materials each, which make a claim of 100,000 lines."""
+    trader, analyst = join("large"), join("analyst", "analyst")
+    codes = [f"{at:040}" for at in range(MATERIALS)]
+    materials = [{"material": code, "amount": 1, "salable_waste": 0.1} for code in codes]
+    call(trader, "POST", "/products", {"code": "CAR", "materials": materials})
+    lots = [{"material": codes[at % MATERIALS], "quantity": 100, "duty": 100} for at in range(LINES)]
+    import_id = declare(trader, "/imports", "LARGE", "2020-01-01", lots)
+    for at in range(20):
+        declare(trader, "/imports", f"SPARE{at}", "2020-01-02", lots)
+
+    cars = [{"product": "CAR", "quantity": 1}] * LINES
+    export_id = declare(trader, "/exports", "LARGE", "2020-02-01", cars)
+    one_more = declare(trader, "/exports", "ONEMORE", "2020-02-01", cars[:1])
+    assert send(trader, "POST", "/claims", {"exports": [export_id, one_more]})[0] == 422
+
+    claim = call(trader, "POST", "/claims", {"exports": [export_id]})
+    assert (claim["duty"], claim["refund"]) == (100_000, 90_000), claim
+    assert len(call(analyst, "GET", f"/claims/{claim['id']}/lines")["items"]) == 500
+    assert len(call(analyst, "GET", f"/imports/{import_id}")["lines"]) == LINES
+    assert send(trader, "POST", "/claims", {"exports": [export_id]})[0] == 409
+    expiring = call(analyst, "GET", "/reports/expiring?within_days=36500")["items"]
+    assert {line["number"] for line in expiring} == {"SPARE0"}
+
+    amendment = {"reason": "A wrong date", "date": "2020-01-03", "lines": numbered(lots)}
+    call(trader, "POST", f"/imports/{import_id}/amendments", amendment)
+    [affected] = call(analyst, "GET", "/reports/affected-claims")["items"]
+    assert (affected["struck_lines"], affected["struck_refund"]) == (100_000, 90_000), affected
+    assert call(analyst, "GET", f"/claims/{claim['id']}")["refund"] == 0
+
+
+def many_small_lots():
+    """One export line that takes 20,000 import lines."""
+    trader = join("many")
+    call(trader, "POST", "/products", {"code": "VAT", "materials": [{"material": "OIL", "amount": 1}]})
+    lots = [{"material": "OIL", "quantity": 1, "duty": 1}] * LINES
+    for at in range(20):
+        declare(trader, "/imports", f"MANY{at}", "2020-01-01", lots)
+    export_id = declare(trader, "/exports", "MANY", "2020-02-01", [{"product": "VAT", "quantity": 20_000}])
+    assert call(trader, "POST", "/claims", {"exports": [export_id]})["refund"] == 20_000
+
+
+def race():
+    """Four traders each send 12 claims at once to two copies, with imports enough for 5."""
+    traders, claims = [join(f"racer {at}") for at in range(4)], []
+    for who, trader in enumerate(traders):
+        call(trader, "POST", "/products", {"code": "CAN", "materials": [{"material": "TIN", "amount": 1}]})
+        declare(trader, "/imports", f"RACE{who}", "2020-01-01", [{"material": "TIN", "quantity": 50, "duty": 5}])
+        for at in range(12):
+            cans = [{"product": "CAN", "quantity": 10}]
+            body = {"exports": [declare(trader, "/exports", f"RACE{who}X{at}", "2020-02-01", cans)]}
+            claims.append((trader, "POST", "/claims", body, PORTS[at % 2]))
+
+    with concurrent.futures.ThreadPoolExecutor(len(claims)) as pool:
+        statuses = sorted(pool.map(lambda claim: send(*claim)[0], claims))
+    assert statuses == [201] * 20 + [409] * 28, statuses
+    for trader in traders:
+        saved = call(trader, "GET", "/claims")["items"]
+        assert [(claim["number"], claim["refund"]) for claim in saved] == [(n, 1) for n in range(1, 6)]
+
+
+servers = [start(port) for port in PORTS]
+try:
+    for port in PORTS:
+        wait_until_up(port)
+    call(ADMIN, "PUT", "/time-limits/general", {"days": 36500})
+    largest_claim()
+    many_small_lots()
+    race()
+finally:
+    for server in servers:
+        server.terminate()
+        server.wait()
