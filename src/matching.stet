@@ -35,7 +35,8 @@ pub data Draw { need: Size, lot: Size, quantity: PositiveQuantity, duty: Duty, r
 pub fn match_needs(needs: [Need], lots: [Lot]) -> List<Draw> {
   require every at in 1..lots.size { lots[at - 1].expires_on <= lots[at].expires_on }
 
-  // An import supports only the exports that it's eligible for.
+  // An import supports only the exports that it's eligible for, and each draw is refunded its share
+  // of the duty, less the waste's.
   claim every draw in result { is_sound(draw, needs, lots) }
 
   // No imported unit is claimed twice.
@@ -183,7 +184,21 @@ spec fn refunded_on(draws: [Draw], lot: Int) -> Int {
 }
 
 spec fn is_sound(draw: Draw, needs: [Need], lots: [Lot]) -> Bool {
-  draw.need < needs.size and draw.lot < lots.size and is_eligible(lots[draw.lot], needs[draw.need])
+  draw.need < needs.size
+    and draw.lot < lots.size
+    and is_eligible(lots[draw.lot], needs[draw.need])
+    and is_priced(draw, lots[draw.lot], needs[draw.need].usage)
+}
+
+spec fn is_priced(draw: Draw, lot: Lot, usage: Usage) -> Bool {
+  in_product = usage.amount.units - usage.salable_waste.units
+  is_share(draw.duty.units, lot.duty.units, draw.quantity.units, lot.quantity.units)
+    and is_share(draw.refund.units, draw.duty.units, in_product, usage.amount.units)
+}
+
+// Whether `share` is `part / whole` of `total`, rounded down.
+spec fn is_share(share: Int, total: Int, part: Int, whole: Int) -> Bool {
+  share * whole <= total * part < (share + 1) * whole
 }
 
 spec fn uses_soonest(draw: Draw, earlier: [Draw], needs: [Need], lots: [Lot]) -> Bool {
