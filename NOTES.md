@@ -30,3 +30,34 @@ SPEC.md is silent on these. Each says what the service does until the owner deci
 5. No export is claimed for more material than went into it.
 6. No claim goes on relying on a line that has been amended, and analysts see each claim that did.
 7. A trader never sees or changes another's records, and only an officer changes the program.
+
+## Other rules
+
+- A material or a product has one unit wherever its code is used, and nothing is converted. A
+  substitute stands in unit for unit, one way only, and its own substitutes don't follow from it. It
+  keeps its own time limit, is refunded its own duty, and ranks with other imports by expiry alone.
+- A product's `amount` of a material includes its `salable_waste`, which has to be less. Waste that
+  can't be sold isn't deducted.
+- The material in an export line is rounded down to six places. Each of a claim's lines has its duty
+  and then its refund rounded down to a cent, so a few cents of an import's duty may never come back.
+- A claim serves its exports by date, then in the order that they were submitted, then by line and by
+  material. Of imports that expire together, the older goes first, and then the one submitted first.
+- An import with no duty is matched like any other.
+- A claim takes what can be matched now, and the rest stays open for a later one. If nothing can, it's
+  refused and uses no number. Each trader's claims are numbered from 1, with no gaps.
+- An import that's submitted or amended later doesn't displace one that a claim already uses, even if
+  it expires sooner.
+- Claims and the expiry report are refused until there's a general time limit.
+- Only its trader amends a declaration. Lines are known by their numbers, any change to a line replaces
+  it, and a new date replaces them all. An amendment that changes nothing is refused.
+- An amendment that leaves no lines withdraws the declaration for good, and frees its number. Imports
+  and exports are numbered separately.
+- A product's materials can't be corrected while a claim's line relies on them. The trader first amends
+  those exports. If the product itself has changed, it gets a new code.
+- Today is the date in UTC, and no declaration may be dated after it. The expiry report runs from
+  today, so it leaves out what has already expired.
+- Codes are capital letters, digits, dots and hyphens, and a declaration's number is capital letters
+  and digits. Both have up to 40.
+- Sizes: 1,000 lines in a declaration, 1,000 export lines in a claim, 100 materials in a product,
+  36,500 days in a time limit, and a trillion for a quantity, a duty, or one material of an export line.
+  Quantities have up to six decimal places, and money, which is all in one currency, has two.

@@ -2,3 +2,90 @@
 
 A customs service that matches exported goods to earlier imports of their materials, and works out
 how much of the duty can be refunded. It speaks JSON over HTTP, and keeps its data in Postgres.
+
+## Running it
+
+`stet build` writes the server to tmp/main. Give it a database on Postgres 14 or later, where it makes
+its own tables, and a token of at least 16 bytes for the first admin. It listens on 127.0.0.1:8080,
+unless `HOST` and `PORT` say otherwise.
+
+    export ADMIN_TOKEN=$(openssl rand -hex 16)
+    DATABASE_URL=postgres://user:password@localhost/drawback tmp/main &
+
+## A first claim
+
+This starts from an empty database.
+
+```sh
+call() { curl -s -X "$2" "127.0.0.1:8080$3" -H "Authorization: Bearer $1" ${4:+--json "$4"}; }
+
+call $ADMIN_TOKEN PUT /time-limits/general '{"days": 1095}'
+call $ADMIN_TOKEN POST /accounts '{"name": "Acme Bikes", "role": "trader"}'
+ACME=$(call $ADMIN_TOKEN POST /accounts/2/token | cut -d '"' -f 4)
+
+call $ACME POST /products '{"code": "BIKE",
+  "materials": [{"material": "STEEL", "amount": 2.5, "salable_waste": 0.25}]}'
+call $ACME POST /imports '{"number": "IM1", "date": "2026-01-10",
+  "lines": [{"line": 1, "material": "STEEL", "quantity": 1000, "duty": 800}]}'
+call $ACME POST /exports '{"number": "EX1", "date": "2026-06-01",
+  "lines": [{"line": 1, "product": "BIKE", "quantity": 100}]}'
+
+# The bikes took 250 of the 1,000 units: a duty of 200.00, less 20.00 for waste, refunds 180.00.
+call $ACME POST /claims '{"exports": [2]}'
+
+# The duty turns out to have been 600. That strikes the 180.00, and a new claim refunds 135.00.
+call $ACME POST /imports/1/amendments '{"reason": "Duty reassessed", "date": "2026-01-10",
+  "lines": [{"line": 1, "material": "STEEL", "quantity": 1000, "duty": 600}]}'
+call $ADMIN_TOKEN GET '/reports/affected-claims?declaration_id=1'
+call $ACME POST /claims '{"exports": [2]}'
+```
+
+## Routes
+
+An account is a `trader`, an `analyst`, an `officer` or an `admin`. The last three are staff, and each
+can do all that the one before can. Staff read every trader's records, and a trader only their own.
+
+| Who | Route | Body |
+|-|-|-|
+| Admin | `GET /accounts`, `POST /accounts` | `name`, `role` |
+| Admin | `POST /accounts/:id/token`, which ends the last token that it gave | |
+| Officer | `PUT /time-limits/general`, `PUT` or `DELETE /time-limits/:material` | `days` |
+| Officer | `PUT` or `DELETE /substitutes/:material/:substitute` | |
+| Trader | `POST /products` | `code`, `materials` |
+| Trader | `PUT /products/:id` | `materials` |
+| Trader | `POST /imports`, `POST /exports` | `number`, `date`, `lines` |
+| Trader | `POST /imports/:id/amendments`, `POST /exports/:id/amendments` | `reason`, `date`, and all the `lines` as they should be |
+| Trader | `POST /claims` | `exports`, a list of ids |
+| All | `GET /time-limits`, `/substitutes` | |
+| All | `GET /products`, `/imports`, `/exports`, `/claims`, each also with `/:id` | |
+| All | `GET /claims/:id/lines`, `/amendments` | |
+| All | `GET /reports/expiring?within_days=30`: unclaimed quantities nearing expiry | |
+| All | `GET /reports/affected-claims`: what each amendment took off each claim | |
+
+A list returns up to 500 `items`, or `?limit=`, and a `next` to pass as `?after=`. Narrow traders'
+records with `?trader_id=`, declarations with `?number=`, and amendments or affected claims with
+`?declaration_id=`. A write that's repeated with the same `Idempotency-Key` header gets its first
+reply. An error is `{"error": "…"}`, with a `code` if a program might act on it. `GET /healthz` needs no
+token. NOTES.md has the finer rules.
+
+## What's proved, and what isn't
+
+**Proved** of the matching, for any open imports and exports that it's given:
+
+- An import supports only exports that leave after it and by its expiry date, and that are made of its
+  material or of one that it stands in for.
+- It takes no more of an import than is unclaimed, and no more for an export than is still open.
+- Each match is refunded exactly its share of the duty, less the share on salable waste, both rounded
+  down. An import's refunds are at most the duty paid on its unclaimed units.
+- An import is used only once every eligible one that expires sooner is used up, and an export goes
+  short only when no eligible import is left.
+
+**Checked by the database at every commit,** across all claims, leaving out struck lines: an import
+line's claims are within its quantity and its duty, an export line's are within the material that went
+into it, no claim relies on a line that has been amended, and each new match's export left after its
+import and by the expiry date that's recorded with it.
+
+**Only tested:** finding the open imports and exports, their expiry dates and their substitutes; saving
+the matches; claims' numbers and totals; amendments; the reports; and who may see and do what. The tests
+include a plain model of the spec, claims sent at once to two servers, and a claim of 100,000 lines,
+which takes about ten seconds.
