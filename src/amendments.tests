@@ -56,6 +56,17 @@ test "an amended export gives its units back to the import" {
   })
 }
 
+test "amending one line of an export leaves the claims on its other lines" {
+  with_bike_maker(acme => {
+    _ = imported(acme, "I1", "2027-01-01", "STEEL 100 100")
+    id = exported(acme, "E1", "2027-02-01", "BIKE 1, BIKE 2, BIKE 4")
+    _ = claimed(acme, [id])
+    expect amend_export(acme, id, "2027-02-01", "BIKE 1, BIKE 3, BIKE 4").status() == 201
+    expect refunds(acme) == ["3.60 9.00"]
+    expect claimed(acme, [id]) == ["E1 I1 6"]
+  })
+}
+
 test "a declaration with no lines left is withdrawn, and its number is free again" {
   with_bike_maker(acme => {
     id = imported(acme, "I1", "2027-01-01", "STEEL 20 20")

@@ -2,8 +2,8 @@ import keys
 import tasks
 import server/scenarios
 import ./scenes {
-  add_product, admin, claimed, exported, imported, join, send_claim, set_limit, test_keys,
-  with_bike_maker, with_server,
+  add_product, admin, claimed, columns, declaration, exported, imported, join, send_claim,
+  set_limit, test_keys, with_bike_maker, with_server,
 }
 
 with scenarios
@@ -143,5 +143,18 @@ test "the earliest export is served first, so that an old import isn't taken fro
     late = exported(acme, "LATE", "2027-02-15", "BIKE 10")
     early = exported(acme, "EARLY", "2027-01-15", "BIKE 10")
     expect claimed(acme, [late, early]) == ["EARLY I1 20", "LATE I2 20"]
+  })
+}
+
+test "an export is served by line number and then by material, however they were listed" {
+  with_bike_maker(acme => {
+    expect admin().put("/substitutes/TIN/STEEL", "").status() == 204
+    _ = add_product(acme, "CAN", "TIN 1 0, STEEL 1 0")
+    _ = imported(acme, "I1", "2027-01-01", "STEEL 7 7")
+    lines = [30, 4, 10].map(line => "\{\"line\":{line},\"product\":\"CAN\",\"quantity\":2}")
+    id = acme.post("/exports", declaration("E1", "2027-02-01", "[{lines.join(",")}]")).int_at("id")
+    expect send_claim(acme, [id]).status() == 201
+    expect columns(acme.get("/claims/1/lines"), ["export_line", "material", "quantity"])
+      == ["4 STEEL 2.000000", "4 TIN 2.000000", "10 STEEL 2.000000", "10 TIN 1.000000"]
   })
 }

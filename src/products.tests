@@ -74,3 +74,22 @@ test "a product's materials can't change while a claim relies on them" {
     expect claimed(acme, [id]) == ["E1 I1 9"]
   })
 }
+
+test "a claim on one product doesn't stop another from being corrected" {
+  with_bike_maker(acme => {
+    bolt = join("bolt", :trader)
+    (axle, cart) =
+      (scenes.add_product(acme, "AXLE", "ZINC 1 0"), scenes.add_product(acme, "CART", "ZINC 1 0"))
+    bolts_bike = scenes.add_product(bolt, "BIKE", "STEEL 1 0")
+    _ = imported(acme, "I1", "2027-01-01", "STEEL 20 20")
+    id = exported(acme, "E1", "2027-02-01", "AXLE 1, BIKE 10, CART 1")
+    expect claimed(acme, [id]) == ["E1 I1 20"]
+
+    tin = `{"materials":[{"material":"TIN","amount":1}]}`
+    expect acme.put("/products/{axle}", tin).status() == 204
+    expect acme.put("/products/{cart}", tin).status() == 204
+    expect bolt.put("/products/{bolts_bike}", tin).status() == 204
+    expect acme.put("/products/1", tin).text_at("code") == "product_claimed"
+    expect acme.get("/products/1").text_at("materials.0.material") == "STEEL"
+  })
+}
