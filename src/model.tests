@@ -1,179 +1,125 @@
-// Runs generated steps on the server and on a plain model of the spec, and compares every claim.
-// The model moves one unit at a time, counts in whole cents, and calls none of the server's code.
-import keys
-import server/scenarios { TestClient, kill, start }
-import ./scenes {
-  add_product, admin, amend_export, amend_import, columns, exported, imported, join, send_claim,
-  set_limit, test_keys, with_server,
+// A plain model of SPEC.md and NOTES.md, which trial.tests compares the server with. It counts in
+// millionths of a unit and in cents, numbers its days, and calls none of the server's code.
+
+pub type Kind = imports | exports
+
+// `code` is an import's material or an export's product. An export has no cents.
+pub data Line { number: Int, code: Text, millionths: Int, cents: Int }
+
+// A declaration is known by its position in the model. One that has no lines was withdrawn.
+pub data Declaration { kind: Kind, day: Int, lines: List<Line> }
+
+pub data Component { material: Text, millionths: Int, wasted: Int }
+
+pub data Place { declaration: Int, line: Int }
+
+// A line of a claim.
+pub data Match {
+  export: Place,
+  material: Text,
+  source: Place,
+  expires: Int,
+  millionths: Int,
+  duty: Int,
+  refund: Int,
 }
 
-with scenarios
-with Keys, keys.KeyChecks = test_keys()
-
-type Material = steel | alloy | tin
-type DayOfMonth = Int where 1 <= it <= 9
-type Count = Int where 1 <= it <= 6
-type Pick = Int where 0 <= it <= 5
-type Cents = Int where 0 <= it <= 999
-
-data Import { day: DayOfMonth, material: Material, units: Count, cents: Cents }
-data Export { day: DayOfMonth, bikes: Count }
-
-type Step =
-  | bring_in(Import)
-  | ship(Export)
-  | amend_an_import(Pick, Import)
-  | amend_an_export(Pick, Export)
-  | limit(Material, Count)
-  | toggle_substitute(Material, Material)
-  | claim_one(Pick)
-  | claim_all
-  | crash
-
-type Steps = List<Step> where it.size <= 14
-
-// What a bike takes of each material: its units, and the tenths of them that are salable waste.
-const recipe: List<(Material, Int, Int)> = [(:steel, 2, 1), (:tin, 1, 0)]
-
-data Used { export_at: Int, material: Material, import_at: Int }
-
-data Model {
-  imports: List<Import> = [],
-  exports: List<Export> = [],
-  days: Map<Material, Int> = Map(),
-  substitutes: Set<(Material, Material)> = Set(),
-  used: List<Used> = [],  // One for each unit that's claimed.
+pub data Model {
+  days: Map<Text, Int> = Map(),  // The time limits, by material or "general".
+  substitutes: Set<(Text, Text)> = Set(),
+  products: Map<Text, List<Component>> = Map(),
+  declarations: List<Declaration> = [],
+  matches: List<Match> = [],
 }
 
-fn Model.expiry(self, at: Int) -> Int {
-  @imports[at].day + (@days.get(@imports[at].material) else 4)
+pub fn Model.positions(self, kind: Kind) -> List<Int> {
+  List.filled_by(@declarations.size, at => at).filter(at => @declarations[at].kind == kind)
 }
 
-fn Model.best_import(self, export: Export, material: Material) -> Int? {
-  var eligible = List<Int>()
-  for at, import_ in @imports {
-    is_kind = import_.material == material or @substitutes.has((material, import_.material))
-    is_left = @used.count(unit => unit.import_at == at) < import_.units
-    if is_kind and is_left and import_.day < export.day <= @expiry(at) { eligible.push(at) }
-  }
+fn Model.line(self, place: Place) -> Line {
+  @declarations[place.declaration].lines.first_where(line => line.number == place.line)
+    else panic("a match that isn't struck has both of its lines")
+}
 
-  copy eligible.min_by(at => (@expiry(at), Int(@imports[at].day), at))
+fn Model.import_lines(self) -> List<Place> {
+  @positions(:imports).flat_map(at => {
+    @declarations[at].lines.map(line => Place { declaration: at, line: line.number })
+  })
+}
+
+fn Model.expiry(self, source: Place) -> Int {
+  days = @days.get(@line(source).code) else @days.get("general") else panic("it's set first")
+  @declarations[source.declaration].day + days
+}
+
+fn Model.unclaimed(self, source: Place) -> Int {
+  @line(source).millionths - @matches.filter(m => m.source == source).sum(m => m.millionths)
+}
+
+fn Model.best_import(self, export: Declaration, material: Text) -> Place? {
+  eligible = @import_lines().filter(source => {
+    code = @line(source).code
+    (code == material or @substitutes.has((material, code)))
+      and @declarations[source.declaration].day < export.day <= @expiry(source)
+      and @unclaimed(source) > 0
+  })
+
+  copy eligible.min_by(source => {
+    (@expiry(source), @declarations[source.declaration].day, source.declaration, source.line)
+  })
 }
 
 // Returns the claim's lines.
-fn Model.prepare(edit self, chosen: [Int]) -> List<Text> {
-  var lines = List<Text>()
-  for export_at in chosen.sorted_by(at => (Int(@exports[at].day), at)) {
-    export = copy @exports[export_at]
-    for (material, per_bike, tenths_wasted) in recipe {
-      var taken = Map<Int, Int>()
-      while @used.count(unit => unit.export_at == export_at and unit.material == material)
-          < export.bikes * per_bike {
-        import_at = @best_import(export, material) else break
-        @used.push(Used { export_at, material, import_at })
-        taken.increment(import_at)
-      }
-
-      for import_at, units in taken {
-        duty = @imports[import_at].cents * units / @imports[import_at].units
-        refund = duty * (10 - tenths_wasted) / 10
-        lines.push("E{export_at} {code(material)} I{import_at} {units}.000000 {money(refund)}")
+pub fn Model.prepare(edit self, exports: [Int]) -> List<Match> {
+  first = @matches.size
+  for at in exports.sorted_by(at => (@declarations[at].day, at)) {
+    for line in @declarations[at].lines.sorted_by(line => line.number) {
+      components = @products.get(line.code) else panic("every product is entered first")
+      for component in components.sorted_by(component => component.material[..]) {
+        @serve(Place { declaration: at, line: line.number }, component)
       }
     }
   }
 
-  lines
+  copy @matches[first..]
 }
 
-fn code(material: Material) -> Text { material.name.upper_ascii() }
-fn date(day: Int) -> Text { "2027-01-{day.zero_pad(2)}" }
-fn money(cents: Int) -> Text { "{cents / 100}.{(cents % 100).zero_pad(2)}" }
-fn Import.lines(self) -> Text { "{code(@material)} {@units} {money(@cents)}" }
+fn Model.serve(edit self, export: Place, component: Component) {
+  Component { material, millionths: amount, wasted } = component
+  loop {
+    claimed = @matches.filter(m => m.export == export and m.material == material)
+    open = @line(export).millionths * amount / 1_000_000 - claimed.sum(m => m.millionths)
+    if open == 0 { return }
 
-data Trial {
-  trader: TestClient,
-  model: Model = Model {},
-  import_ids: List<Int> = [],
-  export_ids: List<Int> = [],
-}
-
-fn Trial.run(edit self, step: Step) {
-  match step {
-    :bring_in(new) => {
-      @import_ids.push(imported(@trader, "I{@import_ids.size}", date(new.day), new.lines()))
-      @model.imports.push(new)
-    }
-    :ship(new) => {
-      @export_ids.push(exported(@trader, "E{@export_ids.size}", date(new.day), "BIKE {new.bikes}"))
-      @model.exports.push(new)
-    }
-    :amend_an_import(pick, new) => {
-      at = pick % @import_ids.size
-      status = amend_import(@trader, @import_ids[at], date(new.day), new.lines()).status()
-      expect status == if new == @model.imports[at] { 409 } else { 201 }
-      if status == 201 { @model.used.retain(unit => unit.import_at != at) }
-      @model.imports[at] = new
-    }
-    :amend_an_export(pick, new) => {
-      at = pick % @export_ids.size
-      status = amend_export(@trader, @export_ids[at], date(new.day), "BIKE {new.bikes}").status()
-      expect status == if new == @model.exports[at] { 409 } else { 201 }
-      if status == 201 { @model.used.retain(unit => unit.export_at != at) }
-      @model.exports[at] = new
-    }
-    :limit(material, days) => {
-      set_limit(code(material), days)
-      @model.days[material] = days
-    }
-    :toggle_substitute(material, substitute) => {
-      path = "/substitutes/{code(material)}/{code(substitute)}"
-      if @model.substitutes.has((material, substitute)) {
-        expect admin().delete(path).status() == 204
-        _ = @model.substitutes.swap_remove((material, substitute))
-      } else {
-        expect admin().put(path, "").status() == if material == substitute { 400 } else { 204 }
-        if material != substitute { @model.substitutes.add((material, substitute)) }
-      }
-    }
-    :claim_one(pick) => @compare_claim([pick % @export_ids.size])
-    :claim_all => @compare_claim(List.filled_by(@export_ids.size, at => at))
-    :crash => {
-      kill()
-      start([])
-    }
+    source = @best_import(@declarations[export.declaration], material) else return
+    millionths = min(open, @unclaimed(source))
+    duty = @line(source).cents * millionths / @line(source).millionths
+    refund = duty * (amount - wasted) / amount
+    expires = @expiry(source)
+    @matches.push(Match { export, material, source, expires, millionths, duty, refund })
   }
 }
 
-fn Trial.compare_claim(edit self, chosen: [Int]) {
-  expected = @model.prepare(chosen)
-  reply = send_claim(@trader, chosen.map(at => @export_ids[at]))
-  if expected.is_empty() {
-    expect reply.text_at("code") == "nothing_to_claim"
-    return
-  }
+// Returns the code of the refusal, if there is one.
+pub fn Model.amend(edit self, at: Int, after: Declaration) -> Text? {
+  before = copy @declarations[at]
+  if before.lines.is_empty() { return "withdrawn" }
 
-  lines = @trader.get("/claims/{reply.int_at("id")}/lines")
-  expect columns(lines, ["export_number", "material", "import_number", "quantity", "refund"])
-    == expected
-}
+  stands = before.lines.filter(line => after.day == before.day and after.lines.has(line))
+  if stands.size == before.lines.size == after.lines.size { return "no_change" }
 
-// These come first, so that most generated steps have something to act on.
-const opening: List<Step> = [
-  :bring_in(Import { day: 2, material: :steel, units: 5, cents: 100 }),
-  :bring_in(Import { day: 3, material: :alloy, units: 6, cents: 777 }),
-  :bring_in(Import { day: 4, material: :tin, units: 3, cents: 10 }),
-  :toggle_substitute(:steel, :alloy),
-  :ship(Export { day: 5, bikes: 2 }),
-  :ship(Export { day: 6, bikes: 3 }),
-  :claim_one(0),
-]
-
-test "the server agrees with a plain model" (steps: Steps) {
-  set_time_limit(5m)
-  with_server(() => {
-    set_limit("general", 4)
-    var trial = Trial { trader: join("acme", :trader) }
-    _ = add_product(trial.trader, "BIKE", "STEEL 2 0.2, TIN 1 0")
-    for step in opening + steps + [:claim_all] { trial.run(step) }
+  @matches.retain(m => {
+    [m.export, m.source].all(place => {
+      place.declaration != at or stands.any(line => line.number == place.line)
+    })
   })
+
+  @declarations[at] = after
+  none
+}
+
+pub fn Model.correct(edit self, product: Text, components: List<Component>) -> Text? {
+  if @matches.any(m => @line(m.export).code == product) { return "product_claimed" }
+  @products[product] = components
+  none
 }

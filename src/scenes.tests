@@ -124,7 +124,7 @@ pub fn claimed(trader: TestClient, exports: [Int]) -> List<Text> {
     .map(line => line.replace(".000000", ""))
 }
 
-fn amendment(date: Str, lines: Str) -> Text {
+pub fn amendment(date: Str, lines: Str) -> Text {
   "\{\"reason\":\"Recounted\",\"date\":\"{date}\",\"lines\":{lines}}"
 }
 

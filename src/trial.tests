@@ -1,0 +1,279 @@
+// Runs generated steps on the server and on the plain model, and compares what they show.
+import keys
+import server/scenarios { Reply, TestClient, kill, start }
+import ./model { Component, Declaration, Kind, Line, Match, Model }
+import ./scenes {
+  add_product, admin, columns, declaration, join, materials, send_claim, set_limit, test_keys,
+  with_server,
+}
+
+with scenarios
+with Keys, keys.KeyChecks = test_keys()
+
+// ## The steps
+// They choose among few values, so that they often meet.
+
+type Material = alloy | steel | tin
+type Product = axle | bike | cart
+type Day = Int where 1 <= it <= 9
+type Days = Int where 1 <= it <= 12
+type Pick = Int where 0 <= it <= 5
+type Cents = Int where 0 <= it <= 99_999
+type LineNumber = Int where 1 <= it <= 4
+type Sevenths = Int where 0 <= it <= 6
+
+table Amount | millionths: Int {
+  one        | 1_000_000
+  seven      | 7_000_000
+  a_third    | 333_333
+  two_and_up | 2_500_001
+  twenty     | 20_000_000
+  a_speck    | 1
+}
+
+// An import's line takes the material and the cents, and an export's the product.
+data Goods { material: Material, cents: Cents, product: Product, amount: Amount }
+data Part { material: Material, amount: Amount, wasted: Sevenths }
+
+type Lines = List<(LineNumber, Goods)> where 1 <= it.size <= 4
+type Parts = List<Part> where 1 <= it.size <= 3
+
+type Edit =
+  | set_line(LineNumber, Goods)
+  | drop_line(Pick)
+  | redate(Day)
+  | restate(Day, Lines)
+  | reorder
+  | withdraw
+
+type Step =
+  | submit(Kind, Day, Lines)
+  | amend(Kind, Pick, Edit)
+  | correct(Product, Parts)
+  | claim_one(Pick)
+  | claim_all
+  | limit(Material?, Days)
+  | remove_limit(Material)
+  | toggle_substitute(Material, Material)
+  | crash
+
+type Steps = List<Step> where it.size <= 24
+
+fn line_of(kind: Kind, number: Int, goods: Goods) -> Line {
+  (name, cents) = match kind {
+    :imports => (goods.material.name, Int(goods.cents))
+    :exports => (goods.product.name, 0)
+  }
+
+  Line { number, code: name.upper_ascii(), millionths: goods.amount.millionths, cents }
+}
+
+// If a line's number or a part's material is repeated, the last one counts.
+fn declared(kind: Kind, day: Day, lines: Lines) -> Declaration {
+  by_number = Map.of(lines, ((number, goods)) => (number, line_of(kind, number, goods)))
+  Declaration { kind, day, lines: by_number.values() }
+}
+
+fn components_of(parts: Parts) -> List<Component> {
+  by_material = Map.of(parts, part => (part.material, part))
+  by_material.values().map(part => Component {
+    material: part.material.name.upper_ascii(),
+    millionths: part.amount.millionths,
+    wasted: part.amount.millionths * part.wasted / 7,
+  })
+}
+
+fn edited(before: Declaration, change: Edit) -> Declaration {
+  var after = copy before
+  match change {
+    :set_line(number, goods) => {
+      after.lines.retain(line => line.number != number)
+      after.lines.push(line_of(before.kind, number, goods))
+    }
+    :drop_line(pick) => if not after.lines.is_empty() {
+      _ = after.lines.remove(pick % after.lines.size)
+    }
+    :redate(day) => after.day = day
+    :restate(day, lines) => after = declared(before.kind, day, lines)
+    :reorder => after.lines.reverse()
+    :withdraw => after.lines.clear()
+  }
+
+  after
+}
+
+// ## The model's values, as the server writes them
+
+// Day 10 is the test's today.
+fn date(day: Int) -> Text {
+  if day < 10 { "2027-02-{19 + day}" } else { "2027-03-{(day - 9).zero_pad(2)}" }
+}
+
+fn money(cents: Int) -> Text { "{cents / 100}.{(cents % 100).zero_pad(2)}" }
+
+fn units(millionths: Int) -> Text {
+  "{millionths / 1_000_000}.{(millionths % 1_000_000).zero_pad(6)}"
+}
+
+fn lines_json(kind: Kind, lines: [Line]) -> Text {
+  items = lines.map(line => {
+    (field, duty) = match kind {
+      :imports => ("material", ",\"duty\":{money(line.cents)}")
+      :exports => ("product", "")
+    }
+
+    "\{\"line\":{line.number},\"{field}\":\"{line.code}\",\"quantity\":{units(line.millionths)}{duty}}"
+  })
+
+  "[{items.join(",")}]"
+}
+
+fn recipe(components: [Component]) -> Text {
+  components.map(each => "{each.material} {units(each.millionths)} {units(each.wasted)}").join(",")
+}
+
+const line_fields: [Str] = [
+  "export_number", "export_line", "material", "import_number", "import_line", "expires_on",
+  "quantity", "duty", "refund",
+]
+
+fn line_text(m: Match) -> Text {
+  "D{m.export.declaration} {m.export.line} {m.material} D{m.source.declaration} {m.source.line} "
+    + "{date(m.expires)} {units(m.millionths)} {money(m.duty)} {money(m.refund)}"
+}
+
+fn refusal(reply: Reply) -> Text? {
+  if reply.status() < 300 { none } else { reply.text_at("code") }
+}
+
+// ## Taking a step on both
+
+data Trial {
+  trader: TestClient,
+  model: Model = Model {},
+  product_ids: Map<Text, Int> = Map(),
+  declaration_ids: List<Int> = [],
+}
+
+fn Trial.run(edit self, step: Step) {
+  match step {
+    :submit(kind, day, lines) => @submit(declared(kind, day, lines))
+    :amend(kind, pick, change) => {
+      at = @pick(kind, pick)
+      @amend(at, edited(@model.declarations[at], change))
+    }
+    :correct(product, parts) => @correct(product.name.upper_ascii(), components_of(parts))
+    :claim_one(pick) => @prepare([@pick(:exports, pick)])
+    :claim_all => @prepare(@model.positions(:exports).reversed())
+    :limit(material, days) => {
+      applies_to = material.map(each => each.name.upper_ascii()) else "general"
+      set_limit(applies_to, days)
+      @model.days[applies_to] = days
+    }
+    :remove_limit(material) => {
+      code = material.name.upper_ascii()
+      was_set = @model.days.swap_remove(code) is not none
+      expect admin().delete("/time-limits/{code}").status() == if was_set { 204 } else { 404 }
+    }
+    :toggle_substitute(material, substitute) => {
+      @toggle_substitute(material.name.upper_ascii(), substitute.name.upper_ascii())
+    }
+    :crash => {
+      kill()
+      start([])
+    }
+  }
+}
+
+fn Trial.pick(self, kind: Kind, pick: Pick) -> Int {
+  positions = @model.positions(kind)
+  positions[pick % positions.size]
+}
+
+fn Trial.submit(edit self, new: Declaration) {
+  number = "D{@declaration_ids.size}"
+  body = declaration(number, date(new.day), lines_json(new.kind, new.lines))
+  @declaration_ids.push(@trader.post("/{new.kind.name}", body).int_at("id"))
+  @model.declarations.push(new)
+}
+
+fn Trial.amend(edit self, at: Int, after: Declaration) {
+  path = "/{after.kind.name}/{@declaration_ids[at]}"
+  body = scenes.amendment(date(after.day), lines_json(after.kind, after.lines))
+  expect refusal(@trader.post("{path}/amendments", body)) == @model.amend(at, after)
+
+  (shown, expected) = (@trader.get(path), @model.declarations[at])
+  expect shown.text_at("date") == date(expected.day)
+  expect shown.json_at("lines")
+    == lines_json(expected.kind, expected.lines.sorted_by(line => line.number))
+}
+
+// Enters the product, if it's new.
+fn Trial.correct(edit self, code: Text, components: List<Component>) {
+  expected = @model.correct(code, components)
+  if @product_ids.get(code) is some(id) {
+    body = "\{\"materials\":{materials(recipe(components))}}"
+    expect refusal(@trader.put("/products/{id}", body)) == expected
+  } else {
+    @product_ids[code] = add_product(@trader, code, recipe(components))
+  }
+}
+
+fn Trial.prepare(edit self, exports: [Int]) {
+  expected = @model.prepare(exports)
+  reply = send_claim(@trader, exports.map(at => @declaration_ids[at]))
+  if expected.is_empty() {
+    expect refusal(reply) == "nothing_to_claim"
+    return
+  }
+
+  lines = @trader.get("/claims/{reply.int_at("id")}/lines")
+  expect columns(lines, line_fields) == expected.map(m => line_text(m))
+}
+
+fn Trial.toggle_substitute(edit self, material: Text, substitute: Text) {
+  path = "/substitutes/{material}/{substitute}"
+  if @model.substitutes.has((material, substitute)) {
+    expect admin().delete(path).status() == 204
+    _ = @model.substitutes.swap_remove((material, substitute))
+  } else {
+    expect admin().put(path, "").status() == if material == substitute { 400 } else { 204 }
+    if material != substitute { @model.substitutes.add((material, substitute)) }
+  }
+}
+
+// ## The test
+
+fn part(material: Material, amount: Amount, wasted: Sevenths = 0) -> Part {
+  Part { material, amount, wasted }
+}
+
+fn lot(material: Material, amount: Amount, cents: Cents) -> Goods {
+  Goods { material, cents, product: :axle, amount }
+}
+
+fn batch(product: Product, amount: Amount) -> Goods {
+  Goods { material: :alloy, cents: 0, product, amount }
+}
+
+// These come first, so that most generated steps have something to act on.
+const opening: List<Step> = [
+  :limit(none, 7),
+  :toggle_substitute(:steel, :alloy),
+  :correct(:axle, [part(:alloy, :a_third)]),
+  :correct(:bike, [part(:tin, :one), part(:steel, :two_and_up, 1)]),
+  :correct(:cart, [part(:steel, :one, 3)]),
+  :submit(:imports, 3, [(2, lot(:steel, :seven, 100)), (1, lot(:steel, :a_third, 5000))]),
+  :submit(:imports, 4, [(1, lot(:alloy, :twenty, 777)), (3, lot(:tin, :seven, 1000))]),
+  :submit(:exports, 6, [(3, batch(:bike, :one)), (1, batch(:bike, :two_and_up))]),
+  :submit(:exports, 5, [(1, batch(:cart, :seven)), (2, batch(:axle, :a_third))]),
+  :claim_one(0),
+]
+
+test "the server agrees with a plain model" (steps: Steps) {
+  set_time_limit(5m)
+  with_server(() => {
+    var trial = Trial { trader: join("acme", :trader) }
+    for step in opening + steps + [:claim_all] { trial.run(step) }
+  })
+}
