@@ -13,8 +13,9 @@ pub data Component { material: Text, millionths: Int, wasted: Int }
 
 pub data Place { declaration: Int, line: Int }
 
-// A line of a claim.
+// A line of a claim. `struck_by` is a position among the amendments.
 pub data Match {
+  claim_number: Int,
   export: Place,
   material: Text,
   source: Place,
@@ -22,21 +23,28 @@ pub data Match {
   millionths: Int,
   duty: Int,
   refund: Int,
+  struck_by: Int? = none,
 }
+
+pub data Amendment { declaration: Int, changed_lines: List<Int> }
 
 pub data Model {
   days: Map<Text, Int> = Map(),  // The time limits, by material or "general".
   substitutes: Set<(Text, Text)> = Set(),
   products: Map<Text, List<Component>> = Map(),
   declarations: List<Declaration> = [],
+  amendments: List<Amendment> = [],
+  claims: Int = 0,
   matches: List<Match> = [],
 }
+
+fn Model.standing(self) -> List<Match> { @matches.filter(m => m.struck_by is none) }
 
 pub fn Model.positions(self, kind: Kind) -> List<Int> {
   List.filled_by(@declarations.size, at => at).filter(at => @declarations[at].kind == kind)
 }
 
-fn Model.line(self, place: Place) -> Line {
+pub fn Model.line(self, place: Place) -> Line {
   @declarations[place.declaration].lines.first_where(line => line.number == place.line)
     else panic("a match that isn't struck has both of its lines")
 }
@@ -47,13 +55,13 @@ fn Model.import_lines(self) -> List<Place> {
   })
 }
 
-fn Model.expiry(self, source: Place) -> Int {
+pub fn Model.expiry(self, source: Place) -> Int {
   days = @days.get(@line(source).code) else @days.get("general") else panic("it's set first")
   @declarations[source.declaration].day + days
 }
 
-fn Model.unclaimed(self, source: Place) -> Int {
-  @line(source).millionths - @matches.filter(m => m.source == source).sum(m => m.millionths)
+pub fn Model.unclaimed(self, source: Place) -> Int {
+  @line(source).millionths - @standing().filter(m => m.source == source).sum(m => m.millionths)
 }
 
 fn Model.best_import(self, export: Declaration, material: Text) -> Place? {
@@ -69,9 +77,15 @@ fn Model.best_import(self, export: Declaration, material: Text) -> Place? {
   })
 }
 
-// Returns the claim's lines.
-pub fn Model.prepare(edit self, exports: [Int]) -> List<Match> {
-  first = @matches.size
+pub fn Model.expiring(self, today: Int, within_days: Int) -> List<Place> {
+  @import_lines()
+    .filter(source => @unclaimed(source) > 0 and 0 <= @expiry(source) - today <= within_days)
+    .sorted_by(source => (@expiry(source), source.declaration, source.line))
+}
+
+// This and the other changes return the code of their refusal, if there is one.
+pub fn Model.prepare(edit self, exports: [Int]) -> Text? {
+  matched_before = @matches.size
   for at in exports.sorted_by(at => (@declarations[at].day, at)) {
     for line in @declarations[at].lines.sorted_by(line => line.number) {
       components = @products.get(line.code) else panic("every product is entered first")
@@ -81,13 +95,15 @@ pub fn Model.prepare(edit self, exports: [Int]) -> List<Match> {
     }
   }
 
-  copy @matches[first..]
+  if @matches.size == matched_before { return "nothing_to_claim" }
+  @claims += 1
+  none
 }
 
 fn Model.serve(edit self, export: Place, component: Component) {
   Component { material, millionths: amount, wasted } = component
   loop {
-    claimed = @matches.filter(m => m.export == export and m.material == material)
+    claimed = @standing().filter(m => m.export == export and m.material == material)
     open = @line(export).millionths * amount / 1_000_000 - claimed.sum(m => m.millionths)
     if open == 0 { return }
 
@@ -95,31 +111,33 @@ fn Model.serve(edit self, export: Place, component: Component) {
     millionths = min(open, @unclaimed(source))
     duty = @line(source).cents * millionths / @line(source).millionths
     refund = duty * (amount - wasted) / amount
-    expires = @expiry(source)
-    @matches.push(Match { export, material, source, expires, millionths, duty, refund })
+    (claim_number, expires) = (@claims + 1, @expiry(source))
+    @matches.push(Match { claim_number, export, material, source, expires, millionths, duty, refund })
   }
 }
 
-// Returns the code of the refusal, if there is one.
 pub fn Model.amend(edit self, at: Int, after: Declaration) -> Text? {
   before = copy @declarations[at]
   if before.lines.is_empty() { return "withdrawn" }
 
   stands = before.lines.filter(line => after.day == before.day and after.lines.has(line))
-  if stands.size == before.lines.size == after.lines.size { return "no_change" }
+  changed = (before.lines + after.lines).filter(line => not stands.has(line))
+  if changed.is_empty() { return "no_change" }
 
-  @matches.retain(m => {
-    [m.export, m.source].all(place => {
-      place.declaration != at or stands.any(line => line.number == place.line)
-    })
-  })
+  changed_lines = Set.of(changed.map(line => line.number)).keys().sorted()
+  amendment = @amendments.size
+  for edit m in @matches {
+    relied = [m.export, m.source].any(place => place.declaration == at and changed_lines.has(place.line))
+    if relied and m.struck_by is none { m.struck_by = amendment }
+  }
 
+  @amendments.push(Amendment { declaration: at, changed_lines })
   @declarations[at] = after
   none
 }
 
 pub fn Model.correct(edit self, product: Text, components: List<Component>) -> Text? {
-  if @matches.any(m => @line(m.export).code == product) { return "product_claimed" }
+  if @standing().any(m => @line(m.export).code == product) { return "product_claimed" }
   @products[product] = components
   none
 }

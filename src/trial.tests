@@ -104,9 +104,10 @@ fn edited(before: Declaration, change: Edit) -> Declaration {
 
 // ## The model's values, as the server writes them
 
-// Day 10 is the test's today.
+const today = 10
+
 fn date(day: Int) -> Text {
-  if day < 10 { "2027-02-{19 + day}" } else { "2027-03-{(day - 9).zero_pad(2)}" }
+  if day < today { "2027-02-{19 + day}" } else { "2027-03-{(day - 9).zero_pad(2)}" }
 }
 
 fn money(cents: Int) -> Text { "{cents / 100}.{(cents % 100).zero_pad(2)}" }
@@ -153,6 +154,7 @@ data Trial {
   model: Model = Model {},
   product_ids: Map<Text, Int> = Map(),
   declaration_ids: List<Int> = [],
+  claim_ids: List<Int> = [],
 }
 
 fn Trial.run(edit self, step: Step) {
@@ -220,15 +222,12 @@ fn Trial.correct(edit self, code: Text, components: List<Component>) {
 }
 
 fn Trial.prepare(edit self, exports: [Int]) {
-  expected = @model.prepare(exports)
   reply = send_claim(@trader, exports.map(at => @declaration_ids[at]))
-  if expected.is_empty() {
-    expect refusal(reply) == "nothing_to_claim"
-    return
+  expect refusal(reply) == @model.prepare(exports)
+  if refusal(reply) is none {
+    @claim_ids.push(reply.int_at("id"))
+    expect reply.body == @trader.get("/claims/{reply.int_at("id")}").body
   }
-
-  lines = @trader.get("/claims/{reply.int_at("id")}/lines")
-  expect columns(lines, line_fields) == expected.map(m => line_text(m))
 }
 
 fn Trial.toggle_substitute(edit self, material: Text, substitute: Text) {
@@ -240,6 +239,63 @@ fn Trial.toggle_substitute(edit self, material: Text, substitute: Text) {
     expect admin().put(path, "").status() == if material == substitute { 400 } else { 204 }
     if material != substitute { @model.substitutes.add((material, substitute)) }
   }
+}
+
+// ## Comparing what they show
+
+fn Trial.compare(self) {
+  @compare_claims()
+  @compare_expiring()
+  @compare_amendments()
+}
+
+fn Trial.compare_claims(self) {
+  var totals = List<Text>()
+  for at, id in @claim_ids {
+    lines = @model.matches.filter(m => m.claim_number == at + 1)
+    expect columns(@trader.get("/claims/{id}/lines"), line_fields) == lines.map(m => line_text(m))
+
+    amounts = [
+      lines.sum(m => m.duty),
+      lines.sum(m => m.duty - m.refund),
+      lines.filter(m => m.struck_by is not none).sum(m => m.refund),
+      lines.filter(m => m.struck_by is none).sum(m => m.refund),
+    ]
+    totals.push("{at + 1} {amounts.map(cents => money(cents)).join(" ")}")
+  }
+
+  fields = ["number", "duty", "waste_deduction", "struck_refund", "refund"]
+  expect columns(@trader.get("/claims"), fields) == totals
+}
+
+fn Trial.compare_expiring(self) {
+  expected = @model.expiring(today, within_days: 4).map(source => {
+    line = @model.line(source)
+    "D{source.declaration} {line.number} {line.code} {date(@model.expiry(source))} "
+      + "{units(line.millionths)} {money(line.cents)} {units(@model.unclaimed(source))}"
+  })
+
+  fields = ["number", "line", "material", "expires_on", "quantity", "duty", "unclaimed"]
+  expect columns(@trader.get("/reports/expiring?within_days=4"), fields) == expected
+}
+
+fn Trial.compare_amendments(self) {
+  var amendments = List<Text>(), affected = List<Text>()
+  for at, amendment in @model.amendments {
+    numbers = amendment.changed_lines.map(number => "{number}").join(",")
+    amendments.push("{@declaration_ids[amendment.declaration]} [{numbers}]")
+    for number in 1..=@model.claims {
+      struck = @model.matches.filter(m => m.claim_number == number and m.struck_by == some(at))
+      if struck.is_empty() { continue }
+      affected.push(
+        "D{amendment.declaration} {number} {struck.size} {money(struck.sum(m => m.refund))}"
+      )
+    }
+  }
+
+  expect columns(@trader.get("/amendments"), ["declaration_id", "changed_lines"]) == amendments
+  fields = ["declaration_number", "claim_number", "struck_lines", "struck_refund"]
+  expect columns(@trader.get("/reports/affected-claims"), fields) == affected
 }
 
 // ## The test
@@ -274,6 +330,10 @@ test "the server agrees with a plain model" (steps: Steps) {
   set_time_limit(5m)
   with_server(() => {
     var trial = Trial { trader: join("acme", :trader) }
-    for step in opening + steps + [:claim_all] { trial.run(step) }
+    for step in opening { trial.run(step) }
+    for step in steps + [:claim_all] {
+      trial.run(step)
+      trial.compare()
+    }
   })
 }
