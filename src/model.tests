@@ -1,21 +1,24 @@
 // A plain model of SPEC.md and NOTES.md, which trial.tests compares the server with. It counts in
 // millionths of a unit and in cents, numbers its days, and calls none of the server's code.
 
+pub type Trader = acme | bolt
 pub type Kind = imports | exports
 
 // `code` is an import's material or an export's product. An export has no cents.
 pub data Line { number: Int, code: Text, millionths: Int, cents: Int }
 
 // A declaration is known by its position in the model. One that has no lines was withdrawn.
-pub data Declaration { kind: Kind, day: Int, lines: List<Line> }
+pub data Declaration { trader: Trader, kind: Kind, day: Int, lines: List<Line> }
 
 pub data Component { material: Text, millionths: Int, wasted: Int }
 
 pub data Place { declaration: Int, line: Int }
 
-// A line of a claim. `struck_by` is a position among the amendments.
+pub data Claim { trader: Trader, number: Int }
+
+// A line of a claim. `in_claim` and `struck_by` are positions among the claims and the amendments.
 pub data Match {
-  claim_number: Int,
+  in_claim: Int,
   export: Place,
   material: Text,
   source: Place,
@@ -31,17 +34,18 @@ pub data Amendment { declaration: Int, changed_lines: List<Int> }
 pub data Model {
   days: Map<Text, Int> = Map(),  // The time limits, by material or "general".
   substitutes: Set<(Text, Text)> = Set(),
-  products: Map<Text, List<Component>> = Map(),
+  products: Map<(Trader, Text), List<Component>> = Map(),
   declarations: List<Declaration> = [],
   amendments: List<Amendment> = [],
-  claims: Int = 0,
+  claims: List<Claim> = [],
   matches: List<Match> = [],
 }
 
 fn Model.standing(self) -> List<Match> { @matches.filter(m => m.struck_by is none) }
 
-pub fn Model.positions(self, kind: Kind) -> List<Int> {
-  List.filled_by(@declarations.size, at => at).filter(at => @declarations[at].kind == kind)
+pub fn Model.positions(self, trader: Trader, kind: Kind) -> List<Int> {
+  List.filled_by(@declarations.size, at => at)
+    .filter(at => @declarations[at].trader == trader and @declarations[at].kind == kind)
 }
 
 pub fn Model.line(self, place: Place) -> Line {
@@ -49,8 +53,8 @@ pub fn Model.line(self, place: Place) -> Line {
     else panic("a match that isn't struck has both of its lines")
 }
 
-fn Model.import_lines(self) -> List<Place> {
-  @positions(:imports).flat_map(at => {
+fn Model.import_lines(self, trader: Trader) -> List<Place> {
+  @positions(trader, :imports).flat_map(at => {
     @declarations[at].lines.map(line => Place { declaration: at, line: line.number })
   })
 }
@@ -65,7 +69,7 @@ pub fn Model.unclaimed(self, source: Place) -> Int {
 }
 
 fn Model.best_import(self, export: Declaration, material: Text) -> Place? {
-  eligible = @import_lines().filter(source => {
+  eligible = @import_lines(export.trader).filter(source => {
     code = @line(source).code
     (code == material or @substitutes.has((material, code)))
       and @declarations[source.declaration].day < export.day <= @expiry(source)
@@ -77,18 +81,19 @@ fn Model.best_import(self, export: Declaration, material: Text) -> Place? {
   })
 }
 
-pub fn Model.expiring(self, today: Int, within_days: Int) -> List<Place> {
-  @import_lines()
+pub fn Model.expiring(self, traders: [Trader], today: Int, within_days: Int) -> List<Place> {
+  traders
+    .flat_map(trader => @import_lines(trader))
     .filter(source => @unclaimed(source) > 0 and 0 <= @expiry(source) - today <= within_days)
     .sorted_by(source => (@expiry(source), source.declaration, source.line))
 }
 
 // This and the other changes return the code of their refusal, if there is one.
-pub fn Model.prepare(edit self, exports: [Int]) -> Text? {
+pub fn Model.prepare(edit self, trader: Trader, exports: [Int]) -> Text? {
   matched_before = @matches.size
   for at in exports.sorted_by(at => (@declarations[at].day, at)) {
     for line in @declarations[at].lines.sorted_by(line => line.number) {
-      components = @products.get(line.code) else panic("every product is entered first")
+      components = @products.get((trader, line.code)) else panic("every product is entered first")
       for component in components.sorted_by(component => component.material[..]) {
         @serve(Place { declaration: at, line: line.number }, component)
       }
@@ -96,7 +101,7 @@ pub fn Model.prepare(edit self, exports: [Int]) -> Text? {
   }
 
   if @matches.size == matched_before { return "nothing_to_claim" }
-  @claims += 1
+  @claims.push(Claim { trader, number: @claims.count(each => each.trader == trader) + 1 })
   none
 }
 
@@ -111,8 +116,8 @@ fn Model.serve(edit self, export: Place, component: Component) {
     millionths = min(open, @unclaimed(source))
     duty = @line(source).cents * millionths / @line(source).millionths
     refund = duty * (amount - wasted) / amount
-    (claim_number, expires) = (@claims + 1, @expiry(source))
-    @matches.push(Match { claim_number, export, material, source, expires, millionths, duty, refund })
+    (in_claim, expires) = (@claims.size, @expiry(source))
+    @matches.push(Match { in_claim, export, material, source, expires, millionths, duty, refund })
   }
 }
 
@@ -136,8 +141,11 @@ pub fn Model.amend(edit self, at: Int, after: Declaration) -> Text? {
   none
 }
 
-pub fn Model.correct(edit self, product: Text, components: List<Component>) -> Text? {
-  if @standing().any(m => @line(m.export).code == product) { return "product_claimed" }
-  @products[product] = components
+pub fn Model.correct(edit self, trader: Trader, product: Text, components: List<Component>) -> Text? {
+  if @standing().any(m => @claims[m.in_claim].trader == trader and @line(m.export).code == product) {
+    return "product_claimed"
+  }
+
+  @products[(trader, product)] = components
   none
 }

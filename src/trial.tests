@@ -1,7 +1,7 @@
 // Runs generated steps on the server and on the plain model, and compares what they show.
 import keys
 import server/scenarios { Reply, TestClient, kill, start }
-import ./model { Component, Declaration, Kind, Line, Match, Model }
+import ./model { Component, Declaration, Kind, Line, Match, Model, Trader }
 import ./scenes {
   add_product, admin, columns, declaration, join, materials, send_claim, set_limit, test_keys,
   with_server,
@@ -57,7 +57,8 @@ type Step =
   | toggle_substitute(Material, Material)
   | crash
 
-type Steps = List<Step> where it.size <= 24
+// Each step has a trader, though the admin takes those that change the program.
+type Steps = List<(Trader, Step)> where it.size <= 24
 
 fn line_of(kind: Kind, number: Int, goods: Goods) -> Line {
   (name, cents) = match kind {
@@ -69,9 +70,9 @@ fn line_of(kind: Kind, number: Int, goods: Goods) -> Line {
 }
 
 // If a line's number or a part's material is repeated, the last one counts.
-fn declared(kind: Kind, day: Day, lines: Lines) -> Declaration {
+fn declared(trader: Trader, kind: Kind, day: Day, lines: Lines) -> Declaration {
   by_number = Map.of(lines, ((number, goods)) => (number, line_of(kind, number, goods)))
-  Declaration { kind, day, lines: by_number.values() }
+  Declaration { trader, kind, day, lines: by_number.values() }
 }
 
 fn components_of(parts: Parts) -> List<Component> {
@@ -94,7 +95,7 @@ fn edited(before: Declaration, change: Edit) -> Declaration {
       _ = after.lines.remove(pick % after.lines.size)
     }
     :redate(day) => after.day = day
-    :restate(day, lines) => after = declared(before.kind, day, lines)
+    :restate(day, lines) => after = declared(before.trader, before.kind, day, lines)
     :reorder => after.lines.reverse()
     :withdraw => after.lines.clear()
   }
@@ -150,23 +151,26 @@ fn refusal(reply: Reply) -> Text? {
 // ## Taking a step on both
 
 data Trial {
-  trader: TestClient,
+  clients: List<TestClient>,  // One for each Trader.
+  analyst: TestClient,
   model: Model = Model {},
-  product_ids: Map<Text, Int> = Map(),
+  product_ids: Map<(Trader, Text), Int> = Map(),
   declaration_ids: List<Int> = [],
   claim_ids: List<Int> = [],
 }
 
-fn Trial.run(edit self, step: Step) {
+fn Trial.client(self, trader: Trader) -> TestClient { @clients[Int(trader)] }
+
+fn Trial.run(edit self, trader: Trader, step: Step) {
   match step {
-    :submit(kind, day, lines) => @submit(declared(kind, day, lines))
+    :submit(kind, day, lines) => @submit(declared(trader, kind, day, lines))
     :amend(kind, pick, change) => {
-      at = @pick(kind, pick)
+      at = @pick(trader, kind, pick)
       @amend(at, edited(@model.declarations[at], change))
     }
-    :correct(product, parts) => @correct(product.name.upper_ascii(), components_of(parts))
-    :claim_one(pick) => @prepare([@pick(:exports, pick)])
-    :claim_all => @prepare(@model.positions(:exports).reversed())
+    :correct(product, parts) => @correct(trader, product.name.upper_ascii(), components_of(parts))
+    :claim_one(pick) => @prepare(trader, [@pick(trader, :exports, pick)])
+    :claim_all => @prepare(trader, @model.positions(trader, :exports).reversed())
     :limit(material, days) => {
       applies_to = material.map(each => each.name.upper_ascii()) else "general"
       set_limit(applies_to, days)
@@ -187,46 +191,46 @@ fn Trial.run(edit self, step: Step) {
   }
 }
 
-fn Trial.pick(self, kind: Kind, pick: Pick) -> Int {
-  positions = @model.positions(kind)
+fn Trial.pick(self, trader: Trader, kind: Kind, pick: Pick) -> Int {
+  positions = @model.positions(trader, kind)
   positions[pick % positions.size]
 }
 
 fn Trial.submit(edit self, new: Declaration) {
   number = "D{@declaration_ids.size}"
   body = declaration(number, date(new.day), lines_json(new.kind, new.lines))
-  @declaration_ids.push(@trader.post("/{new.kind.name}", body).int_at("id"))
+  @declaration_ids.push(@client(new.trader).post("/{new.kind.name}", body).int_at("id"))
   @model.declarations.push(new)
 }
 
 fn Trial.amend(edit self, at: Int, after: Declaration) {
   path = "/{after.kind.name}/{@declaration_ids[at]}"
   body = scenes.amendment(date(after.day), lines_json(after.kind, after.lines))
-  expect refusal(@trader.post("{path}/amendments", body)) == @model.amend(at, after)
+  expect refusal(@client(after.trader).post("{path}/amendments", body)) == @model.amend(at, after)
 
-  (shown, expected) = (@trader.get(path), @model.declarations[at])
+  (shown, expected) = (@client(after.trader).get(path), @model.declarations[at])
   expect shown.text_at("date") == date(expected.day)
   expect shown.json_at("lines")
     == lines_json(expected.kind, expected.lines.sorted_by(line => line.number))
 }
 
 // Enters the product, if it's new.
-fn Trial.correct(edit self, code: Text, components: List<Component>) {
-  expected = @model.correct(code, components)
-  if @product_ids.get(code) is some(id) {
+fn Trial.correct(edit self, trader: Trader, code: Text, components: List<Component>) {
+  expected = @model.correct(trader, code, components)
+  if @product_ids.get((trader, code)) is some(id) {
     body = "\{\"materials\":{materials(recipe(components))}}"
-    expect refusal(@trader.put("/products/{id}", body)) == expected
+    expect refusal(@client(trader).put("/products/{id}", body)) == expected
   } else {
-    @product_ids[code] = add_product(@trader, code, recipe(components))
+    @product_ids[(trader, code)] = add_product(@client(trader), code, recipe(components))
   }
 }
 
-fn Trial.prepare(edit self, exports: [Int]) {
-  reply = send_claim(@trader, exports.map(at => @declaration_ids[at]))
-  expect refusal(reply) == @model.prepare(exports)
+fn Trial.prepare(edit self, trader: Trader, exports: [Int]) {
+  reply = send_claim(@client(trader), exports.map(at => @declaration_ids[at]))
+  expect refusal(reply) == @model.prepare(trader, exports)
   if refusal(reply) is none {
     @claim_ids.push(reply.int_at("id"))
-    expect reply.body == @trader.get("/claims/{reply.int_at("id")}").body
+    expect reply.body == @client(trader).get("/claims/{reply.int_at("id")}").body
   }
 }
 
@@ -243,17 +247,24 @@ fn Trial.toggle_substitute(edit self, material: Text, substitute: Text) {
 
 // ## Comparing what they show
 
-fn Trial.compare(self) {
-  @compare_claims()
-  @compare_expiring()
-  @compare_amendments()
+// `reader` has to be shown the records of `traders`, and no others.
+fn Trial.compare(self, reader: TestClient, traders: [Trader]) {
+  @compare_claims(reader, traders)
+  @compare_expiring(reader, traders)
+  @compare_amendments(reader, traders)
 }
 
-fn Trial.compare_claims(self) {
+fn Trial.compare_claims(self, reader: TestClient, traders: [Trader]) {
   var totals = List<Text>()
-  for at, id in @claim_ids {
-    lines = @model.matches.filter(m => m.claim_number == at + 1)
-    expect columns(@trader.get("/claims/{id}/lines"), line_fields) == lines.map(m => line_text(m))
+  for at, prepared in @model.claims {
+    shown = reader.get("/claims/{@claim_ids[at]}/lines")
+    if not traders.has(prepared.trader) {
+      expect shown.status() == 404
+      continue
+    }
+
+    lines = @model.matches.filter(m => m.in_claim == at)
+    expect columns(shown, line_fields) == lines.map(m => line_text(m))
 
     amounts = [
       lines.sum(m => m.duty),
@@ -261,41 +272,41 @@ fn Trial.compare_claims(self) {
       lines.filter(m => m.struck_by is not none).sum(m => m.refund),
       lines.filter(m => m.struck_by is none).sum(m => m.refund),
     ]
-    totals.push("{at + 1} {amounts.map(cents => money(cents)).join(" ")}")
+    totals.push("{prepared.number} {amounts.map(cents => money(cents)).join(" ")}")
   }
 
   fields = ["number", "duty", "waste_deduction", "struck_refund", "refund"]
-  expect columns(@trader.get("/claims"), fields) == totals
+  expect columns(reader.get("/claims"), fields) == totals
 }
 
-fn Trial.compare_expiring(self) {
-  expected = @model.expiring(today, within_days: 4).map(source => {
+fn Trial.compare_expiring(self, reader: TestClient, traders: [Trader]) {
+  expected = @model.expiring(traders, today, within_days: 4).map(source => {
     line = @model.line(source)
     "D{source.declaration} {line.number} {line.code} {date(@model.expiry(source))} "
       + "{units(line.millionths)} {money(line.cents)} {units(@model.unclaimed(source))}"
   })
 
   fields = ["number", "line", "material", "expires_on", "quantity", "duty", "unclaimed"]
-  expect columns(@trader.get("/reports/expiring?within_days=4"), fields) == expected
+  expect columns(reader.get("/reports/expiring?within_days=4"), fields) == expected
 }
 
-fn Trial.compare_amendments(self) {
+fn Trial.compare_amendments(self, reader: TestClient, traders: [Trader]) {
   var amendments = List<Text>(), affected = List<Text>()
   for at, amendment in @model.amendments {
+    if not traders.has(@model.declarations[amendment.declaration].trader) { continue }
     numbers = amendment.changed_lines.map(number => "{number}").join(",")
     amendments.push("{@declaration_ids[amendment.declaration]} [{numbers}]")
-    for number in 1..=@model.claims {
-      struck = @model.matches.filter(m => m.claim_number == number and m.struck_by == some(at))
+    for claim_at, prepared in @model.claims {
+      struck = @model.matches.filter(m => m.in_claim == claim_at and m.struck_by == some(at))
       if struck.is_empty() { continue }
-      affected.push(
-        "D{amendment.declaration} {number} {struck.size} {money(struck.sum(m => m.refund))}"
-      )
+      refund = money(struck.sum(m => m.refund))
+      affected.push("D{amendment.declaration} {prepared.number} {struck.size} {refund}")
     }
   }
 
-  expect columns(@trader.get("/amendments"), ["declaration_id", "changed_lines"]) == amendments
+  expect columns(reader.get("/amendments"), ["declaration_id", "changed_lines"]) == amendments
   fields = ["declaration_number", "claim_number", "struck_lines", "struck_refund"]
-  expect columns(@trader.get("/reports/affected-claims"), fields) == affected
+  expect columns(reader.get("/reports/affected-claims"), fields) == affected
 }
 
 // ## The test
@@ -312,28 +323,38 @@ fn batch(product: Product, amount: Amount) -> Goods {
   Goods { material: :alloy, cents: 0, product, amount }
 }
 
-// These come first, so that most generated steps have something to act on.
-const opening: List<Step> = [
-  :limit(none, 7),
-  :toggle_substitute(:steel, :alloy),
-  :correct(:axle, [part(:alloy, :a_third)]),
-  :correct(:bike, [part(:tin, :one), part(:steel, :two_and_up, 1)]),
-  :correct(:cart, [part(:steel, :one, 3)]),
-  :submit(:imports, 3, [(2, lot(:steel, :seven, 100)), (1, lot(:steel, :a_third, 5000))]),
-  :submit(:imports, 4, [(1, lot(:alloy, :twenty, 777)), (3, lot(:tin, :seven, 1000))]),
-  :submit(:exports, 6, [(3, batch(:bike, :one)), (1, batch(:bike, :two_and_up))]),
-  :submit(:exports, 5, [(1, batch(:cart, :seven)), (2, batch(:axle, :a_third))]),
-  :claim_one(0),
+// These come first, so that most generated steps have something to act on. The traders use the same
+// codes for different products. Acme runs short of steel, and Bolt has some to spare.
+const opening: List<(Trader, Step)> = [
+  (:acme, :limit(none, 7)),
+  (:acme, :toggle_substitute(:steel, :alloy)),
+  (:acme, :correct(:axle, [part(:alloy, :a_third)])),
+  (:acme, :correct(:bike, [part(:tin, :one), part(:steel, :two_and_up, 1)])),
+  (:acme, :correct(:cart, [part(:steel, :one, 3)])),
+  (:bolt, :correct(:axle, [part(:tin, :seven, 2)])),
+  (:bolt, :correct(:bike, [part(:steel, :a_third)])),
+  (:bolt, :correct(:cart, [part(:alloy, :one), part(:steel, :one, 5)])),
+  (:acme, :submit(:imports, 3, [(2, lot(:steel, :seven, 100)), (1, lot(:steel, :one, 5000))])),
+  (:bolt, :submit(:imports, 3, [(1, lot(:steel, :twenty, 999)), (2, lot(:tin, :seven, 0))])),
+  (:acme, :submit(:imports, 4, [(1, lot(:alloy, :seven, 777)), (3, lot(:tin, :seven, 1000))])),
+  (:acme, :submit(:exports, 6, [(3, batch(:bike, :one)), (1, batch(:bike, :two_and_up))])),
+  (:bolt, :submit(:exports, 7, [(1, batch(:bike, :a_third)), (2, batch(:cart, :seven))])),
+  (:acme, :submit(:exports, 5, [(1, batch(:cart, :seven)), (2, batch(:axle, :a_third))])),
+  (:acme, :claim_one(0)),
+  (:bolt, :claim_one(0)),
 ]
 
 test "the server agrees with a plain model" (steps: Steps) {
   set_time_limit(5m)
   with_server(() => {
-    var trial = Trial { trader: join("acme", :trader) }
-    for step in opening { trial.run(step) }
-    for step in steps + [:claim_all] {
-      trial.run(step)
-      trial.compare()
+    clients = Trader.all.map(trader => join(trader.name, :trader))
+    var trial = Trial { clients, analyst: join("ana", :analyst) }
+    for (trader, step) in opening { trial.run(trader, step) }
+    for (trader, step) in steps + Trader.all.map(trader => (trader, Step.claim_all)) {
+      trial.run(trader, step)
+      trial.compare(trial.client(trader), [trader])
     }
+
+    trial.compare(trial.analyst, Trader.all)
   })
 }
