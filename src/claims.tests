@@ -124,6 +124,18 @@ test "a newer substitute goes first if its own time limit ends sooner" {
   })
 }
 
+test "of imports that expire together, the older goes first, and then the one submitted first" {
+  with_bike_maker(acme => {
+    set_limit("ALLOY", 90)
+    expect admin().put("/substitutes/STEEL/ALLOY", "").status() == 204
+    _ = imported(acme, "NEWER", "2027-01-11", "ALLOY 9 9")
+    _ = imported(acme, "OLDB", "2027-01-01", "STEEL 1 1, STEEL 2 2")
+    _ = imported(acme, "OLDA", "2027-01-01", "STEEL 3 3")
+    expect claimed(acme, [exported(acme, "E1", "2027-02-01", "BIKE 5")])
+      == ["E1 OLDB 1", "E1 OLDB 2", "E1 OLDA 3", "E1 NEWER 4"]
+  })
+}
+
 test "a substitution works one way, doesn't chain, and ends when it's withdrawn" {
   with_bike_maker(acme => {
     for pair in ["IRON/STEEL", "STEEL/ALLOY", "ALLOY/TIN", "STEEL/ZINC"] {

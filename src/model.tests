@@ -44,7 +44,8 @@ pub data Model {
 fn Model.standing(self) -> List<Match> { @matches.filter(m => m.struck_by is none) }
 
 pub fn Model.positions(self, trader: Trader, kind: Kind) -> List<Int> {
-  List.filled_by(@declarations.size, at => at)
+  List
+    .filled_by(@declarations.size, at => at)
     .filter(at => @declarations[at].trader == trader and @declarations[at].kind == kind)
 }
 
@@ -132,7 +133,8 @@ pub fn Model.amend(edit self, at: Int, after: Declaration) -> Text? {
   changed_lines = Set.of(changed.map(line => line.number)).keys().sorted()
   amendment = @amendments.size
   for edit m in @matches {
-    relied = [m.export, m.source].any(place => place.declaration == at and changed_lines.has(place.line))
+    relied =
+      [m.export, m.source].any(place => place.declaration == at and changed_lines.has(place.line))
     if relied and m.struck_by is none { m.struck_by = amendment }
   }
 
@@ -141,8 +143,14 @@ pub fn Model.amend(edit self, at: Int, after: Declaration) -> Text? {
   none
 }
 
-pub fn Model.correct(edit self, trader: Trader, product: Text, components: List<Component>) -> Text? {
-  if @standing().any(m => @claims[m.in_claim].trader == trader and @line(m.export).code == product) {
+pub fn Model.correct(
+  edit self,
+  trader: Trader,
+  product: Text,
+  components: List<Component>,
+) -> Text? {
+  if @standing()
+      .any(m => @claims[m.in_claim].trader == trader and @line(m.export).code == product) {
     return "product_claimed"
   }
 
