@@ -69,6 +69,25 @@ test "claims that are sent at once share the import, and their numbers have no g
   })
 }
 
+test "a claim that races a change to the program goes by the old one or the new" {
+  with_bike_maker(acme => {
+    expect admin().put("/substitutes/STEEL/ALLOY", "").status() == 204
+    _ = imported(acme, "I1", "2027-01-01", "ALLOY 20 20, STEEL 20 10")
+    id = exported(acme, "E1", "2027-02-01", "BIKE 10")
+    statuses = tasks.map_index(3, at => match at {
+      0 => send_claim(acme, [id]).status()
+      1 => admin().delete("/substitutes/STEEL/ALLOY").status()
+      else => admin().put("/time-limits/general", `{"days":50}`).status()
+    })
+
+    expect statuses == [201, 204, 204]
+    [line] = columns(acme.get("/claims/1/lines"), ["expires_on", "imported_material", "refund"])
+      else panic("either import has enough")
+    expect line.cut(' ').0 is "2027-04-11" | "2027-02-20"
+    expect line.ends_with("ALLOY 18.00") or line.ends_with("STEEL 9.00")
+  })
+}
+
 test "a retry gets the first claim, even if its reply was lost" {
   with_bike_maker(acme => {
     _ = imported(acme, "I1", "2027-01-01", "STEEL 100 50")

@@ -200,5 +200,52 @@ pub Migrations is db.Schema {
             and export_line.exported_on <= new.expires_on)
         """,
     ),
+
+    // Each new claim line is worked out again from the tables. This isn't one of db_rules, which
+    // would have all traders take turns, since they share the time limits and the substitutes. The
+    // settings and the subquery keep it to index lookups, however stale the statistics are.
+    db.step(
+      "check_new_claim_lines",
+      """
+        create function check_new_claim_lines() returns trigger language plpgsql
+          set search_path from current set enable_seqscan = off set jit = off as $$
+        declare broken text;
+        begin
+          select min((
+            select case
+              when not (imported_on < exported_on and exported_on <= added.expires_on)
+                then 'export_is_in_time'
+              when added.expires_on is distinct from imported_on + coalesce(
+                  (select days from time_limit where applies_to = import_line.material),
+                  (select days from time_limit where applies_to = 'general'))
+                then 'expiry_follows_time_limit'
+              when import_line.material <> added.material and not exists (
+                  select 1 from substitute
+                  where material = added.material and substitute = import_line.material)
+                then 'import_supplies_material'
+              when added.duty * 100 <> div(import_line.duty * 100 * added.quantity, import_line.quantity)
+                then 'duty_is_its_share'
+              when added.refund * 100 is distinct from (
+                  select div(added.duty * 100 * (amount - salable_waste), amount) from component
+                  where trader_id = added.trader_id and material = added.material and product_id = (
+                    select id from product
+                    where trader_id = added.trader_id and code = export_line.product))
+                then 'refund_is_duty_less_waste'
+              end
+            from import_line, export_line
+            where import_line.id = added.import_line_id and export_line.id = added.export_line_id))
+          into broken from added;
+
+          if broken is not null then
+            raise 'a new claim line would break the rule %', broken
+              using errcode = '23R01', constraint = broken;
+          end if;
+          return null;
+        end $$;
+        create trigger check_new_claim_lines after insert on claim_line
+          referencing new table as added execute function check_new_claim_lines()
+        """,
+    ),
+    db_rules.drop("export_is_in_time"),
   ]
 }

@@ -4,16 +4,18 @@ import keys
 import sql
 import server/scenarios
 import server/test_db
-import ./scenes { claimed, exported, imported, test_keys, with_bike_maker }
+import ./amounts { Money }
+import ./scenes { admin, claimed, exported, imported, set_limit, test_keys, with_bike_maker }
 
 with scenarios
 with Keys, keys.KeyChecks = test_keys()
 
-// Import line 1 has 30 units and a duty of 30.00. Export line 1 has had its 20, for a refund of
-// 18.00, and line 2 has 20 to come. Import line 2 came in on the day that those left.
+// Import line 1 has 30 units of steel and a duty of 30.00. Export line 1 has had its 20, for a
+// refund of 18.00, and line 2 has 20 to come. Import line 2 is alloy, at 2.00 for every 3 units,
+// and line 3 came in on the day that the exports left.
 fn with_a_claim(scene: fn()) {
   with_bike_maker(acme => {
-    _ = imported(acme, "I1", "2027-01-01", "STEEL 30 30")
+    _ = imported(acme, "I1", "2027-01-01", "STEEL 30 30, ALLOY 30 20")
     _ = imported(acme, "I2", "2027-02-01", "STEEL 30 30")
     _ = claimed(acme, [exported(acme, "E1", "2027-02-01", "BIKE 10")])
     _ = exported(acme, "E2", "2027-02-01", "BIKE 10")
@@ -21,53 +23,118 @@ fn with_a_claim(scene: fn()) {
   })
 }
 
-// Returns false if a rule refuses the statement. Any other failure fails the test.
-fn is_saved(statement: sql.Statement) -> Bool {
+// Returns the name of the rule that refuses the statement, or none if it's saved. Any other failure
+// fails the test.
+fn refusal_of(statement: sql.Statement) -> Text? {
   with db.Pool = db.new_pool(), db.Db = test_db.of_scene() {
-    db.transaction(tx => tx.execute(statement)) catch error.Error { code: "23R01", .. } {
-      return false
+    db.transaction(tx => tx.execute(statement)) catch error.Error { code: "23R01", reason, .. } {
+      return "{reason}".trim_prefix("it broke the rule ")
     }
   }
 
-  true
+  none
 }
 
-fn claim_line(
+// By default, it takes the rest of import line 1 for export line 2.
+data Line {
   import_line: Int = 1,
   export_line: Int = 2,
+  material: Text = "STEEL",
+  expires_on: Text = "2027-04-11",
   quantity: Int = 10,
-  refund: Int = 12,
-  expires_on: Str = "2027-02-01",
-) -> sql.Statement {
-  """
-    insert into claim_line (trader_id, claim_id, export_line_id, material, import_line_id,
-      expires_on, quantity, duty, refund)
-    values (2, 1, {export_line}, 'STEEL', {import_line}, {expires_on}::date, {quantity}, 99, {refund})
-    """
+  duty: Money = 10,
+  refund: Money = 9,
 }
 
-test "the database refuses a claim's line that breaks a rule" {
+const alloy = Line { import_line: 2, quantity: 1, duty: 0.66, refund: 0.59 }
+
+fn refusal_of_claim(line: Line) -> Text? {
+  refusal_of("""
+    with added as (
+      insert into claim (trader_id, number, duty, refund)
+      select 2, max(number) + 1, {line.duty}, {line.refund} from claim returning id)
+    insert into claim_line (trader_id, claim_id, export_line_id, material, import_line_id,
+      expires_on, quantity, duty, refund)
+    select 2, id, {line.export_line}, {line.material}, {line.import_line}, {line.expires_on}::date,
+      {line.quantity}, {line.duty}, {line.refund} from added
+    """)
+}
+
+fn permit(pair: Str) {
+  expect admin().put("/substitutes/{pair}", "").status() == 204
+}
+
+test "the database refuses to claim more than an import or an export has left" {
   with_a_claim(() => {
-    expect not is_saved(claim_line(quantity: 11))
-    expect not is_saved(claim_line(refund: 13))
-    expect not is_saved(claim_line(export_line: 1))
-    expect not is_saved(claim_line(import_line: 2))
-    expect not is_saved(claim_line(expires_on: "2027-01-31"))
-    expect is_saved(claim_line())
+    expect refusal_of_claim(Line { quantity: 11, duty: 11, refund: 9.9 })
+      == "import_covers_its_claims"
+    expect refusal_of_claim(Line { export_line: 1 }) == "export_covers_its_claims"
+
+    // A line that's priced rightly can't overdraw the duty, so this goes round that check.
+    expect refusal_of("alter table claim_line disable trigger check_new_claim_lines") is none
+    expect refusal_of_claim(Line { duty: 99, refund: 12.01 }) == "import_covers_its_claims"
+    expect refusal_of_claim(Line { duty: 99, refund: 12 }) is none
+  })
+}
+
+test "the database works out a new line's last day from the time limits" {
+  with_a_claim(() => {
+    expect refusal_of_claim(Line { import_line: 3, expires_on: "2027-05-12" })
+      == "export_is_in_time"
+    for day in ["2027-04-10", "2027-04-12"] {
+      expect refusal_of_claim(Line { expires_on: day }) == "expiry_follows_time_limit"
+    }
+
+    set_limit("STEEL", 30)
+    expect refusal_of_claim(Line {}) == "expiry_follows_time_limit"
+    expect refusal_of_claim(Line { expires_on: "2027-01-31" }) == "export_is_in_time"
+
+    // A substitute keeps its own time limit.
+    permit("STEEL/ALLOY")
+    expect refusal_of_claim(alloy) is none
+
+    set_limit("STEEL", 31)
+    expect refusal_of_claim(Line { expires_on: "2027-02-01" }) is none
+  })
+}
+
+test "the database refuses an import that isn't of the material or a permitted substitute" {
+  with_a_claim(() => {
+    for pair in ["ALLOY/STEEL", "STEEL/TIN", "TIN/ALLOY"] { permit(pair) }
+    expect refusal_of_claim(alloy) == "import_supplies_material"
+
+    // A bike has no alloy in it.
+    expect refusal_of_claim(Line { ..alloy, material: "ALLOY" }) == "refund_is_duty_less_waste"
+
+    permit("STEEL/ALLOY")
+    expect refusal_of_claim(alloy) is none
+  })
+}
+
+test "the database refuses a line that's a cent out" {
+  with_a_claim(() => {
+    permit("STEEL/ALLOY")
+    expect refusal_of_claim(Line { ..alloy, duty: 0.67, refund: 0.6 }) == "duty_is_its_share"
+    expect refusal_of_claim(Line { ..alloy, duty: 0.65, refund: 0.58 }) == "duty_is_its_share"
+    expect refusal_of_claim(Line { ..alloy, refund: 0.6 }) == "refund_is_duty_less_waste"
+    expect refusal_of_claim(Line { ..alloy, refund: 0.58 }) == "refund_is_duty_less_waste"
   })
 }
 
 test "the database refuses to change a line under a claim that isn't struck" {
   with_a_claim(() => {
-    expect is_saved("""
+    expect refusal_of("""
       insert into amendment (trader_id, declaration_id, reason, changed_lines)
       values (2, 1, 'test', array[1])
       """)
-    expect not is_saved("update import_line set replaced_by = 1 where id = 1")
-    expect not is_saved("update import_line set duty = 17 where id = 1")
-    expect not is_saved("update export_line set replaced_by = 1 where id = 1")
-    expect not is_saved("delete from component")
-    expect is_saved("update export_line set replaced_by = 1 where id = 2")
-    expect not is_saved(claim_line())
+      is none
+    expect refusal_of("update import_line set replaced_by = 1 where id = 1")
+      == "import_covers_its_claims"
+    expect refusal_of("update import_line set duty = 17 where id = 1") == "import_covers_its_claims"
+    expect refusal_of("update export_line set replaced_by = 1 where id = 1")
+      == "export_covers_its_claims"
+    expect refusal_of("delete from component") == "export_covers_its_claims"
+    expect refusal_of("update export_line set replaced_by = 1 where id = 2") is none
+    expect refusal_of_claim(Line {}) == "export_covers_its_claims"
   })
 }
