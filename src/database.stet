@@ -247,5 +247,36 @@ pub Migrations is db.Schema {
         """,
     ),
     db_rules.drop("export_is_in_time"),
+
+    // A claim's totals are as it was prepared, so they include the lines that have been struck.
+    db_rules.always(
+      "claim_adds_up",
+      "claim",
+      """
+        (select sum(duty) = claim.duty and sum(refund) = claim.refund
+        from claim_line where claim_id = claim.id)
+        """,
+    ),
+
+    // Matching reads the date that's copied onto each line. A withdrawn declaration's number is
+    // free again, so a line that it kept could be claimed twice.
+    db_rules.always(
+      "lines_follow_their_declaration",
+      "declaration",
+      """
+        not exists (
+          select 1 from import_line
+          where trader_id = declaration.trader_id and declaration_id = declaration.id
+            and replaced_by is null
+            and (imported_on <> declaration.date or declaration.kind <> 'import'
+              or declaration.is_withdrawn))
+        and not exists (
+          select 1 from export_line
+          where trader_id = declaration.trader_id and declaration_id = declaration.id
+            and replaced_by is null
+            and (exported_on <> declaration.date or declaration.kind <> 'export'
+              or declaration.is_withdrawn))
+        """,
+    ),
   ]
 }

@@ -138,3 +138,49 @@ test "the database refuses to change a line under a claim that isn't struck" {
     expect refusal_of_claim(Line {}) == "export_covers_its_claims"
   })
 }
+
+test "the database refuses a claim whose totals aren't the sums of its lines" {
+  with_a_claim(() => {
+    expect refusal_of("update claim set duty = duty + 0.01") == "claim_adds_up"
+    expect refusal_of("update claim set refund = refund - 0.01") == "claim_adds_up"
+    expect refusal_of("insert into claim (trader_id, number, duty, refund) values (2, 2, 0, 0)")
+      == "claim_adds_up"
+    expect refusal_of("""
+      insert into claim_line (trader_id, claim_id, export_line_id, material, import_line_id,
+        expires_on, quantity, duty, refund)
+      values (2, 1, 2, 'STEEL', 1, '2027-04-11', 10, 10, 9)
+      """)
+      == "claim_adds_up"
+  })
+}
+
+fn refusal_of_import_line(declaration_id: Int, date: Str) -> Text? {
+  refusal_of("""
+    insert into import_line (trader_id, declaration_id, line, imported_on, material, quantity, duty)
+    values (2, {declaration_id}, 9, {date}::date, 'TIN', 1, 1)
+    """)
+}
+
+fn refusal_of_export_line(declaration_id: Int, date: Str) -> Text? {
+  refusal_of("""
+    insert into export_line (trader_id, declaration_id, line, exported_on, product, quantity)
+    values (2, {declaration_id}, 9, {date}::date, 'BIKE', 1)
+    """)
+}
+
+test "the database refuses a line that doesn't go with its declaration" {
+  with_a_claim(() => {
+    (rule, import_id, export_id) = ("lines_follow_their_declaration", 2, 4)
+    for id in [import_id, export_id] {
+      expect refusal_of("update declaration set date = date + 1 where id = {id}") == rule
+      expect refusal_of("update declaration set is_withdrawn = true where id = {id}") == rule
+    }
+
+    expect refusal_of_import_line(import_id, "2027-01-31") == rule
+    expect refusal_of_import_line(export_id, "2027-02-01") == rule
+    expect refusal_of_import_line(import_id, "2027-02-01") is none
+    expect refusal_of_export_line(export_id, "2027-02-02") == rule
+    expect refusal_of_export_line(import_id, "2027-02-01") == rule
+    expect refusal_of_export_line(export_id, "2027-02-01") is none
+  })
+}
