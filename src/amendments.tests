@@ -94,6 +94,24 @@ test "an amendment that's refused leaves the claims alone" {
   })
 }
 
+test "a line whose import and export are amended at once is struck once" {
+  with_bike_maker(acme => {
+    import_id = imported(acme, "I1", "2027-01-01", "STEEL 20 20")
+    export_id = exported(acme, "E1", "2027-02-01", "BIKE 10")
+    _ = claimed(acme, [export_id])
+    statuses = tasks.map_index(2, at => {
+      if at == 0 {
+        return amend_export(acme, export_id, "2027-02-01", "BIKE 9").status()
+      }
+
+      amend_import(acme, import_id, "2027-01-01", "STEEL 5 5").status()
+    })
+
+    expect statuses == [201, 201]
+    expect columns(acme.get("/reports/affected-claims"), ["struck_refund"]) == ["18.00"]
+  })
+}
+
 test "a claim that races an amendment is struck, or goes by the amended line" {
   with_bike_maker(acme => {
     import_id = imported(acme, "I1", "2027-01-01", "STEEL 20 20")

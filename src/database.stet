@@ -278,5 +278,46 @@ pub Migrations is db.Schema {
               or declaration.is_withdrawn))
         """,
     ),
+
+    // A line is checked as it's added, so it mustn't change afterward. All that may happen to one
+    // is that an amendment replaces it, or strikes it for relying on a line that was replaced.
+    // Unlike db_rules, these triggers don't run for each row, and an amendment may strike 100,000.
+    db.step(
+      "make_lines_final",
+      """
+        create function refuse_edit() returns trigger language plpgsql as $$
+        begin
+          raise 'a line of % can''t be edited or deleted', tg_table_name
+            using errcode = '23R01', constraint = 'line_is_final';
+        end $$;
+        create trigger line_is_final before delete or update
+          of id, trader_id, declaration_id, line, imported_on, material, quantity, duty
+          on import_line execute function refuse_edit();
+        create trigger line_is_final before delete or update
+          of id, trader_id, declaration_id, line, exported_on, product, quantity
+          on export_line execute function refuse_edit();
+        create trigger line_is_final before delete or update
+          of id, trader_id, claim_id, export_line_id, material, import_line_id, expires_on, quantity,
+            duty, refund
+          on claim_line execute function refuse_edit();
+
+        create function check_struck_lines() returns trigger language plpgsql
+          set search_path from current set enable_seqscan = off set jit = off as $$
+        begin
+          if exists (
+            select 1 from struck
+            where (struck_by = least(
+              (select replaced_by from import_line where id = struck.import_line_id),
+              (select replaced_by from export_line where id = struck.export_line_id))) is not true
+          ) then
+            raise 'a claim line is struck by the first amendment to replace a line that it relied on'
+              using errcode = '23R01', constraint = 'strike_follows_amendment';
+          end if;
+          return null;
+        end $$;
+        create trigger check_struck_lines after update on claim_line
+          referencing new table as struck execute function check_struck_lines()
+        """,
+    ),
   ]
 }

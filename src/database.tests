@@ -5,7 +5,10 @@ import sql
 import server/scenarios
 import server/test_db
 import ./amounts { Money }
-import ./scenes { admin, claimed, exported, imported, set_limit, test_keys, with_bike_maker }
+import ./scenes {
+  admin, amend_export, amend_import, claimed, exported, imported, set_limit, test_keys,
+  with_bike_maker,
+}
 
 with scenarios
 with Keys, keys.KeyChecks = test_keys()
@@ -130,12 +133,39 @@ test "the database refuses to change a line under a claim that isn't struck" {
       is none
     expect refusal_of("update import_line set replaced_by = 1 where id = 1")
       == "import_covers_its_claims"
-    expect refusal_of("update import_line set duty = 17 where id = 1") == "import_covers_its_claims"
+    expect refusal_of("update import_line set duty = 17 where id = 1") == "line_is_final"
     expect refusal_of("update export_line set replaced_by = 1 where id = 1")
       == "export_covers_its_claims"
     expect refusal_of("delete from component") == "export_covers_its_claims"
     expect refusal_of("update export_line set replaced_by = 1 where id = 2") is none
     expect refusal_of_claim(Line {}) == "export_covers_its_claims"
+  })
+}
+
+test "the database refuses to edit or delete a line" {
+  with_a_claim(() => {
+    expect refusal_of("update import_line set material = 'TIN' where id = 1") == "line_is_final"
+    expect refusal_of("update export_line set quantity = 99 where id = 1") == "line_is_final"
+    expect refusal_of("update claim_line set expires_on = expires_on + 1") == "line_is_final"
+    expect refusal_of("delete from import_line where id = 2") == "line_is_final"
+    expect refusal_of("delete from export_line where id = 2") == "line_is_final"
+    expect refusal_of("delete from claim_line") == "line_is_final"
+  })
+}
+
+test "the database refuses a strike by the wrong amendment, or one that is undone" {
+  with_bike_maker(acme => {
+    import_id = imported(acme, "I1", "2027-01-01", "STEEL 30 30")
+    export_id = exported(acme, "E1", "2027-02-01", "BIKE 1, BIKE 1")
+    _ = claimed(acme, [export_id])
+    rule = "strike_follows_amendment"
+
+    expect amend_export(acme, export_id, "2027-02-01", "BIKE 2, BIKE 1").status() == 201
+    expect refusal_of("update claim_line set struck_by = 1 where id = 2") == rule
+
+    expect amend_import(acme, import_id, "2027-01-01", "").status() == 201
+    expect refusal_of("update claim_line set struck_by = 2 where id = 1") == rule
+    expect refusal_of("update claim_line set struck_by = null where id = 1") == rule
   })
 }
 
