@@ -129,6 +129,25 @@ def race():
         assert [(claim["number"], claim["refund"]) for claim in saved] == [(n, 1) for n in range(1, 6)]
 
 
+def beside_another_trader():
+    """A claim of 30,000 lines, while another trader keeps submitting imports to the other copy."""
+    trader, other = join("patient"), join("busy")
+    codes = [f"PART{at}" for at in range(30)]
+    call(trader, "POST", "/products", {"code": "VAN", "materials": [{"material": code, "amount": 1} for code in codes]})
+    declare(trader, "/imports", "PARTS", "2020-01-01", [{"material": code, "quantity": LINES, "duty": LINES} for code in codes])
+    export_id = declare(trader, "/exports", "VANS", "2020-02-01", [{"product": "VAN", "quantity": 1}] * LINES)
+
+    with concurrent.futures.ThreadPoolExecutor(1) as pool:
+        claim = pool.submit(call, trader, "POST", "/claims", {"exports": [export_id]})
+        for at in range(1500):
+            lines = numbered([{"material": "TIN", "quantity": 1, "duty": 1}])
+            body = {"number": f"BUSY{at}", "date": "2020-01-01", "lines": lines}
+            assert send(other, "POST", "/imports", body, PORTS[1])[0] == 201
+            if concurrent.futures.wait([claim], timeout=0.2).done:
+                break
+        assert claim.result()["refund"] == 30_000
+
+
 servers = [start(port) for port in PORTS]
 try:
     for port in PORTS:
@@ -137,6 +156,7 @@ try:
     largest_claim()
     many_small_lots()
     race()
+    beside_another_trader()
 finally:
     for server in servers:
         server.terminate()
