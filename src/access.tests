@@ -1,7 +1,11 @@
 import keys
+import sql
 import server/access_test { Customer }
 import server/request_search
 import server/scenarios
+import server/test_db
+import ./database
+import ./main
 import ./scenes {
   add_product, admin, amend_export, amend_import, exported, imported, join, materials, send_claim,
   set_limit, test_keys, with_server,
@@ -25,7 +29,11 @@ fn set_up_trader(name: Str) -> Customer {
   expect trader.put("/products/{spare}", correction).status() == 204
   _ = add_product(trader, code, "STEEL 2 0.2")
 
-  // Withdrawing this frees its number, so that the test can send the same request again.
+  // Every trader has a BIKE, so that this export works for whoever it's copied to. Withdrawing a
+  // declaration frees its number, so that the search can send the same request again.
+  _ = add_product(trader, "BIKE", "STEEL 2 0.2")
+  recalled = exported(trader, "{code}0", "2027-02-01", "BIKE 1")
+  expect amend_export(trader, recalled, "2027-02-01", "").status() == 201
   withdrawn = imported(trader, "{code}0", "2027-01-01", "TIN 30 30")
   expect amend_import(trader, withdrawn, "2027-01-01", "").status() == 201
 
@@ -42,17 +50,41 @@ fn set_up_trader(name: Str) -> Customer {
   }
 }
 
+// The access test has to be able to repeat each request, so imports mustn't run out.
+fn set_up_with_stock(name: Str) -> Customer {
+  analyst = join("{name}'s analyst", :analyst)
+  customer = set_up_trader(name)
+  trader = customer.people[0]
+  _ = imported(trader, "{name.upper_ascii()}1", "2027-01-02", "STEEL 9000000 9, TIN 9000000 9")
+  Customer {
+    ..copy customer,
+    staff: [admin(), copy analyst],
+    refused: [(analyst, "POST PUT DELETE /*")],
+  }
+}
+
+// Each table gets its own range of ids, so that the test can tell whose an id is. And the test
+// can't make up a declaration's number, so here one may be used again. imports.tests covers that
+// rule.
+const for_access_test: [Sql] = [
+  """
+    select setval('product_id_seq', 1000), setval('declaration_id_seq', 2000),
+      setval('amendment_id_seq', 3000), setval('claim_id_seq', 4000),
+      setval('claim_line_id_seq', 5000)
+    """,
+  "drop index declaration_number",
+]
+
+fn with_repeatable_server(scene: fn()) {
+  test_db.run(main.main, database.Migrations.steps, inserts: for_access_test, scene)
+}
+
 // This finds each route by itself, including any that's added later.
-test "each route keeps traders apart" {
+test "each route keeps traders apart, and an analyst changes nothing" {
   set_time_limit(10m)
-  access_test.run(with_server, set_up_trader, [
+  access_test.run(with_repeatable_server, set_up_with_stock, [
     :shared("GET /time-limits"),
     :shared("GET /substitutes"),
-
-    // The test can't make up working requests for these, so exports.tests and products.tests try
-    // them with another trader's records.
-    :untested("POST /exports"),
-    :untested("PUT /products/:id"),
   ])
 }
 
