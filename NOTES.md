@@ -38,8 +38,11 @@ SPEC.md is silent on these. Each says what the service does until the owner deci
   keeps its own time limit, is refunded its own duty, and ranks with other imports by expiry alone.
 - A product's `amount` of a material includes its `salable_waste`, which has to be less. Waste that
   can't be sold isn't deducted.
-- The material in an export line is rounded down to six places. Each of a claim's lines has its duty
-  and then its refund rounded down to a cent, so a few cents of an import's duty may never come back.
+- The material in an export line is rounded down to six places, and the rest stays on the import.
+- Each of a claim's lines has its duty and then its refund rounded down to a cent. That costs less than
+  a cent a line, or less than two if there's salable waste, and it never comes back. It adds up over
+  lines with no other limit, so it can take all of an import's duty. If 100,000 screws paid 700.00, then
+  1,000 export lines of one screw each refund 0.00, where one line of 1,000 refunds 7.00.
 - A claim serves its exports by date, then in the order that they were submitted, then by line and by
   material. Of imports that expire together, the older goes first, and then the one submitted first.
 - An import with no duty is matched like any other.

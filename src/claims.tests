@@ -99,6 +99,19 @@ test "a retry gets the first claim, even if its reply was lost" {
   })
 }
 
+test "each line is rounded by itself, so many small ones can lose all of their duty" {
+  with_bike_maker(acme => {
+    _ = add_product(acme, "KIT", "SCREW 1 0")
+    _ = imported(acme, "I1", "2027-01-01", "SCREW 100000 700")
+    apart = exported(acme, "APART", "2027-02-01", "KIT 1,".repeat(1000))
+    expect send_claim(acme, [apart]).json_at("refund") == "0.00"
+    expect send_claim(acme, [apart]).text_at("code") == "nothing_to_claim"
+
+    together = exported(acme, "TOGETHER", "2027-02-01", "KIT 1000")
+    expect send_claim(acme, [together]).json_at("refund") == "7.00"
+  })
+}
+
 test "an export that's too large to count is refused" {
   with_bike_maker(acme => {
     expect send_claim(acme, [exported(acme, "E1", "2027-02-01", "BIKE 500000000001")]).status()

@@ -39,6 +39,11 @@ pub fn match_needs(needs: [Need], lots: [Lot]) -> List<Draw> {
   // of the duty, less the waste's.
   claim every draw in result { is_sound(draw, needs, lots) }
 
+  // Rounding never adds to a draw's refund, and takes less than two cents off it.
+  claim every draw in result {
+    is_nearly_exact(draw, lots[draw.lot], needs[draw.need].usage)
+  }
+
   // No imported unit is claimed twice.
   claim every at, lot in lots { drawn_from(result, at) <= lot.unclaimed.units }
 
@@ -66,6 +71,12 @@ pub fn match_needs(needs: [Need], lots: [Lot]) -> List<Draw> {
 
     candidates = positions.get(need.material) else continue
     meet(needs, need_at, lots, candidates, edit left, edit draws)
+  }
+
+  prove every draw in draws {
+    is_nearly_exact(draw, lots[draw.lot], needs[draw.need].usage)
+  } by {
+    rounding_is_small(draw, lots[draw.lot], needs[draw.need].usage)
   }
 
   draws
@@ -201,6 +212,13 @@ spec fn is_share(share: Int, total: Int, part: Int, whole: Int) -> Bool {
   share * whole <= total * part < (share + 1) * whole
 }
 
+// With no rounding, the refund would be `exact / scale` cents.
+spec fn is_nearly_exact(draw: Draw, lot: Lot, usage: Usage) -> Bool {
+  exact = lot.duty.units * draw.quantity.units * (usage.amount.units - usage.salable_waste.units)
+  scale = lot.quantity.units * usage.amount.units
+  draw.refund.units * scale <= exact < (draw.refund.units + 2) * scale
+}
+
 spec fn uses_soonest(draw: Draw, earlier: [Draw], needs: [Need], lots: [Lot]) -> Bool {
   draw.need < needs.size and draw.lot < lots.size and every at, lot in lots {
     if is_eligible(lot, needs[draw.need]) and lot.expires_on < lots[draw.lot].expires_on {
@@ -216,6 +234,11 @@ spec fn is_met_or_exhausted(need_at: Int, need: Need, draws: [Draw], lots: [Lot]
 }
 
 // ## The terms that only the proofs use
+
+proof fn rounding_is_small(draw: Draw, lot: Lot, usage: Usage) {
+  require is_priced(draw, lot, usage)
+  claim is_nearly_exact(draw, lot, usage)
+}
 
 spec fn is_by_expiry(lots: [Lot]) -> Bool {
   every later in 0..lots.size {

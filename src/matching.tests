@@ -55,6 +55,13 @@ test "a draw is refunded its share of the duty, less the waste's" {
     == [Draw { need: 0, lot: 0, quantity: 40, duty: 40, refund: 36 }]
 }
 
+test "rounding can take nearly two cents off a draw" {
+  lot = Lot { ..steel(1, 20), duty: 1.99 }
+  need = Need { ..need_of(1, 10), usage: Usage { amount: 1, salable_waste: 0.000001 } }
+  expect match_needs([need], [lot])
+    == [Draw { need: 0, lot: 0, quantity: 1, duty: 0.01, refund: 0 }]
+}
+
 test "nothing comes of nothing" {
   expect matched([], [steel(1, 20)]).is_empty()
   expect matched([need_of(5, 10)], []).is_empty()
