@@ -23,6 +23,25 @@ pub data Changes<L> { stale: List<Int>, fresh: List<L> }
 
 // A new date changes every line, since it decides which imports and exports go together.
 pub fn changes<L: Line>(before: [L], after: [L], has_new_date: Bool) -> Changes<L> {
+  // No line outlasts a change to it or to its date.
+  claim every line in before {
+    if has_new_date or not after.has(line) { result.stale.has(line.number()) }
+  }
+
+  // Only such a line's number is stale, so claims on the others stand.
+  claim every number in result.stale {
+    any line in before {
+      line.number() == number and (has_new_date or not after.has(line))
+    }
+  }
+
+  // Each line of the amendment is there afterward, and none is added beside itself.
+  claim every line in after {
+    result.fresh.has(line) == (has_new_date or not before.has(line))
+  }
+
+  claim every line in result.fresh { after.has(line) }
+
   Changes {
     stale: before
       .filter(line => has_new_date or not after.has(line))

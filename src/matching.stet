@@ -55,17 +55,25 @@ pub fn match_needs(needs: [Need], lots: [Lot]) -> List<Draw> {
     refunded_on(result, at) * lot.quantity.units <= lot.duty.units * lot.unclaimed.units
   }
 
-  // A lot is only drawn on once every eligible lot that expires sooner has been used up.
+  // A lot is only drawn on once every eligible lot that expires sooner, or that ties with it and is
+  // listed first, has been used up.
   claim every turn, draw in result { uses_soonest(draw, result[..turn], needs, lots) }
 
   // A need only goes short if nothing is left that could meet it.
   claim every at, need in needs { is_met_or_exhausted(at, need, result, lots) }
+
+  // No need takes units that an earlier one went short of.
+  claim every draw in result { waits_its_turn(draw, result, needs, lots) }
 
   positions = lots_by_material(lots)
   var left = lots.map(lot => lot.unclaimed), draws = List<Draw>()
   for need_at, need in needs {
     invariant is_tallied(draws, left, lots), are_in_order(draws, needs, lots)
     invariant every draw in draws { is_sound(draw, needs, lots) }
+    invariant every draw in draws {
+      draw.need < need_at and waits_its_turn(draw, draws, needs, lots)
+    }
+
     invariant every at in need_at..needs.size { drawn_for(draws, at) == 0 }
     invariant every at in 0..need_at { is_settled(at, needs[at], draws, left, lots) }
 
@@ -104,6 +112,9 @@ fn meet(
   }
 
   claim every at in 0..lots.size { left[at] <= (old left)[at] }
+  claim every draw in draws {
+    (old draws).has(draw) or (draw.need == need_at and (old left)[draw.lot] > 0)
+  }
 
   need = needs[need_at]
   var wanted = need.quantity
@@ -116,6 +127,10 @@ fn meet(
     }
 
     invariant every at in 0..lots.size { left[at] <= (old left)[at] }
+    invariant every draw in draws {
+      (old draws).has(draw) or (draw.need == need_at and (old left)[draw.lot] > 0)
+    }
+
     invariant wanted == 0
       or every at in candidates[..tried] { left[at] == 0 or not is_eligible(lots[at], need) }
 
@@ -221,9 +236,16 @@ spec fn is_nearly_exact(draw: Draw, lot: Lot, usage: Usage) -> Bool {
 
 spec fn uses_soonest(draw: Draw, earlier: [Draw], needs: [Need], lots: [Lot]) -> Bool {
   draw.need < needs.size and draw.lot < lots.size and every at, lot in lots {
-    if is_eligible(lot, needs[draw.need]) and lot.expires_on < lots[draw.lot].expires_on {
+    if is_eligible(lot, needs[draw.need])
+        and (lot.expires_on < lots[draw.lot].expires_on or at < draw.lot) {
       drawn_from(earlier, at) == lot.unclaimed.units
     }
+  }
+}
+
+spec fn waits_its_turn(draw: Draw, draws: [Draw], needs: [Need], lots: [Lot]) -> Bool {
+  draw.need < needs.size and draw.lot < lots.size and every at in 0..draw.need {
+    if is_eligible(lots[draw.lot], needs[at]) { drawn_for(draws, at) == needs[at].quantity.units }
   }
 }
 

@@ -98,6 +98,23 @@ pub fn needs_of(trader: Trader, edit tx: Tx, export_ids: [Int]) -> List<Need> {
 }
 
 fn need_of(content: Content) -> Need {
+  // What's been claimed and what's open come to the material that went in, to the last millionth.
+  spec exact = content.exported.units * content.usage.amount.units
+  claim if succeeds {
+    total = content.claimed.units + result.quantity.units
+    total * 1_000_000 <= exact < (total + 1) * 1_000_000
+  }
+
+  claim if succeeds {
+    result.export_line_id == content.export_line_id
+      and result.material == content.material
+      and result.exported_on == content.exported_on
+      and result.usage == content.usage
+  }
+
+  // Only a line with over a trillion units is refused.
+  claim if exact <= 1_000_000_000_000 * 1_000_000 * 1_000_000 { succeeds }
+
   used = refunds.material_used(content.exported, content.usage) else fail error.new(
     422,
     "An export line has over a trillion units of a material.",
