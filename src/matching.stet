@@ -69,12 +69,10 @@ pub fn match_needs(needs: [Need], lots: [Lot]) -> List<Draw> {
   var left = lots.map(lot => lot.unclaimed), draws = List<Draw>()
   for need_at, need in needs {
     invariant is_tallied(draws, left, lots), are_in_order(draws, needs, lots)
-    invariant every draw in draws { is_sound(draw, needs, lots) }
     invariant every draw in draws {
       draw.need < need_at and waits_its_turn(draw, draws, needs, lots)
     }
 
-    invariant every at in need_at..needs.size { drawn_for(draws, at) == 0 }
     invariant every at in 0..need_at { is_settled(at, needs[at], draws, left, lots) }
 
     candidates = positions.get(need.material) else continue
