@@ -19,6 +19,10 @@ SPEC.md is silent on these. Each says what the service does until the owner deci
 - **May one trader claim on another's imports?** No. And so that two can't claim on the same goods, a
   declaration's number can be in use only once in the whole service. A trader can therefore learn
   that a number is taken.
+- **May a trader learn how busy the others are?** For now, yes. Products, declarations, amendments, claims
+  and claims' lines each get their ids from one sequence, so the gaps in a trader's ids count what all the
+  others added in between. They don't show who added it, or what it says. Hiding that would change the
+  API's ids.
 
 ## What must always hold
 
@@ -50,6 +54,8 @@ SPEC.md is silent on these. Each says what the service does until the owner deci
   refused and uses no number. Each trader's claims are numbered from 1, with no gaps.
 - An import that's submitted or amended later doesn't displace one that a claim already uses, even if
   it expires sooner.
+- If a large claim or amendment keeps conflicting with other writes, they wait for it, typically for a few
+  seconds. One that still can't get through is refused with 503, and can be sent again.
 - Claims and the expiry report are refused until there's a general time limit.
 - Only its trader amends a declaration. Lines are known by their numbers, any change to a line replaces
   it, and a new date replaces them all. An amendment that changes nothing is refused.

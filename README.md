@@ -76,16 +76,44 @@ token. NOTES.md has the finer rules.
   material or of one that it stands in for.
 - It takes no more of an import than is unclaimed, and no more for an export than is still open.
 - Each match is refunded exactly its share of the duty, less the share on salable waste, both rounded
-  down. An import's refunds are at most the duty paid on its unclaimed units.
-- An import is used only once every eligible one that expires sooner is used up, and an export goes
-  short only when no eligible import is left.
+  down. Rounding costs a match less than two cents. An import's refunds are at most the duty paid on
+  its unclaimed units.
+- An import is used only once every eligible one that expires sooner, or that ties with it and is listed
+  first, is used up. An export goes short only when no eligible import is left, and never because one
+  that's listed after it took what it could have used.
 
-**Checked by the database at every commit,** across all claims, leaving out struck lines: an import
-line's claims are within its quantity and its duty, an export line's are within the material that went
-into it, no claim relies on a line that has been amended, and each new match's export left after its
-import and by the expiry date that's recorded with it.
+**Proved** of two steps around it, for any rows that they're given:
 
-**Only tested:** finding the open imports and exports, their expiry dates and their substitutes; saving
-the matches; claims' numbers and totals; amendments; the reports; and who may see and do what. The tests
-include a plain model of the spec, claims sent at once to two servers, and a claim of 100,000 lines,
-which takes about ten seconds.
+- What's open of an export line is the material that went into it, rounded down to six places, less what
+  has been claimed.
+- An amendment picks out for replacement just the lines that it changes or removes, or all of them if
+  the date changes, and for adding just those that are new or restated.
+
+The proofs stop at SQL. They say nothing of which rows are loaded, in what order, or what's saved.
+
+**Checked by the database** on each write, whichever route makes it:
+
+- Across all claims, leaving out struck lines: an import line's claims are within its quantity and its
+  duty, an export line's are within the material that went into it, and no claim relies on a line that
+  has been amended.
+- For each claim line as it's added, by the program and the product as they then stand: its expiry date
+  is the one that the time limits give, its export left after its import and by that date, its import is
+  of the export's material or a permitted substitute, and its duty and refund are right to the cent.
+- A claim's duty and refund, as it was prepared, are the sums of its lines'.
+- A current line has its declaration's date and kind, and a withdrawn declaration has none.
+- No line is deleted, and what it says is never edited. A claim line is struck only by the first amendment
+  to replace its import line or its export line, and stays struck.
+
+**Only tested:** that a claim finds every open import and export, and lists them in the right order, so
+that the soonest to expire really goes first; that an amendment saves what was picked out; that a claimed
+product can't be corrected; claims' numbers; the reports; and who may see and do what. The tests include:
+
+- A plain model with two traders, several products, fractions and declarations of several lines. Claims,
+  their totals, amendments and both reports are compared with it after each generated step.
+- A generated test that tries every route with another trader's records, and every write as an analyst.
+  It can't make up a `salable_waste`, and it lets declaration numbers repeat. Other tests cover both.
+- A scene that's played with and without one trader's records, in which another trader has to be sent the
+  same bytes. It leaves out the two things that NOTES.md says a trader can learn, which are that a number
+  is taken and how many ids others have used. It doesn't compare how long replies take.
+- Claims sent at once to two servers, a large claim while another trader writes, and a claim of 100,000
+  lines, which takes about ten seconds.
