@@ -148,6 +148,30 @@ def beside_another_trader():
         assert claim.result()["refund"] == 30_000
 
 
+def several_at_once():
+    """Four traders each prepare five claims of 10,000 lines, while a fifth keeps submitting exports."""
+    codes = [f"PART{at}" for at in range(10)]
+
+    def trade(who):
+        trader = join(f"peer {who}")
+        call(trader, "POST", "/products", {"code": "BUS", "materials": [{"material": code, "amount": 1} for code in codes]})
+        declare(trader, "/imports", f"PEER{who}", "2020-01-01", [{"material": code, "quantity": 5000, "duty": 5000} for code in codes])
+        for at in range(5):
+            export_id = declare(trader, "/exports", f"PEER{who}X{at}", "2020-02-01", [{"product": "BUS", "quantity": 1}] * LINES)
+            assert call(trader, "POST", "/claims", {"exports": [export_id]})["refund"] == 10_000
+
+    other = join("small")
+    call(other, "POST", "/products", {"code": "CAN", "materials": [{"material": "TIN", "amount": 1}]})
+    with concurrent.futures.ThreadPoolExecutor(4) as pool:
+        trades = [pool.submit(trade, who) for who in range(4)]
+        for at in range(1500):
+            declare(other, "/exports", f"SMALL{at}", "2020-02-01", [{"product": "CAN", "quantity": 1}])
+            if not concurrent.futures.wait(trades, timeout=0.2).not_done:
+                break
+        for each in trades:
+            each.result()
+
+
 servers = [start(port) for port in PORTS]
 try:
     for port in PORTS:
@@ -157,6 +181,7 @@ try:
     many_small_lots()
     race()
     beside_another_trader()
+    several_at_once()
 finally:
     for server in servers:
         server.terminate()
