@@ -54,8 +54,9 @@ SPEC.md is silent on these. Each says what the service does until the owner deci
   refused and uses no number. Each trader's claims are numbered from 1, with no gaps.
 - An import that's submitted or amended later doesn't displace one that a claim already uses, even if
   it expires sooner.
-- If a large claim or amendment keeps conflicting with other writes, they wait for it, typically for a few
-  seconds. One that still can't get through is refused with 503, and can be sent again.
+- A trader's changes are made one at a time. Different traders' run side by side, though one may wait a
+  second or two while another's very large claim or amendment is saved.
+- A change to the program waits for the claims that are being prepared, and new claims wait for it.
 - Claims and the expiry report are refused until there's a general time limit.
 - Only its trader amends a declaration. Lines are known by their numbers, any change to a line replaces
   it, and a new date replaces them all. An amendment that changes nothing is refused.

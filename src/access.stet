@@ -6,6 +6,7 @@ import json { Json }
 import keys
 import sql { Row }
 import server/auth
+import server/db { Tx }
 import server/http { MaybeStaff, SignedIn, Staff }
 import server/tables { Hidden }
 import server/verbs { NoDatabase }
@@ -38,13 +39,18 @@ pub fn sign_in(request: http.SignInRequest, admin_token: keys.Key) -> auth.SignI
   })
 }
 
-// Staff have no goods of their own, so they aren't traders.
+// A trader who is making a change. Their changes run one at a time, across all copies of the
+// server, so none of their rows can change under a handler. Staff have no goods of their own, so
+// they aren't traders.
 pub check Trader { member: SignedIn<Text> }
 
 pub Trader is verbs.Caller<Text> {
   checks = ["trader"]
-  fn admit(take by: SignedIn<Text>, _given: (), edit _tx: NoDatabase) -> Trader {
+  fn admit(take by: SignedIn<Text>, _given: (), edit tx: Tx) -> Trader {
+    claim if succeeds { Tx.lock returned _ }
+
     if by.role != Int(Role.trader) { fail error.forbidden("Only a trader may do that.") }
+    tx.lock(by.owner())
     Trader { member: by }
   }
 }
@@ -52,12 +58,14 @@ pub Trader is verbs.Caller<Text> {
 // Staff may read every trader's records, and a trader only their own.
 pub type Reader = MaybeStaff<Text>
 
+// An officer who is changing the program. They wait for the claims that are being prepared.
 pub check Officer { staff: Staff<Text> }
 
 pub Officer is verbs.Caller<Text> {
   checks = ["officer"]
   role = Int(Role.officer)
-  fn admit(take by: Staff<Text>, _given: (), edit _tx: NoDatabase) -> Officer {
+  fn admit(take by: Staff<Text>, _given: (), edit tx: Tx) -> Officer {
+    _ = tx.one<Int>("select 1 from pg_advisory_xact_lock({program_lock})")
     Officer { staff: by }
   }
 }
@@ -99,6 +107,15 @@ pub data Substitute is Json, Row { material: Text, substitute: Text }
 Substitutes is tables.Unowned {
   name = "substitute"
   Public = Substitute
+}
+
+// The key of an advisory lock. Unlike a row's lock, it's granted in order, so a stream of claims
+// can't keep an officer waiting.
+const program_lock: Sql = "hashtext(current_schema() || '.program')"
+
+// Keeps officers from changing the program until this transaction ends.
+pub fn hold_program(edit tx: Tx) {
+  _ = tx.one<Int>("select 1 from pg_advisory_xact_lock_shared({program_lock})")
 }
 
 pub fn time_limits() -> sql.Rows<TimeLimit> { TimeLimits.readable() }

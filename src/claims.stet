@@ -110,6 +110,7 @@ data LineRow is Row {
 
 // Claims whatever can be matched now. The rest of those exports stays open for a later claim.
 fn prepare_claim(trader: Trader, edit tx: Tx, new: NewClaim) -> Created<Claim> {
+  access.hold_program(edit tx)
   check_exports(trader, edit tx, new.exports)
   needs = unclaimed.needs_of(trader, edit tx, new.exports)
   lots = unclaimed.lots_for(trader, edit tx, needs)

@@ -46,13 +46,9 @@ fn main() {
   // Check the settings first, since a migration can't be undone.
   http_config.validate(host)
 
-  // Transactions behave as if they ran one at a time, across all copies of the server. So what a
-  // handler has checked is still true when it commits.
-  var opened = db.open_from_settings(db.all_serializable())
-
-  // Postgres sees conflicts between a large claim and other traders' writes, though they share no
-  // rows. One that keeps losing runs alone, and the default of 2 s isn't enough for it to finish.
-  opened.max_write_pause = 30s
+  // What a handler has checked stays true because of the locks in src/access.stet. At serializable,
+  // Postgres would see conflicts between traders, though they share no rows.
+  var opened = db.open_from_settings(db.all_read_committed())
   opened.migrate<database.Migrations>()
 
   // The cores share what's created above, and the database's connections.

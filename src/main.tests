@@ -4,7 +4,7 @@ import tasks
 import server/scenarios { TestClient }
 import ./scenes {
   add_product, admin, amend_export, amend_import, columns, exported, imported, join, materials,
-  send_claim, set_limit, test_keys, with_server,
+  send_claim, set_limit, test_keys, with_bike_maker, with_server,
 }
 
 with scenarios
@@ -39,5 +39,26 @@ test "no trader's change has to be made again because of another trader's" {
     expect (
       columns(admin().get("/imports"), ["id"]) + columns(admin().get("/exports"), ["id"])
     ).sorted() == ["1", "2", "3", "4", "5", "6"]
+  })
+}
+
+// A claim reads the program in several statements, and the database then checks it in another.
+test "a change to the program can't come in the middle of a claim" {
+  with_bike_maker(acme => {
+    _ = imported(acme, "I1", "2027-01-01", "ALLOY 100 200, STEEL 100 100")
+    for delay in 0..40 {
+      expect admin().put("/substitutes/STEEL/ALLOY", "").status() == 204
+      id = exported(acme, "E{delay}", "2027-02-01", "BIKE 1")
+      (reply, _) = tasks.all(
+        () => send_claim(acme, [id]),
+        () => {
+          _ = tasks.sleep(Duration.from_ms(delay))
+          if delay % 2 == 0 { return set_limit("general", 100 + delay) }
+          expect admin().delete("/substitutes/STEEL/ALLOY").status() == 204
+        },
+      )
+
+      expect reply.status() == 201 and reply.json_at("duty") is "4.00" | "2.00"
+    }
   })
 }
