@@ -54,8 +54,9 @@ SPEC.md is silent on these. Each says what the service does until the owner deci
   refused and uses no number. Each trader's claims are numbered from 1, with no gaps.
 - An import that's submitted or amended later doesn't displace one that a claim already uses, even if
   it expires sooner.
-- A trader's changes are made one at a time. Different traders' run side by side, though one may wait a
-  second or two while another's very large claim or amendment is saved.
+- An account's changes are made one at a time. One that has waited 25 s for its turn is refused with 429
+  and the code `busy`, and can be sent again. Different traders' changes run side by side, though one may
+  wait a second or two while another's very large claim or amendment is saved.
 - A change to the program waits for the claims that are being prepared, and new claims wait for it.
 - Claims and the expiry report are refused until there's a general time limit.
 - Only its trader amends a declaration. Lines are known by their numbers, any change to a line replaces

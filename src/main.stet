@@ -18,6 +18,7 @@ import ./imports
 import ./products
 import ./program
 import ./reports
+import ./turns
 
 fn add_routes(edit router: http.Router<Text>) {
   accounts.add_routes(edit router)
@@ -61,6 +62,7 @@ fn main() {
         request => access.sign_in(request, admin_token),
         http.json_errors,
         add_routes,
+        order: turns.OneWriteEach {},
       )
     }
   })

@@ -1,0 +1,21 @@
+// Lets each account's changes through one at a time. A change that waits for one of the locks in
+// access.stet holds a database connection, so otherwise one account could take them all.
+import error
+import server/http
+import server/slots
+
+// The wait counts toward a request's time limit, which is 30 s.
+const max_wait = 25s
+
+pub data OneWriteEach {}
+
+pub OneWriteEach is http.Order<Text> {
+  fn answer(self, edit arrived: http.Arrived<Text>, steps: http.OrderSteps<Text>) -> http.Response {
+    arrived.require_path()
+    route = arrived.require_route()
+    if not route.writes { return arrived.run(steps, route) }
+    account = arrived.caller() else return arrived.run(steps, route)
+    slots.run_when_free("writes of {account}", () => 1, max_wait, () => arrived.run(steps, route))
+      else fail error.new(429, "Your earlier changes are still being made.", code: "busy")
+  }
+}
