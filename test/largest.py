@@ -110,6 +110,18 @@ def many_small_lots():
     assert call(trader, "POST", "/claims", {"exports": [export_id]})["refund"] == 20_000
 
 
+def many_substitutes():
+    """A claim for one unit, among 30,000 import lines of a material that stands in for 1,000 others."""
+    trader, codes = join("stockist"), [f"GRADE-{at:034}" for at in range(1000)]
+    for code in codes:
+        call(ADMIN, "PUT", f"/substitutes/{code}/STEEL")
+    call(trader, "POST", "/products", {"code": "BAR", "materials": [{"material": codes[0], "amount": 1}]})
+    for at in range(30):
+        declare(trader, "/imports", f"STOCK{at}", "2020-01-01", [{"material": "STEEL", "quantity": 1, "duty": 1}] * LINES)
+    export_id = declare(trader, "/exports", "BAR", "2020-02-01", [{"product": "BAR", "quantity": 1}])
+    assert call(trader, "POST", "/claims", {"exports": [export_id]})["refund"] == 1
+
+
 def race():
     """Four traders each send 12 claims at once to two copies, with imports enough for 5."""
     traders, claims = [join(f"racer {at}") for at in range(4)], []
@@ -179,6 +191,7 @@ try:
     call(ADMIN, "PUT", "/time-limits/general", {"days": 36500})
     largest_claim()
     many_small_lots()
+    many_substitutes()
     race()
     beside_another_trader()
     several_at_once()
