@@ -180,6 +180,19 @@ test "a substitution works one way, doesn't chain, and ends when it's withdrawn"
   })
 }
 
+test "a substitute that stands in for several materials meets whichever an export needs" {
+  with_bike_maker(acme => {
+    for material in ["STEEL", "TIN", "ZINC"] {
+      expect admin().put("/substitutes/{material}/ALLOY", "").status() == 204
+    }
+
+    _ = add_product(acme, "CAN", "TIN 3 0, LEAD 1 0")
+    _ = imported(acme, "I1", "2027-01-01", "ALLOY 9 9, ZINC 9 9")
+    expect claimed(acme, [exported(acme, "E1", "2027-02-01", "BIKE 1, CAN 1")])
+      == ["E1 I1 2", "E1 I1 3"]
+  })
+}
+
 test "the earliest export is served first, so that an old import isn't taken from it" {
   with_bike_maker(acme => {
     _ = imported(acme, "I1", "2027-01-01", "STEEL 20 20")

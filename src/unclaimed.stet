@@ -51,6 +51,9 @@ pub fn stock(
 // The trader's lots that might meet some of `needs`, in order of expiry. Of those that expire
 // together, the older import comes first, and then the one that was submitted first.
 pub fn lots_for(trader: Trader, edit tx: Tx, needs: [Need]) -> List<Lot> {
+  // There may be millions of lots, so nothing is loaded that these needs have no use for.
+  tested claim if succeeds { result.all(lot => is_only_for(lot, needs)) }
+
   rows = stock(edit tx, trader.import_lines().read_only(), trader.claim_lines().read_only())
   earliest = needs.min_by(need => need.exported_on) else return []
   latest = needs.max_by(need => need.exported_on) else return []
@@ -67,6 +70,11 @@ pub fn lots_for(trader: Trader, edit tx: Tx, needs: [Need]) -> List<Lot> {
       and imported_on < {latest.exported_on} and expires_on >= {earliest.exported_on}
     order by expires_on, imported_on, declaration_id, line
     """)
+}
+
+spec fn is_only_for(lot: Lot, needs: [Need]) -> Bool {
+  (every material in lot.stands_in_for { any need in needs { need.material == material } })
+    and (not lot.stands_in_for.is_empty() or any need in needs { need.material == lot.material })
 }
 
 // One material of an export line.
