@@ -62,10 +62,12 @@ pub fn lots_for(trader: Trader, edit tx: Tx, needs: [Need]) -> List<Lot> {
     tx.all<Text>("select substitute from {access.substitutes()} where material = any({materials})")
 
   tx.all<Lot>("""
-    select stock.*, array(
-      select substitute.material from {access.substitutes()}
-      where substitute.substitute = stock.material) as stands_in_for
+    select stock.*, coalesce(permitted.materials, array[]::text[]) as stands_in_for
     from {rows} stock
+    left join (
+      select substitute.substitute, array_agg(substitute.material) as materials
+      from {access.substitutes()} where substitute.material = any({materials})
+      group by substitute.substitute) permitted on permitted.substitute = stock.material
     where stock.material = any({materials + substitutes})
       and imported_on < {latest.exported_on} and expires_on >= {earliest.exported_on}
     order by expires_on, imported_on, declaration_id, line
@@ -73,8 +75,9 @@ pub fn lots_for(trader: Trader, edit tx: Tx, needs: [Need]) -> List<Lot> {
 }
 
 spec fn is_only_for(lot: Lot, needs: [Need]) -> Bool {
-  (every material in lot.stands_in_for { any need in needs { need.material == material } })
-    and (not lot.stands_in_for.is_empty() or any need in needs { need.material == lot.material })
+  (every material in lot.stands_in_for {
+    any need in needs { need.material == material }
+  }) and (not lot.stands_in_for.is_empty() or any need in needs { need.material == lot.material })
 }
 
 // One material of an export line.
