@@ -2,6 +2,7 @@
 import error
 import keys
 import sql
+import server/row
 import server/scenarios
 import server/test_db
 import ./amounts { Money }
@@ -212,5 +213,40 @@ test "the database refuses a line that doesn't go with its declaration" {
     expect refusal_of_export_line(export_id, "2027-02-02") == rule
     expect refusal_of_export_line(import_id, "2027-02-01") == rule
     expect refusal_of_export_line(export_id, "2027-02-01") is none
+  })
+}
+
+// How many entries Postgres goes through to run `query`, in tables of lines and in their indexes.
+fn entries_read_by(query: sql.Statement<Int>) -> Int {
+  with db.Pool = db.new_pool(), db.Db = test_db.of_scene() {
+    db.transaction(tx => {
+      before = entries_read(edit tx)
+      _ = tx.all<Int>(query)
+      entries_read(edit tx) - before
+    })
+  }
+}
+
+fn entries_read(edit tx: db.Tx) -> Int {
+  row.required(tx.one<Int>("""
+    select sum(pg_stat_get_xact_tuples_returned(oid))::int8 from pg_class
+    where relname ~ '^(import|export)_line'
+    """))
+}
+
+// Each line of a claim looks up its import line and its export line in this way, for its foreign
+// keys. Postgres goes by its statistics, which lag behind a trader who has just sent many lines.
+test "a line is found at once, even if the statistics say that each trader has only one" {
+  with_bike_maker(acme => {
+    _ = imported(acme, "I1", "2027-01-01", "STEEL 1 1")
+    _ = exported(acme, "E1", "2027-02-01", "BIKE 1")
+    expect refusal_of("analyze import_line, export_line") is none
+
+    _ = imported(acme, "I2", "2027-01-01", "STEEL 1 1,".repeat(1000))
+    _ = exported(acme, "E2", "2027-02-01", "BIKE 1,".repeat(1000))
+    expect (
+      entries_read_by("select line from import_line where trader_id = 2 and id = 500"),
+      entries_read_by("select line from export_line where trader_id = 2 and id = 500"),
+    ) == (1, 1)
   })
 }
