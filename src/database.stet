@@ -319,5 +319,24 @@ pub Migrations is db.Schema {
           referencing new table as struck execute function check_struck_lines()
         """,
     ),
+
+    // Postgres may check a foreign key by any index that starts with trader_id, and so go through
+    // all of a trader's lines. With a `where`, an index only serves the statements that it's for.
+    db.step(
+      "index_current_imports",
+      """
+        create index concurrently if not exists current_import_by_material
+          on import_line (trader_id, material, imported_on) where replaced_by is null
+        """,
+    ),
+    db.step("drop_import_index", "drop index concurrently if exists import_line_by_material"),
+    db.step(
+      "index_exported_products",
+      """
+        create index concurrently if not exists export_by_product
+          on export_line (trader_id, product) where product is not null
+        """,
+    ),
+    db.step("drop_export_index", "drop index concurrently if exists export_line_by_product"),
   ]
 }
