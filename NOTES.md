@@ -9,7 +9,8 @@ SPEC.md is silent on these. Each says what the service does until the owner deci
   count as claimed.
 - **What does an amendment do to a claim?** It strikes the claim's lines that relied on a line that
   it changed or removed, and the trader may claim those units afresh. The service doesn't know what
-  has been paid out, so whoever pays has to recover or set off a claim's struck refund.
+  has been paid out, so whoever pays has to recover or set off a claim's struck refund. Otherwise a trader
+  could be paid for the same units again and again, by amending them back and forth.
 - **Which time limits are there?** A general number of days from import to export, and one for any
   material that needs its own. There's no deadline for preparing the claim.
 - **Does a new time limit, or a withdrawn substitute, reach back?** It applies to everything that's
@@ -19,6 +20,12 @@ SPEC.md is silent on these. Each says what the service does until the owner deci
 - **May one trader claim on another's imports?** No. And so that two can't claim on the same goods, a
   declaration's number can be in use only once in the whole service. A trader can therefore learn
   that a number is taken.
+- **What if a trader takes a number that's another's?** The first to submit it keeps it. The rightful trader
+  is refused, and can't claim on those goods until the first withdraws it. Staff can see who has it, but
+  can't free it. The alternative is to let an officer withdraw a declaration.
+- **Is there a limit on what a trader stores?** No. Struck lines are kept for good, so a trader who keeps
+  amending a declaration and claiming again can add 100,000 lines with every two requests. A quota would
+  stop that, but needs the size of the largest honest trader.
 - **May a trader learn how busy the others are?** For now, yes. Products, declarations, amendments, claims
   and claims' lines each get their ids from one sequence, so the gaps in a trader's ids count what all the
   others added in between. They don't show who added it, or what it says. Hiding that would change the

@@ -106,7 +106,8 @@ The proofs stop at SQL. They say nothing of which rows are loaded, in what order
 
 **Only tested:** that a claim finds every open import and export, and lists them in the right order, so
 that the soonest to expire really goes first; that an amendment saves what was picked out; that a claimed
-product can't be corrected; claims' numbers; the reports; and who may see and do what. The tests include:
+product can't be corrected; claims' numbers; the reports; who may see and do what; and that changes which
+are sent at once take turns. The tests include:
 
 - A plain model with two traders, several products, fractions and declarations of several lines. Claims,
   their totals, amendments and both reports are compared with it after each generated step.
@@ -115,5 +116,5 @@ product can't be corrected; claims' numbers; the reports; and who may see and do
 - A scene that's played with and without one trader's records, in which another trader has to be sent the
   same bytes. It leaves out the two things that NOTES.md says a trader can learn, which are that a number
   is taken and how many ids others have used. It doesn't compare how long replies take.
-- Claims sent at once to two servers, a large claim while another trader writes, and a claim of 100,000
-  lines, which takes about ten seconds.
+- Claims sent at once to two servers, several traders' large claims at once, a claim while the program
+  changes, and a claim of 100,000 lines, which takes about ten seconds.
