@@ -55,6 +55,13 @@ pub Trader is verbs.Caller<Text> {
   }
 }
 
+// An account that's amending a trader's declaration, and holds that trader's lock.
+pub check Amender { pub readonly account_id: Text, trader: auth.Owner }
+
+pub fn Trader.amender(self) -> Amender {
+  Amender { account_id: @member.id, trader: @member.owner() }
+}
+
 // Staff may read every trader's records, and a trader only their own.
 pub type Reader = MaybeStaff<Text>
 
@@ -169,6 +176,8 @@ pub fn Trader.declarations(self) -> sql.Writable<Declarations> {
   Declarations.writable(@member.owner())
 }
 
+pub fn Amender.declarations(self) -> sql.Writable<Declarations> { Declarations.writable(@trader) }
+
 pub type Amendments {}
 
 Amendments is tables.OfMember {
@@ -177,7 +186,7 @@ Amendments is tables.OfMember {
 }
 
 pub fn amendments(reader: Reader) -> sql.Rows<Amendments> { visible<Amendments>(reader) }
-pub fn Trader.amendments(self) -> sql.Writable<Amendments> { Amendments.writable(@member.owner()) }
+pub fn Amender.amendments(self) -> sql.Writable<Amendments> { Amendments.writable(@trader) }
 
 pub type Claims {}
 

@@ -8,7 +8,7 @@ import server/db { Page, Tx }
 import server/http
 import server/row
 import server/verbs { Verbs }
-import ./access { Reader, Trader }
+import ./access { Amender, Reader }
 import ./api { Added, ByTrader, Paging }
 import ./declarations { Declaration, Line }
 
@@ -53,7 +53,7 @@ pub fn changes<L: Line>(before: [L], after: [L], has_new_date: Bool) -> Changes<
 // Saves the amendment and the declaration's new date. One that leaves no lines withdraws the
 // declaration, which frees its number.
 pub fn record<L: Line>(
-  trader: Trader,
+  amender: Amender,
   edit tx: Tx,
   declaration: Declaration,
   before: [L],
@@ -73,29 +73,36 @@ pub fn record<L: Line>(
   }
 
   tx.must_change("""
-    update {trader.declarations()} set date = {date}, is_withdrawn = {after.is_empty()}
+    update {amender.declarations()} set date = {date}, is_withdrawn = {after.is_empty()}
     where id = {declaration.id}
     """)
   added = row.required(tx.execute_one<Added>("""
-    insert into {trader.amendments()} (declaration_id, reason, changed_lines)
-    values ({declaration.id}, {reason}, {numbers}::int8[]) returning id
+    insert into {amender.amendments()} (declaration_id, amended_by, reason, changed_lines)
+    values ({declaration.id}, {amender.account_id}::int8, {reason}, {numbers}::int8[]) returning id
     """))
   (added, changed)
 }
 
-data Amendment is Json, Row {
+pub data Amendment is Json, Row {
   id: Int,
   trader_id: Int,
   declaration_id: Int,
   amended_at: Moment,
+  amended_by: Int,
   reason: Text,
   changed_lines: List<Int>,
 }
 
 pub data ByDeclaration is http.Query { trader_id: Int? = none, declaration_id: Int? = none }
 
-pub fn ByDeclaration.amendments(self, reader: Reader) -> sql.Rows<access.Amendments> {
-  rows = ByTrader { trader_id: @trader_id }.narrow(access.amendments(reader))
+pub fn ByDeclaration.amendments(self, reader: Reader) -> sql.Rows<Amendment> {
+  // Older builds saved no `amended_by`, and only let a trader amend.
+  all: sql.Rows<Amendment> = """
+    select id, trader_id, declaration_id, amended_at, coalesce(amended_by, trader_id) as amended_by,
+      reason, changed_lines
+    from {access.amendments(reader)}
+    """
+  rows = ByTrader { trader_id: @trader_id }.narrow(all)
   if @declaration_id is some(id) { rows.where("declaration_id = {id}") } else { rows }
 }
 

@@ -1,9 +1,12 @@
 import keys
 import tasks
 import server/scenarios { TestClient }
+import server/test_db
+import ./database
+import ./main
 import ./scenes {
-  amend_export, amend_import, claimed, columns, exported, imported, join, send_claim, send_import,
-  test_keys, with_bike_maker,
+  admin, amend_export, amend_import, claimed, columns, exported, imported, join, send_claim,
+  send_import, test_keys, with_bike_maker,
 }
 
 with scenarios
@@ -123,5 +126,48 @@ test "a claim that races an amendment is struck, or goes by the amended line" {
 
     expect statuses == [201, 201]
     expect refunds(acme) == ["18.00 0.00"] or refunds(acme) == ["0.00 4.50"]
+  })
+}
+
+test "an amendment shows the trader who made it" {
+  with_bike_maker(acme => {
+    id = imported(acme, "I1", "2027-01-01", "STEEL 20 20")
+    _ = claimed(acme, [exported(acme, "E1", "2027-02-01", "BIKE 10")])
+    expect amend_import(acme, id, "2027-01-01", "STEEL 20 15").status() == 201
+    for path in ["/amendments", "/reports/affected-claims"] {
+      expect columns(acme.get(path), ["trader_id", "amended_by"]) == ["2 2"]
+    }
+  })
+}
+
+// A claim, and the amendment that struck it, as they were saved before there was an `amended_by`.
+const old_rows: [Sql] = [
+  """
+    insert into account (name, role) values ('acme', 'trader');
+    insert into time_limit values ('general', 100);
+    insert into product (trader_id, code) values (2, 'BIKE');
+    insert into component values (2, 1, 'STEEL', 2, 0.2);
+    insert into declaration (trader_id, kind, number, date)
+      values (2, 'import', 'I1', '2027-01-01'), (2, 'export', 'E1', '2027-02-01');
+    insert into amendment (trader_id, declaration_id, reason, changed_lines)
+      values (2, 1, 'Recounted', array[1]);
+    insert into import_line
+      (trader_id, declaration_id, line, imported_on, material, quantity, duty, replaced_by)
+      values (2, 1, 1, '2027-01-01', 'STEEL', 20, 20, 1), (2, 1, 1, '2027-01-01', 'STEEL', 20, 15, null);
+    insert into export_line (trader_id, declaration_id, line, exported_on, product, quantity)
+      values (2, 2, 1, '2027-02-01', 'BIKE', 10);
+    with added as (insert into claim (trader_id, number, duty, refund) values (2, 1, 20, 18) returning id)
+    insert into claim_line (trader_id, claim_id, export_line_id, material, import_line_id, expires_on,
+        quantity, duty, refund, struck_by)
+      select 2, id, 1, 'STEEL', 1, '2027-04-11', 20, 20, 18, 1 from added
+    """,
+]
+
+test "an amendment that an older build saved shows its trader too" {
+  before_amended_by = database.Migrations.steps[..21]
+  test_db.run(main.main, before_amended_by, inserts: old_rows, () => {
+    for path in ["/amendments", "/reports/affected-claims"] {
+      expect columns(admin().get(path), ["reason", "amended_by"]) == ["Recounted 2"]
+    }
   })
 }

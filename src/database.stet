@@ -338,5 +338,8 @@ pub Migrations is db.Schema {
         """,
     ),
     db.step("drop_export_index", "drop index concurrently if exists export_line_by_product"),
+
+    // It's null in what an older build saved, or saves while it's still serving.
+    db.step("add_amended_by", "alter table amendment add column amended_by bigint"),
   ]
 }

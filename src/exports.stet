@@ -54,8 +54,15 @@ fn add_export(trader: Trader, edit tx: Tx, new: NewExport) -> Created<Added> {
 fn amend_export(trader: Trader, edit tx: Tx, id: Int, new: AmendedExport) -> Created<Added> {
   declaration = declarations.find(edit tx, trader.declarations().read_only(), :exported, id)
   before = lines_of(edit tx, trader.export_lines().read_only(), declaration)
-  (amendment, changed) =
-    amendments.record(trader, edit tx, declaration, before, new.reason, new.date, new.lines)
+  (amendment, changed) = amendments.record(
+    trader.amender(),
+    edit tx,
+    declaration,
+    before,
+    new.reason,
+    new.date,
+    new.lines,
+  )
 
   replaced = tx.execute_all<Int>("""
     update {trader.export_lines()} set replaced_by = {amendment.id}

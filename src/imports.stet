@@ -58,8 +58,15 @@ fn add_import(trader: Trader, edit tx: Tx, new: NewImport) -> Created<Added> {
 fn amend_import(trader: Trader, edit tx: Tx, id: Int, new: AmendedImport) -> Created<Added> {
   declaration = declarations.find(edit tx, trader.declarations().read_only(), :imported, id)
   before = lines_of(edit tx, trader.import_lines().read_only(), declaration)
-  (amendment, changed) =
-    amendments.record(trader, edit tx, declaration, before, new.reason, new.date, new.lines)
+  (amendment, changed) = amendments.record(
+    trader.amender(),
+    edit tx,
+    declaration,
+    before,
+    new.reason,
+    new.date,
+    new.lines,
+  )
 
   replaced = tx.execute_all<Int>("""
     update {trader.import_lines()} set replaced_by = {amendment.id}

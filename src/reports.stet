@@ -50,6 +50,7 @@ fn list_expiring(reader: Reader, edit tx: Tx, soon: Soon, paging: Paging) -> Pag
 data AffectedClaim is Json, Row {
   amendment_id: Int,
   amended_at: Moment,
+  amended_by: Int,
   reason: Text,
   trader_id: Int,
   declaration_id: Int,
@@ -63,10 +64,10 @@ data AffectedClaim is Json, Row {
 
 fn list_affected_claims(reader: Reader, by: ByDeclaration, paging: Paging) -> Page<AffectedClaim> {
   rows: sql.Rows<AffectedClaim> = """
-    select amendment.id as amendment_id, amended_at, reason, amendment.trader_id, declaration_id,
-      declaration.kind as declaration_kind, declaration.number as declaration_number,
+    select amendment.id as amendment_id, amended_at, amended_by, reason, amendment.trader_id,
+      declaration_id, declaration.kind as declaration_kind, declaration.number as declaration_number,
       claim_id, claim.number as claim_number, struck_lines, struck_refund
-    from {by.amendments(reader)}
+    from {by.amendments(reader)} amendment
     cross join lateral (
       select claim_id, count(*) as struck_lines, sum(claim_line.refund) as struck_refund
       from {access.claim_lines(reader, :included)}
