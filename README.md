@@ -51,6 +51,7 @@ can do all that the one before can. Staff read every trader's records, and a tra
 | Admin | `POST /accounts/:id/token`, which ends the last token that it gave | |
 | Officer | `PUT /time-limits/general`, `PUT` or `DELETE /time-limits/:material` | `days` |
 | Officer | `PUT` or `DELETE /substitutes/:material/:substitute` | |
+| Officer | `POST /imports/:id/withdrawal`, `POST /exports/:id/withdrawal`, for any trader's | `reason` |
 | Trader | `POST /products` | `code`, `materials` |
 | Trader | `PUT /products/:id` | `materials` |
 | Trader | `POST /imports`, `POST /exports` | `number`, `date`, `lines` |
@@ -67,6 +68,16 @@ records with `?trader_id=`, declarations with `?number=`, and amendments or affe
 `?declaration_id=`. A write that's repeated with the same `Idempotency-Key` header gets its first
 reply. An error is `{"error": "…"}`, with a `code` if a program might act on it. `GET /healthz` needs no
 token. NOTES.md has the finer rules.
+
+## A number that the wrong trader took
+
+A declaration's number can be in use only once, so the rightful trader gets `number_taken`. An officer finds
+who has it with `GET /imports?number=IM1`, and withdraws that declaration. That does what the trader's own
+amendment with no lines would: it strikes the claims' lines that relied on it, and frees the number. The trader
+sees the amendment and its reason. Each amendment and affected claim has the id of whoever made it in `amended_by`.
+
+The service can't know whose goods they are. So a freed number goes to whoever submits it next, even the
+trader who had it.
 
 ## What's proved, and what isn't
 

@@ -8,6 +8,7 @@ import sql { Row }
 import server/auth
 import server/db { Tx }
 import server/http { MaybeStaff, SignedIn, Staff }
+import server/owned
 import server/tables { Hidden }
 import server/verbs { NoDatabase }
 
@@ -55,13 +56,6 @@ pub Trader is verbs.Caller<Text> {
   }
 }
 
-// An account that's amending a trader's declaration, and holds that trader's lock.
-pub check Amender { pub readonly account_id: Text, trader: auth.Owner }
-
-pub fn Trader.amender(self) -> Amender {
-  Amender { account_id: @member.id, trader: @member.owner() }
-}
-
 // Staff may read every trader's records, and a trader only their own.
 pub type Reader = MaybeStaff<Text>
 
@@ -75,6 +69,35 @@ pub Officer is verbs.Caller<Text> {
     _ = tx.one<Int>("select 1 from pg_advisory_xact_lock({program_lock})")
     Officer { staff: by }
   }
+}
+
+// An officer who is withdrawing a declaration. They mustn't hold the program's lock, since they
+// wait for the trader's, and a claim takes the two in the other order.
+pub check Withdrawer { staff: Staff<Text> }
+
+pub Withdrawer is verbs.Caller<Text> {
+  checks = ["officer"]
+  role = Int(Role.officer)
+  fn admit(take by: Staff<Text>, _given: (), edit _tx: NoDatabase) -> Withdrawer {
+    Withdrawer { staff: by }
+  }
+}
+
+// An account that's amending a trader's declaration, and holds that trader's lock. Adding lines
+// takes a Trader.
+pub check Amender { pub readonly account_id: Text, trader: auth.Owner }
+
+pub fn Trader.amender(self) -> Amender {
+  Amender { account_id: @member.id, trader: @member.owner() }
+}
+
+// Waits for the declaration's trader to finish any change. Read the declaration only after this.
+pub fn Withdrawer.amender_of(self, edit tx: Tx, declaration_id: Int) -> Amender {
+  claim if succeeds { Tx.lock returned _ and result.account_id == @staff.id }
+
+  trader = error.found(owned.owner_by_row_in(edit tx, Declarations.whole(), "id", declaration_id))
+  tx.lock(trader)
+  Amender { account_id: @staff.id, trader }
 }
 
 pub check Admin { staff: Staff<Text> }
@@ -218,6 +241,8 @@ pub fn Trader.import_lines(self) -> sql.Writable<ImportLines> {
   ImportLines.writable(@member.owner())
 }
 
+pub fn Amender.import_lines(self) -> sql.Writable<ImportLines> { ImportLines.writable(@trader) }
+
 pub type ExportLines {}
 
 ExportLines is tables.OfMember {
@@ -234,6 +259,8 @@ pub fn Trader.export_lines(self) -> sql.Writable<ExportLines> {
   ExportLines.writable(@member.owner())
 }
 
+pub fn Amender.export_lines(self) -> sql.Writable<ExportLines> { ExportLines.writable(@trader) }
+
 pub type ClaimLines {}
 
 ClaimLines is tables.OfMember {
@@ -248,3 +275,4 @@ pub fn claim_lines(reader: Reader, hidden: Hidden = :left_out) -> sql.Rows<Claim
 }
 
 pub fn Trader.claim_lines(self) -> sql.Writable<ClaimLines> { ClaimLines.writable(@member.owner()) }
+pub fn Amender.claim_lines(self) -> sql.Writable<ClaimLines> { ClaimLines.writable(@trader) }

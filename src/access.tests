@@ -8,7 +8,7 @@ import ./database
 import ./main
 import ./scenes {
   add_product, admin, amend_export, amend_import, exported, imported, join, materials, send_claim,
-  set_limit, test_keys, with_server,
+  set_limit, test_keys, with_server, withdraw,
 }
 
 with scenarios
@@ -36,6 +36,12 @@ fn set_up_trader(name: Str) -> Customer {
   expect amend_export(trader, recalled, "2027-02-01", "").status() == 201
   withdrawn = imported(trader, "{code}0", "2027-01-01", "TIN 30 30")
   expect amend_import(trader, withdrawn, "2027-01-01", "").status() == 201
+  for path in [
+    "/imports/{imported(trader, "{code}0", "2027-01-01", "TIN 30 30")}",
+    "/exports/{exported(trader, "{code}0", "2027-02-01", "BIKE 1")}",
+  ] {
+    expect withdraw(admin(), path).status() == 201
+  }
 
   import_id = imported(trader, code, "2027-01-01", "STEEL 30 30")
   export_id = exported(trader, code, "2027-02-01", "{code} 10")
@@ -46,7 +52,13 @@ fn set_up_trader(name: Str) -> Customer {
   Customer {
     people: [trader],
     staff: [admin()],
-    staff_only: ["/accounts/*", "PUT DELETE /time-limits/*", "PUT DELETE /substitutes/*"],
+    staff_only: [
+      "/accounts/*",
+      "PUT DELETE /time-limits/*",
+      "PUT DELETE /substitutes/*",
+      "POST /imports/:id/withdrawal",
+      "POST /exports/:id/withdrawal",
+    ],
   }
 }
 

@@ -18,6 +18,9 @@ pub fn add_routes(edit router: http.Router<Text>) {
 
 pub type Reason = Text where 1 <= it.char_count() <= 1000
 
+// What an officer sends for an amendment that keeps the date and leaves no lines.
+pub data Withdrawal is Json { reason: Reason }
+
 // The numbers of the lines that no longer hold, and the lines to add.
 pub data Changes<L> { stale: List<Int>, fresh: List<L> }
 

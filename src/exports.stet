@@ -7,8 +7,8 @@ import time { Date }
 import server/db { Page, Tx }
 import server/http { Created }
 import server/verbs { Verbs }
-import ./access { ExportLines, Reader, Trader }
-import ./amendments { Reason }
+import ./access { Amender, ExportLines, Reader, Trader, Withdrawer }
+import ./amendments { Reason, Withdrawal }
 import ./amounts { PositiveQuantity }
 import ./api { Added, Code, Paging }
 import ./declarations { Declaration, LineNumber, Number, Search, max_lines }
@@ -17,7 +17,10 @@ pub fn add_routes(edit router: http.Router<Text>) {
   router.read("GET /exports", list_exports)
   router.query("GET /exports/:id", show_export)
   router.change("POST /exports", add_export)
-  router.with(api.large_change, group => group.change("POST /exports/:id/amendments", amend_export))
+  router.with(api.large_change, group => {
+    group.change("POST /exports/:id/amendments", amend_export)
+    group.change("POST /exports/:id/withdrawal", withdraw_export)
+  })
 }
 
 data ExportLine is Json, Row { line: LineNumber, product: Code, quantity: PositiveQuantity }
@@ -53,27 +56,42 @@ fn add_export(trader: Trader, edit tx: Tx, new: NewExport) -> Created<Added> {
 
 fn amend_export(trader: Trader, edit tx: Tx, id: Int, new: AmendedExport) -> Created<Added> {
   declaration = declarations.find(edit tx, trader.declarations().read_only(), :exported, id)
-  before = lines_of(edit tx, trader.export_lines().read_only(), declaration)
-  (amendment, changed) = amendments.record(
-    trader.amender(),
-    edit tx,
-    declaration,
-    before,
-    new.reason,
-    new.date,
-    new.lines,
-  )
+  (amendment, fresh) =
+    amend(trader.amender(), edit tx, declaration, new.reason, new.date, new.lines)
+  add_lines(trader, edit tx, id, new.date, fresh)
+  Created(amendment)
+}
+
+fn withdraw_export(officer: Withdrawer, edit tx: Tx, id: Int, new: Withdrawal) -> Created<Added> {
+  amender = officer.amender_of(edit tx, id)
+  declaration = declarations.find(edit tx, amender.declarations().read_only(), :exported, id)
+  (amendment, _) = amend(amender, edit tx, declaration, new.reason, declaration.date, [])
+  Created(amendment)
+}
+
+// Saves the amendment, and strikes what relied on the lines that it replaces. Returns it, and the
+// lines that are still to be added.
+fn amend(
+  amender: Amender,
+  edit tx: Tx,
+  declaration: Declaration,
+  reason: Reason,
+  date: Date,
+  after: [ExportLine],
+) -> (Added, List<ExportLine>) {
+  before = lines_of(edit tx, amender.export_lines().read_only(), declaration)
+  (amendment, changed) =
+    amendments.record(amender, edit tx, declaration, before, reason, date, after)
 
   replaced = tx.execute_all<Int>("""
-    update {trader.export_lines()} set replaced_by = {amendment.id}
-    where declaration_id = {id} and line = any({changed.stale}) returning id
+    update {amender.export_lines()} set replaced_by = {amendment.id}
+    where declaration_id = {declaration.id} and line = any({changed.stale}) returning id
     """)
   tx.execute("""
-    update {trader.claim_lines()} set struck_by = {amendment.id}
+    update {amender.claim_lines()} set struck_by = {amendment.id}
     where export_line_id = any({replaced})
     """)
-  add_lines(trader, edit tx, id, new.date, changed.fresh)
-  Created(amendment)
+  (amendment, changed.fresh)
 }
 
 fn lines_of(

@@ -6,8 +6,8 @@ import time { Date }
 import server/db { Page, Tx }
 import server/http { Created }
 import server/verbs { Verbs }
-import ./access { ImportLines, Reader, Trader }
-import ./amendments { Reason }
+import ./access { Amender, ImportLines, Reader, Trader, Withdrawer }
+import ./amendments { Reason, Withdrawal }
 import ./amounts { Duty, PositiveQuantity }
 import ./api { Added, Code, Paging }
 import ./declarations { Declaration, LineNumber, Number, Search, max_lines }
@@ -16,7 +16,10 @@ pub fn add_routes(edit router: http.Router<Text>) {
   router.read("GET /imports", list_imports)
   router.query("GET /imports/:id", show_import)
   router.change("POST /imports", add_import)
-  router.with(api.large_change, group => group.change("POST /imports/:id/amendments", amend_import))
+  router.with(api.large_change, group => {
+    group.change("POST /imports/:id/amendments", amend_import)
+    group.change("POST /imports/:id/withdrawal", withdraw_import)
+  })
 }
 
 data ImportLine is Json, Row {
@@ -57,27 +60,42 @@ fn add_import(trader: Trader, edit tx: Tx, new: NewImport) -> Created<Added> {
 
 fn amend_import(trader: Trader, edit tx: Tx, id: Int, new: AmendedImport) -> Created<Added> {
   declaration = declarations.find(edit tx, trader.declarations().read_only(), :imported, id)
-  before = lines_of(edit tx, trader.import_lines().read_only(), declaration)
-  (amendment, changed) = amendments.record(
-    trader.amender(),
-    edit tx,
-    declaration,
-    before,
-    new.reason,
-    new.date,
-    new.lines,
-  )
+  (amendment, fresh) =
+    amend(trader.amender(), edit tx, declaration, new.reason, new.date, new.lines)
+  add_lines(trader, edit tx, id, new.date, fresh)
+  Created(amendment)
+}
+
+fn withdraw_import(officer: Withdrawer, edit tx: Tx, id: Int, new: Withdrawal) -> Created<Added> {
+  amender = officer.amender_of(edit tx, id)
+  declaration = declarations.find(edit tx, amender.declarations().read_only(), :imported, id)
+  (amendment, _) = amend(amender, edit tx, declaration, new.reason, declaration.date, [])
+  Created(amendment)
+}
+
+// Saves the amendment, and strikes what relied on the lines that it replaces. Returns it, and the
+// lines that are still to be added.
+fn amend(
+  amender: Amender,
+  edit tx: Tx,
+  declaration: Declaration,
+  reason: Reason,
+  date: Date,
+  after: [ImportLine],
+) -> (Added, List<ImportLine>) {
+  before = lines_of(edit tx, amender.import_lines().read_only(), declaration)
+  (amendment, changed) =
+    amendments.record(amender, edit tx, declaration, before, reason, date, after)
 
   replaced = tx.execute_all<Int>("""
-    update {trader.import_lines()} set replaced_by = {amendment.id}
-    where declaration_id = {id} and line = any({changed.stale}) returning id
+    update {amender.import_lines()} set replaced_by = {amendment.id}
+    where declaration_id = {declaration.id} and line = any({changed.stale}) returning id
     """)
   tx.execute("""
-    update {trader.claim_lines()} set struck_by = {amendment.id}
+    update {amender.claim_lines()} set struck_by = {amendment.id}
     where import_line_id = any({replaced})
     """)
-  add_lines(trader, edit tx, id, new.date, changed.fresh)
-  Created(amendment)
+  (amendment, changed.fresh)
 }
 
 fn lines_of(

@@ -135,3 +135,8 @@ pub fn amend_import(trader: TestClient, id: Int, date: Str, lines: Str) -> Reply
 pub fn amend_export(trader: TestClient, id: Int, date: Str, lines: Str) -> Reply {
   trader.post("/exports/{id}/amendments", amendment(date, export_lines(lines)))
 }
+
+// `path` is the declaration's, as in "/imports/1".
+pub fn withdraw(officer: TestClient, path: Str, reason: Str = "Not theirs") -> Reply {
+  officer.post("{path}/withdrawal", json.object().text("reason", reason).finish())
+}

@@ -1,0 +1,128 @@
+// An officer withdraws a trader's declaration.
+import keys
+import server/scenarios { Reply, TestClient, anonymous }
+import ./scenes {
+  add_product, admin, amend_export, amend_import, columns, exported, imported, join, send_claim,
+  send_import, set_limit, test_keys, with_server, withdraw,
+}
+
+with scenarios
+with Keys, keys.KeyChecks = test_keys()
+
+// Their accounts' ids are 2 to 5, in this order. The admin's is 1.
+data People { acme: TestClient, bolt: TestClient, officer: TestClient, analyst: TestClient }
+
+fn with_people(scene: fn(People)) {
+  with_server(() => {
+    set_limit("general", 1095)
+    (acme, bolt) = (join("acme", :trader), join("bolt", :trader))
+    for trader in [acme, bolt] { _ = add_product(trader, "BIKE", "STEEL 2.5 0.25") }
+    scene(People { acme, bolt, officer: join("olga", :officer), analyst: join("ana", :analyst) })
+  })
+}
+
+fn fields(reply: Reply, names: [Str]) -> Text { names.map(name => reply.json_at(name)).join(" ") }
+
+fn refusal(reply: Reply) -> Text { "{reply.status()} {reply.text_at("code")}" }
+
+test "an officer frees a number that the wrong trader took, and the right one gets the refund" {
+  with_people(people => {
+    People { acme, bolt, officer, analyst } = people
+    taken = imported(bolt, "IM1", "2026-01-10", "STEEL 1000 800")
+    exb = exported(bolt, "EXB", "2026-06-01", "BIKE 100")
+    expect send_claim(bolt, [exb]).json_at("refund") == "180.00"
+    expect refusal(send_import(acme, "IM1", "2026-01-10", "STEEL 1000 800")) == "409 number_taken"
+
+    withdrawal = withdraw(officer, "/imports/{taken}", "Not Bolt's entry")
+    expect withdrawal.status() == 201
+    expect columns(bolt.get("/amendments"), ["id", "amended_by", "reason", "changed_lines"])
+      == ["{withdrawal.int_at("id")} 4 Not Bolt's entry [1]"]
+    expect fields(bolt.get("/imports/{taken}"), ["is_withdrawn", "date", "lines"])
+      == `true "2026-01-10" []`
+    expect fields(bolt.get("/claims/1"), ["struck_refund", "refund"]) == "180.00 0.00"
+    for reader in [bolt, analyst] {
+      shown = ["reason", "struck_lines", "struck_refund", "trader_id", "amended_by"]
+      expect columns(reader.get("/reports/affected-claims"), shown)
+        == ["Not Bolt's entry 1 180.00 3 4"]
+    }
+
+    // Acme has the number now, and is shown nothing of Bolt's.
+    im1 = imported(acme, "IM1", "2026-01-10", "STEEL 1000 800")
+    exa = exported(acme, "EXA", "2026-06-01", "BIKE 40")
+    expect fields(send_claim(acme, [exa]), ["number", "duty", "waste_deduction", "refund"])
+      == "1 80.00 8.00 72.00"
+    for path in ["/amendments", "/reports/affected-claims"] {
+      expect acme.get(path).int_at("items.size") == 0
+    }
+
+    expect refusal(send_claim(bolt, [exb])) == "409 nothing_to_claim"
+
+    // A withdrawn export gives its units back, and its own trader may take the number again.
+    expect withdraw(admin(), "/exports/{exa}").status() == 201
+    expect columns(acme.get("/claims"), ["number", "refund"]) == ["1 0.00"]
+    expect columns(acme.get("/reports/expiring?within_days=1095"), ["number", "unclaimed"])
+      == ["IM1 1000.000000"]
+    again = send_claim(acme, [exported(acme, "EXA", "2026-06-01", "BIKE 400")])
+    expect fields(again, ["number", "duty", "refund"]) == "2 800.00 720.00"
+
+    // What's refused changes nothing.
+    for caller in [analyst, bolt, acme] {
+      expect withdraw(caller, "/imports/{im1}").status() == 403
+    }
+
+    expect withdraw(anonymous(), "/imports/{im1}").status() == 401
+    expect withdraw(officer, "/imports/{im1}", "").status() == 400
+    expect withdraw(officer, "/exports/{im1}").status() == 404
+    expect refusal(withdraw(officer, "/imports/{taken}")) == "409 withdrawn"
+    expect amend_import(officer, im1, "2026-01-10", "").status() == 403
+    expect columns(acme.get("/claims"), ["number", "refund"]) == ["1 0.00", "2 720.00"]
+    expect analyst.get("/amendments").int_at("items.size") == 2
+
+    expect amend_import(acme, im1, "2026-01-10", "STEEL 1000 600").status() == 201
+    expect columns(analyst.get("/amendments"), ["trader_id", "amended_by"]) == ["3 4", "2 1", "2 2"]
+  })
+}
+
+test "a withdrawal takes a reason and nothing else, for a declaration that's in force" {
+  with_people(people => {
+    People { acme, officer, analyst, .. } = people
+    import_id = imported(acme, "I1", "2026-01-10", "STEEL 1000 800")
+    export_id = exported(acme, "E1", "2026-06-01", "BIKE 100")
+    for (kind, id, other) in [
+      ("imports", import_id, export_id),
+      ("exports", export_id, import_id),
+    ] {
+      for missing in [other, 99] {
+        expect withdraw(officer, "/{kind}/{missing}").status() == 404
+        expect withdraw(analyst, "/{kind}/{missing}").status() == 403
+      }
+
+      for body in [`{}`, `{"reason":"a\u0000"}`, `{"reason":"Redated","date":"2026-01-09"}`] {
+        expect officer.post("/{kind}/{id}/withdrawal", body).status() == 400
+      }
+
+      expect withdraw(acme, "/{kind}/{id}").status() == 403
+      expect withdraw(officer, "/{kind}/{id}", "é".repeat(1001)).status() == 400
+      expect withdraw(officer, "/{kind}/{id}", "é".repeat(1000)).status() == 201
+    }
+
+    expect refusal(amend_export(acme, export_id, "2026-06-01", "BIKE 1")) == "409 withdrawn"
+    expect columns(acme.get("/amendments"), ["reason"]) == List.filled(2, "é".repeat(1000))
+  })
+}
+
+test "a repeated withdrawal gets its first reply, and leaves whoever has the number since" {
+  with_people(people => {
+    People { acme, bolt, officer, .. } = people
+    path = "/imports/{imported(bolt, "IM1", "2026-01-10", "STEEL 1000 800")}"
+    retrying = officer.with_header("idempotency-key", "k")
+    _ = simulate(only: [:lost_reply], () => withdraw(retrying, path))
+    first = withdraw(retrying, path).int_at("id")
+    expect columns(bolt.get("/amendments"), ["id"]) == ["{first}"]
+
+    id = imported(acme, "IM1", "2026-01-10", "STEEL 1000 800")
+    expect withdraw(retrying, path).int_at("id") == first
+    expect refusal(withdraw(retrying, "/imports/{id}")) == "409 key_reused"
+    expect columns(officer.get("/imports"), ["trader_id", "is_withdrawn"]) == ["3 true", "2 false"]
+  })
+}
