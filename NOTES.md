@@ -59,7 +59,8 @@
   That's an amendment with no lines and the same date, and is one of the trader's records. One that's
   already withdrawn is refused with 409 and the code `withdrawn`.
 - A withdrawal takes effect wholly before or wholly after a change that its trader is making, and neither
-  fails because they came together.
+  fails because they came together. Each has five minutes in all, including its wait. While one waits, it's
+  still its account's turn, so a further change from that same account may get `busy`.
 - An amendment's `amended_by` is the account that made it. For those from before that was recorded, it's
   the trader.
 - A product's materials can't be corrected while a claim's line relies on them. The trader first amends

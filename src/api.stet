@@ -23,5 +23,11 @@ pub fn ByTrader.narrow<T: sql.Named>(self, take rows: sql.Rows<T>) -> sql.Rows<T
   if @trader_id is some(id) { rows.where("trader_id = {id}") } else { rows }
 }
 
+const longest_change = 5m
+
+// For a trader's change that's quick itself, but may have to wait for an officer's large
+// withdrawal.
+pub const small_change = http.Options { time_limit: longest_change }
+
 // For a route that may write a hundred thousand of a claim's lines.
-pub const large_change = http.Options { time_limit: 5m, cpu: 10s, memory: 1 << 30 }
+pub const large_change = http.Options { time_limit: longest_change, cpu: 10s, memory: 1 << 30 }

@@ -16,7 +16,7 @@ import ./declarations { Declaration, LineNumber, Number, Search, max_lines }
 pub fn add_routes(edit router: http.Router<Text>) {
   router.read("GET /exports", list_exports)
   router.query("GET /exports/:id", show_export)
-  router.change("POST /exports", add_export)
+  router.with(api.small_change, group => group.change("POST /exports", add_export))
   router.with(api.large_change, group => {
     group.change("POST /exports/:id/amendments", amend_export)
     group.change("POST /exports/:id/withdrawal", withdraw_export)

@@ -15,7 +15,7 @@ import ./declarations { Declaration, LineNumber, Number, Search, max_lines }
 pub fn add_routes(edit router: http.Router<Text>) {
   router.read("GET /imports", list_imports)
   router.query("GET /imports/:id", show_import)
-  router.change("POST /imports", add_import)
+  router.with(api.small_change, group => group.change("POST /imports", add_import))
   router.with(api.large_change, group => {
     group.change("POST /imports/:id/amendments", amend_import)
     group.change("POST /imports/:id/withdrawal", withdraw_import)

@@ -13,8 +13,10 @@ import ./api { Added, ByTrader, Code, Paging }
 pub fn add_routes(edit router: http.Router<Text>) {
   router.read("GET /products", list_products)
   router.query("GET /products/:id", show_product)
-  router.change("POST /products", add_product)
-  router.change("PUT /products/:id", correct_product)
+  router.with(api.small_change, group => {
+    group.change("POST /products", add_product)
+    group.change("PUT /products/:id", correct_product)
+  })
 }
 
 // `amount` goes into one unit of the product, and includes `salable_waste`.

@@ -4,7 +4,7 @@ import error
 import server/http
 import server/slots
 
-// The wait counts toward a request's time limit, which is 30 s.
+// The wait counts toward a request's time limit, which is 30 s by default.
 const max_wait = 25s
 
 pub data OneWriteEach {}

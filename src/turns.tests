@@ -1,22 +1,24 @@
 import keys
+import sql
 import tasks
 import server/db
 import server/scenarios
 import server/test_db
 import ./scenes {
   admin, columns, exported, imported, join, send_claim, send_import, test_keys, with_bike_maker,
+  add_product, materials, send_export, withdraw,
 }
 
 with scenarios
 with Keys, keys.KeyChecks = test_keys()
 
-// Makes every claim slow, by keeping it from being saved.
-fn hold_up_claims(duration: Duration) {
+// Makes every claim or amendment slow, by keeping it from being saved.
+fn hold_up(lock: sql.Statement, duration: Duration) {
   end = Clock.now() + duration
   with db.Pool = db.new_pool(), db.Db = test_db.of_scene() {
     db.transaction(tx => {
       // A transaction can't sleep, but each trip to the database takes some of the test's time.
-      while Clock.now() < end { _ = tx.execute_and_count("lock table claim") }
+      while Clock.now() < end { _ = tx.execute_and_count(lock) }
     })
   }
 }
@@ -27,7 +29,7 @@ test "a trader's waiting changes hold up nobody else, and are refused if they wa
     _ = imported(acme, "I1", "2027-01-01", "STEEL 30 30")
     id = exported(acme, "E1", "2027-02-01", "BIKE 10")
     _ = tasks.all(
-      () => hold_up_claims(28s),
+      () => hold_up("lock table claim", 28s),
       () => {
         _ = tasks.sleep(1s)
         expect send_claim(acme, [id]).status() == 201
@@ -48,5 +50,65 @@ test "a trader's waiting changes hold up nobody else, and are refused if they wa
     )
 
     expect columns(admin().get("/imports"), ["number"]) == ["I1", "B1"]
+  })
+}
+
+// This wait and the next are longer than the 30 s that a request has by default.
+test "a withdrawal waits for its own trader's slow claim and then strikes it, but not for another's" {
+  set_time_limit(120s)
+  with_bike_maker(acme => {
+    import_id = imported(acme, "I1", "2027-01-01", "STEEL 30 30")
+    export_id = exported(acme, "E1", "2027-02-01", "BIKE 10")
+    (bolt, officer) = (join("bolt", :trader), join("olga", :officer))
+    unrelated = imported(bolt, "B1", "2027-01-01", "TIN 1 1")
+    _ = tasks.all(
+      () => hold_up("lock table claim in share mode", 35s),
+      () => {
+        _ = tasks.sleep(1s)
+        expect send_claim(acme, [export_id]).status() == 201
+      },
+      () => {
+        _ = tasks.sleep(2s)
+        expect withdraw(admin(), "/imports/{import_id}").status() == 201
+      },
+      () => {
+        _ = tasks.sleep(3s)
+        began = Clock.now()
+        expect withdraw(officer, "/imports/{unrelated}").status() == 201
+        expect Clock.now() - began < 1s
+      },
+    )
+
+    expect columns(admin().get("/reports/affected-claims"), ["struck_refund"]) == ["18.00"]
+  })
+}
+
+test "a trader's small change waits for a slow withdrawal" {
+  set_time_limit(120s)
+  with_bike_maker(acme => {
+    traders = [copy acme] + ["bolt", "cog", "dyna"].map(name => join(name, :trader))
+    officers = List.filled_by(4, at => join("officer {at}", :officer))
+    ids = List.filled_by(4, at => imported(traders[at], "I{at}", "2027-01-01", "TIN 1 1"))
+    product = add_product(traders[3], "CAN", "TIN 1 0")
+    (_, withdrawals, changes) = tasks.all(
+      () => hold_up("lock table amendment", 35s),
+      () => {
+        _ = tasks.sleep(1s)
+        tasks.map_index(4, at => withdraw(officers[at], "/imports/{ids[at]}").status())
+      },
+      () => {
+        _ = tasks.sleep(2s)
+        tin = materials("TIN 2 0")
+        tasks.map_index(4, at => match at {
+          0 => send_export(traders[0], "E1", "2027-02-01", "BIKE 1").status()
+          1 => send_import(traders[1], "I1", "2027-01-01", "TIN 1 1").status()
+          2 => traders[2].post("/products", "\{\"code\":\"CAN\",\"materials\":{tin}}").status()
+          else => traders[3].put("/products/{product}", "\{\"materials\":{tin}}").status()
+        })
+      },
+    )
+
+    expect withdrawals == [201, 201, 201, 201]
+    expect changes == [201, 201, 201, 204]
   })
 }

@@ -1,5 +1,6 @@
 // An officer withdraws a trader's declaration.
 import keys
+import tasks
 import server/scenarios { Reply, TestClient, anonymous }
 import ./scenes {
   add_product, admin, amend_export, amend_import, columns, exported, imported, join, send_claim,
@@ -124,5 +125,102 @@ test "a repeated withdrawal gets its first reply, and leaves whoever has the num
     expect withdraw(retrying, path).int_at("id") == first
     expect refusal(withdraw(retrying, "/imports/{id}")) == "409 key_reused"
     expect columns(officer.get("/imports"), ["trader_id", "is_withdrawn"]) == ["3 true", "2 false"]
+  })
+}
+
+// Sends the trader's change at 20 ms, and the withdrawal at `delay`. Returns their replies.
+fn race(
+  officer: TestClient,
+  path: Str,
+  delay: Int,
+  change: concurrent fn() -> Reply,
+) -> (Reply, Reply) {
+  tasks.all(
+    () => {
+      _ = tasks.sleep(20ms)
+      change()
+    },
+    () => {
+      _ = tasks.sleep(Duration.from_ms(delay))
+      withdraw(officer, path)
+    },
+  )
+}
+
+test "a claim that races a withdrawal is struck, or finds nothing, even as the program changes" {
+  with_people(people => {
+    People { acme, officer, analyst, .. } = people
+    var struck = List<Text>()
+    for delay in 0..40 {
+      import_id = imported(acme, "I{delay}", "2026-01-10", "STEEL 250 200")
+      export_id = exported(acme, "E{delay}", "2026-06-01", "BIKE 100")
+      path = if delay % 2 == 0 { "/imports/{import_id}" } else { "/exports/{export_id}" }
+      ((prepared, withdrawal), _) = tasks.all(
+        () => race(officer, path, delay, () => send_claim(acme, [export_id])),
+        () => {
+          _ = tasks.sleep(20ms)
+          set_limit("general", 1000 + delay)
+        },
+      )
+
+      expect withdrawal.status() == 201
+      if prepared.status() == 201 {
+        struck.push("{prepared.int_at("id")} 180.00")
+      } else {
+        expect refusal(prepared) == "409 nothing_to_claim"
+      }
+
+      if delay % 2 == 1 {
+        expect withdraw(officer, "/imports/{import_id}").status() == 201
+      }
+    }
+
+    expect 0 < struck.size < 40
+    expect columns(analyst.get("/reports/affected-claims"), ["claim_id", "struck_refund"]) == struck
+    expect columns(acme.get("/claims"), ["refund"]) == List.filled(struck.size, "0.00")
+  })
+}
+
+test "a withdrawal that races an amendment takes all of it away, or comes first" {
+  with_people(people => {
+    People { acme, officer, .. } = people
+    var outcomes = Set<Text>()
+    for delay in 0..40 {
+      id = imported(acme, "I1", "2026-01-10", "STEEL 1 1")
+      (amended, withdrawal) = race(officer, "/imports/{id}", delay, () => {
+        amend_import(acme, id, "2026-01-11", "STEEL 1 1, TIN 1 1")
+      })
+
+      expect withdrawal.status() == 201
+      shown = fields(acme.get("/imports/{id}"), ["is_withdrawn", "date", "lines"])
+      history =
+        columns(acme.get("/amendments?declaration_id={id}"), ["amended_by", "changed_lines"])
+      if amended.status() == 201 {
+        expect shown == `true "2026-01-11" []` and history == ["2 [1,2]", "4 [1,2]"]
+      } else {
+        expect refusal(amended) == "409 withdrawn"
+        expect shown == `true "2026-01-10" []` and history == ["4 [1]"]
+      }
+
+      outcomes.add(shown)
+    }
+
+    expect outcomes.size == 2
+  })
+}
+
+test "of several who withdraw a declaration at once, just one does" {
+  with_people(people => {
+    People { acme, officer, .. } = people
+    id = exported(acme, "E1", "2026-06-01", "BIKE 1")
+    replies = tasks.map_index(3, at => match at {
+      0 => withdraw(officer, "/exports/{id}")
+      1 => withdraw(admin(), "/exports/{id}")
+      else => amend_export(acme, id, "2026-06-01", "")
+    })
+
+    expect replies.filter(reply => reply.status() != 201).map(reply => refusal(reply))
+      == ["409 withdrawn", "409 withdrawn"]
+    expect acme.get("/amendments").int_at("items.size") == 1
   })
 }
