@@ -62,6 +62,18 @@ fn set_up_trader(name: Str) -> Customer {
   }
 }
 
+// All of traders' records, but for what an officer's withdrawal changes.
+const beyond_withdrawal: [Sql] = [
+  "select * from product",
+  "select * from component",
+  "select id, trader_id, kind, number, date from declaration",
+  "select id, declaration_id, line, imported_on, material, quantity, duty from import_line",
+  "select id, declaration_id, line, exported_on, product, quantity from export_line",
+  "select * from claim",
+  "select id, claim_id, quantity, duty, refund from claim_line",
+  "select * from amendment where coalesce(amended_by, trader_id) = trader_id",
+]
+
 // The access test has to be able to repeat each request, so imports mustn't run out.
 fn set_up_with_stock(name: Str) -> Customer {
   analyst = join("{name}'s analyst", :analyst)
@@ -72,6 +84,7 @@ fn set_up_with_stock(name: Str) -> Customer {
     ..copy customer,
     staff: [admin(), copy analyst],
     refused: [(analyst, "POST PUT DELETE /*")],
+    never_changes: beyond_withdrawal.map(query => ([admin()], copy query)),
   }
 }
 
@@ -92,12 +105,14 @@ fn with_repeatable_server(scene: fn()) {
 }
 
 // This finds each route by itself, including any that's added later.
-test "each route keeps traders apart, and an analyst changes nothing" {
+test "each route keeps traders apart, an analyst changes nothing, and other staff only withdraw" {
   set_time_limit(10m)
-  access_test.run(with_repeatable_server, set_up_with_stock, [
-    :shared("GET /time-limits"),
-    :shared("GET /substitutes"),
-  ])
+  access_test.run(
+    with_repeatable_server,
+    set_up_with_stock,
+    [:shared("GET /time-limits"), :shared("GET /substitutes")],
+    read_rows: test_db.rows,
+  )
 }
 
 // Each seed takes most of a minute, so this tries one.

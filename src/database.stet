@@ -341,5 +341,18 @@ pub Migrations is db.Schema {
 
     // It's null in what an older build saved, or saves while it's still serving.
     db.step("add_amended_by", "alter table amendment add column amended_by bigint"),
+
+    // A withdrawn declaration has no lines, so such an amendment can't restate anything.
+    db_rules.on_insert(
+      "staff_only_withdraw",
+      "amendment",
+      """
+        coalesce(new.amended_by, new.trader_id) = new.trader_id or (
+          new.reason <> ''
+          and exists (select 1 from account where id = new.amended_by and role in ('officer', 'admin'))
+          and exists (select 1 from declaration where id = new.declaration_id and is_withdrawn))
+        """,
+    ),
+    db_rules.on_update("amendment_is_final", "amendment", "false"),
   ]
 }

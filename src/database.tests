@@ -7,7 +7,7 @@ import server/scenarios
 import server/test_db
 import ./amounts { Money }
 import ./scenes {
-  admin, amend_export, amend_import, claimed, exported, imported, set_limit, test_keys,
+  admin, amend_export, amend_import, claimed, exported, imported, join, set_limit, test_keys,
   with_bike_maker,
 }
 
@@ -182,6 +182,38 @@ test "the database refuses a claim whose totals aren't the sums of its lines" {
       values (2, 1, 2, 'STEEL', 1, '2027-04-11', 10, 10, 9)
       """)
       == "claim_adds_up"
+  })
+}
+
+fn refusal_of_amendment(declaration_id: Int, by: Int, reason: Str = "test") -> Text? {
+  refusal_of("""
+    insert into amendment (trader_id, declaration_id, amended_by, reason, changed_lines)
+    values (2, {declaration_id}, {by}, {reason}, array[1])
+    """)
+}
+
+test "the database lets only an officer or an admin amend for a trader, and only to withdraw" {
+  with_bike_maker(acme => {
+    (admin_id, acme_id, bolt_id, analyst_id, officer_id, unknown_id) = (1, 2, 3, 4, 5, 6)
+    _ = (join("bolt", :trader), join("ana", :analyst), join("olga", :officer))
+    in_force = imported(acme, "I1", "2027-01-01", "STEEL 1 1")
+    withdrawn = imported(acme, "I2", "2027-01-01", "STEEL 1 1")
+    expect amend_import(acme, withdrawn, "2027-01-01", "").status() == 201
+    rule = "staff_only_withdraw"
+
+    for by in [bolt_id, analyst_id, unknown_id] {
+      expect refusal_of_amendment(withdrawn, by) == rule
+    }
+
+    for by in [admin_id, officer_id] {
+      expect refusal_of_amendment(in_force, by) == rule
+      expect refusal_of_amendment(withdrawn, by, reason: "") == rule
+      expect refusal_of_amendment(withdrawn, by) is none
+    }
+
+    expect refusal_of_amendment(in_force, acme_id) is none
+    expect refusal_of("update amendment set amended_by = null") == "amendment_is_final"
+    expect refusal_of("update amendment set reason = 'other'") == "amendment_is_final"
   })
 }
 

@@ -63,6 +63,12 @@ fn amend_export(trader: Trader, edit tx: Tx, id: Int, new: AmendedExport) -> Cre
 }
 
 fn withdraw_export(officer: Withdrawer, edit tx: Tx, id: Int, new: Withdrawal) -> Created<Added> {
+  claim before amendments.record<ExportLine>(_, _, found, _, reason, date, after) {
+    after.is_empty() and date == found.date and reason == new.reason
+  }
+
+  claim add_lines never called
+
   amender = officer.amender_of(edit tx, id)
   declaration = declarations.find(edit tx, amender.declarations().read_only(), :exported, id)
   (amendment, _) = amend(amender, edit tx, declaration, new.reason, declaration.date, [])

@@ -67,6 +67,12 @@ fn amend_import(trader: Trader, edit tx: Tx, id: Int, new: AmendedImport) -> Cre
 }
 
 fn withdraw_import(officer: Withdrawer, edit tx: Tx, id: Int, new: Withdrawal) -> Created<Added> {
+  claim before amendments.record<ImportLine>(_, _, found, _, reason, date, after) {
+    after.is_empty() and date == found.date and reason == new.reason
+  }
+
+  claim add_lines never called
+
   amender = officer.amender_of(edit tx, id)
   declaration = declarations.find(edit tx, amender.declarations().read_only(), :imported, id)
   (amendment, _) = amend(amender, edit tx, declaration, new.reason, declaration.date, [])

@@ -20,6 +20,12 @@ import ./program
 import ./reports
 import ./turns
 
+// Only these two routes let staff act on a trader's records.
+claim never uses access.Withdrawer.amender_of except [
+  imports.withdraw_import,
+  exports.withdraw_export,
+]
+
 fn add_routes(edit router: http.Router<Text>) {
   accounts.add_routes(edit router)
   program.add_routes(edit router)

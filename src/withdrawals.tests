@@ -4,7 +4,7 @@ import tasks
 import server/scenarios { Reply, TestClient, anonymous }
 import ./scenes {
   add_product, admin, amend_export, amend_import, columns, exported, imported, join, send_claim,
-  send_import, set_limit, test_keys, with_server, withdraw,
+  send_export, send_import, set_limit, test_keys, with_server, withdraw,
 }
 
 with scenarios
@@ -109,6 +109,23 @@ test "a withdrawal takes a reason and nothing else, for a declaration that's in 
 
     expect refusal(amend_export(acme, export_id, "2026-06-01", "BIKE 1")) == "409 withdrawn"
     expect columns(acme.get("/amendments"), ["reason"]) == List.filled(2, "é".repeat(1000))
+  })
+}
+
+test "staff can't submit, restate or claim anything for a trader" {
+  with_people(people => {
+    import_id = imported(people.acme, "I1", "2026-01-10", "STEEL 1000 800")
+    export_id = exported(people.acme, "E1", "2026-06-01", "BIKE 100")
+    for staff in [people.officer, admin()] {
+      replies = [
+        send_import(staff, "I2", "2026-01-10", "STEEL 1 1"),
+        send_export(staff, "E2", "2026-06-01", "BIKE 1"),
+        amend_import(staff, import_id, "2026-01-10", "STEEL 1 1"),
+        amend_export(staff, export_id, "2026-06-01", "BIKE 1"),
+        send_claim(staff, [export_id]),
+      ]
+      expect replies.all(reply => reply.status() == 403)
+    }
   })
 }
 
