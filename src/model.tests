@@ -29,7 +29,7 @@ pub data Match {
   struck_by: Int? = none,
 }
 
-pub data Amendment { declaration: Int, changed_lines: List<Int> }
+pub data Amendment { declaration: Int, changed_lines: List<Int>, is_by_officer: Bool = false }
 
 pub data Model {
   days: Map<Text, Int> = Map(),  // The time limits, by material or "general".
@@ -141,6 +141,13 @@ pub fn Model.amend(edit self, at: Int, after: Declaration) -> Text? {
   @amendments.push(Amendment { declaration: at, changed_lines })
   @declarations[at] = after
   none
+}
+
+// An officer's withdrawal, which does what the trader's own amendment with no lines would do.
+pub fn Model.withdraw(edit self, at: Int) -> Text? {
+  refused = @amend(at, Declaration { ..copy @declarations[at], lines: [] })
+  if refused is none { @amendments[@amendments.size - 1].is_by_officer = true }
+  refused
 }
 
 pub fn Model.correct(

@@ -4,7 +4,7 @@ import server/scenarios { Reply, TestClient, kill, start }
 import ./model { Component, Declaration, Kind, Line, Match, Model, Trader }
 import ./scenes {
   add_product, admin, columns, declaration, join, materials, send_claim, set_limit, test_keys,
-  with_server,
+  with_server, withdraw,
 }
 
 with scenarios
@@ -49,6 +49,7 @@ type Edit =
 type Step =
   | submit(Kind, Day, Lines)
   | amend(Kind, Pick, Edit)
+  | officer_withdraws(Kind, Pick)
   | correct(Product, Parts)
   | claim_one(Pick)
   | claim_all
@@ -57,7 +58,7 @@ type Step =
   | toggle_substitute(Material, Material)
   | crash
 
-// Each step has a trader, though the admin takes those that change the program.
+// Each step has a trader, though the admin changes the program and the officer withdraws.
 type Steps = List<(Trader, Step)> where it.size <= 24
 
 fn line_of(kind: Kind, number: Int, goods: Goods) -> Line {
@@ -150,8 +151,14 @@ fn refusal(reply: Reply) -> Text? {
 
 // ## Taking a step on both
 
+// The traders' accounts are added first, after the admin's, and then the officer's.
+const officer_id = 4
+
+fn account_id(trader: Trader) -> Int { 2 + Int(trader) }
+
 data Trial {
   clients: List<TestClient>,  // One for each Trader.
+  officer: TestClient,
   analyst: TestClient,
   model: Model = Model {},
   product_ids: Map<(Trader, Text), Int> = Map(),
@@ -168,6 +175,7 @@ fn Trial.run(edit self, trader: Trader, step: Step) {
       at = @pick(trader, kind, pick)
       @amend(at, edited(@model.declarations[at], change))
     }
+    :officer_withdraws(kind, pick) => @withdraw(@pick(trader, kind, pick))
     :correct(product, parts) => @correct(trader, product.name.upper_ascii(), components_of(parts))
     :claim_one(pick) => @prepare(trader, [@pick(trader, :exports, pick)])
     :claim_all => @prepare(trader, @model.positions(trader, :exports).reversed())
@@ -204,11 +212,25 @@ fn Trial.submit(edit self, new: Declaration) {
 }
 
 fn Trial.amend(edit self, at: Int, after: Declaration) {
-  path = "/{after.kind.name}/{@declaration_ids[at]}"
   body = scenes.amendment(date(after.day), lines_json(after.kind, after.lines))
-  expect refusal(@client(after.trader).post("{path}/amendments", body)) == @model.amend(at, after)
+  expect refusal(@client(after.trader).post("{@path(at)}/amendments", body))
+    == @model.amend(at, after)
+  @compare_declaration(at)
+}
 
-  (shown, expected) = (@client(after.trader).get(path), @model.declarations[at])
+fn Trial.withdraw(edit self, at: Int) {
+  expect refusal(withdraw(@officer, @path(at))) == @model.withdraw(at)
+  @compare_declaration(at)
+}
+
+fn Trial.path(self, at: Int) -> Text {
+  "/{@model.declarations[at].kind.name}/{@declaration_ids[at]}"
+}
+
+fn Trial.compare_declaration(self, at: Int) {
+  expected = @model.declarations[at]
+  shown = @client(expected.trader).get(@path(at))
+  expect shown.json_at("is_withdrawn") == "{expected.lines.is_empty()}"
   expect shown.text_at("date") == date(expected.day)
   expect shown.json_at("lines")
     == lines_json(expected.kind, expected.lines.sorted_by(line => line.number))
@@ -293,19 +315,22 @@ fn Trial.compare_expiring(self, reader: TestClient, traders: [Trader]) {
 fn Trial.compare_amendments(self, reader: TestClient, traders: [Trader]) {
   var amendments = List<Text>(), affected = List<Text>()
   for at, amendment in @model.amendments {
-    if not traders.has(@model.declarations[amendment.declaration].trader) { continue }
+    trader = @model.declarations[amendment.declaration].trader
+    if not traders.has(trader) { continue }
+    by = if amendment.is_by_officer { officer_id } else { account_id(trader) }
     numbers = amendment.changed_lines.map(number => "{number}").join(",")
-    amendments.push("{@declaration_ids[amendment.declaration]} [{numbers}]")
+    amendments.push("{@declaration_ids[amendment.declaration]} [{numbers}] {by}")
     for claim_at, prepared in @model.claims {
       struck = @model.matches.filter(m => m.in_claim == claim_at and m.struck_by == some(at))
       if struck.is_empty() { continue }
       refund = money(struck.sum(m => m.refund))
-      affected.push("D{amendment.declaration} {prepared.number} {struck.size} {refund}")
+      affected.push("D{amendment.declaration} {prepared.number} {struck.size} {refund} {by}")
     }
   }
 
-  expect columns(reader.get("/amendments"), ["declaration_id", "changed_lines"]) == amendments
-  fields = ["declaration_number", "claim_number", "struck_lines", "struck_refund"]
+  expect columns(reader.get("/amendments"), ["declaration_id", "changed_lines", "amended_by"])
+    == amendments
+  fields = ["declaration_number", "claim_number", "struck_lines", "struck_refund", "amended_by"]
   expect columns(reader.get("/reports/affected-claims"), fields) == affected
 }
 
@@ -348,7 +373,7 @@ test "the server agrees with a plain model" (steps: Steps) {
   set_time_limit(5m)
   with_server(() => {
     clients = Trader.all.map(trader => join(trader.name, :trader))
-    var trial = Trial { clients, analyst: join("ana", :analyst) }
+    var trial = Trial { clients, officer: join("olga", :officer), analyst: join("ana", :analyst) }
     for (trader, step) in opening { trial.run(trader, step) }
     for (trader, step) in steps + Trader.all.map(trader => (trader, Step.claim_all)) {
       trial.run(trader, step)
