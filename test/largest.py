@@ -98,6 +98,12 @@ def largest_claim():
     assert (affected["struck_lines"], affected["struck_refund"]) == (100_000, 90_000), affected
     assert call(analyst, "GET", f"/claims/{claim['id']}")["refund"] == 0
 
+    again = call(trader, "POST", "/claims", {"exports": [export_id]})
+    withdrawal = call(ADMIN, "POST", f"/exports/{export_id}/withdrawal", {"reason": "x" * 1000})
+    [affected] = call(analyst, "GET", f"/reports/affected-claims?declaration_id={export_id}")["items"]
+    assert (affected["amendment_id"], affected["claim_id"]) == (withdrawal["id"], again["id"]), affected
+    assert (affected["struck_lines"], affected["struck_refund"]) == (100_000, 90_000), affected
+
 
 def many_small_lots():
     """One export line that takes 20,000 import lines."""
@@ -139,6 +145,32 @@ def race():
     for trader in traders:
         saved = call(trader, "GET", "/claims")["items"]
         assert [(claim["number"], claim["refund"]) for claim in saved] == [(n, 1) for n in range(1, 6)]
+
+
+def claim_or_withdrawal():
+    """Forty times, a trader claims at one copy while an officer withdraws the import at the other."""
+    trader, officer, analyst = join("bolt"), join("olga", "officer"), join("ana", "analyst")
+    steel = {"material": "STEEL", "amount": 2.5, "salable_waste": 0.25}
+    call(trader, "POST", "/products", {"code": "BIKE", "materials": [steel]})
+    export_id = declare(trader, "/exports", "EXB", "2026-06-01", [{"product": "BIKE", "quantity": 100}])
+    for at in range(40):
+        import_id = declare(trader, "/imports", "IM2", "2026-01-10", [{"material": "STEEL", "quantity": 1000, "duty": 800}])
+        requests = [
+            (trader, "POST", "/claims", {"exports": [export_id]}, PORTS[0]),
+            (officer, "POST", f"/imports/{import_id}/withdrawal", {"reason": "Not Bolt's entry"}, PORTS[1]),
+        ]
+        order = 1 if at % 2 else -1
+        with concurrent.futures.ThreadPoolExecutor(2) as pool:
+            (status, claim), withdrawal = list(pool.map(lambda request: send(*request), requests[::order]))[::order]
+
+        assert withdrawal[0] == 201, withdrawal
+        affected = call(analyst, "GET", f"/reports/affected-claims?declaration_id={import_id}")["items"]
+        if status == 201:
+            shown = call(trader, "GET", f"/claims/{claim['id']}")
+            assert (shown["struck_refund"], shown["refund"]) == (180, 0), shown
+            assert [each["claim_id"] for each in affected] == [claim["id"]], affected
+        else:
+            assert (status, claim.get("code"), affected) == (409, "nothing_to_claim", []), (status, claim)
 
 
 def beside_another_trader():
@@ -193,6 +225,7 @@ try:
     many_small_lots()
     many_substitutes()
     race()
+    claim_or_withdrawal()
     beside_another_trader()
     several_at_once()
 finally:
