@@ -100,6 +100,9 @@ trader who had it.
 - An amendment picks out for replacement just the lines that it changes or removes, or all of them if
   the date changes, and for adding just those that are new or restated.
 
+**Proved** of an officer's withdrawal: it asks for an amendment with no lines, the officer's reason and the date
+that it read, and it adds no lines. No other route uses the one function that lets staff amend for a trader.
+
 The proofs stop at SQL. They say nothing of which rows are loaded, in what order, or what's saved.
 
 **Checked by the database** on each write, whichever route makes it:
@@ -114,18 +117,25 @@ The proofs stop at SQL. They say nothing of which rows are loaded, in what order
 - A current line has its declaration's date and kind, and a withdrawn declaration has none.
 - No line is deleted, and what it says is never edited. A claim line is struck only by the first amendment
   to replace its import line or its export line, and stays struck.
+- An amendment in the name of anyone but its trader is an officer's or an admin's, has a reason, and leaves the
+  declaration withdrawn. No amendment is edited.
 
-**Only tested:** that a claim finds every open import and export, and lists them in the right order, so
-that the soonest to expire really goes first; that an amendment saves what was picked out; that a claimed
-product can't be corrected; claims' numbers; the reports; who may see and do what; and that changes which
-are sent at once take turns. The tests include:
+**Only tested:** that a claim finds every open import and export, and lists them in the right order, so that
+the soonest to expire really goes first; that an amendment saves what was picked out, in the name of whoever
+sent it; that a claimed product can't be corrected; claims' numbers; the reports; who may see and do what;
+and that changes which are sent at once take turns, including a withdrawal and its trader's change. The
+tests include:
 
 - A plain model with two traders, several products, fractions and declarations of several lines. Claims,
-  their totals, amendments and both reports are compared with it after each generated step.
+  their totals, amendments, officers' withdrawals and both reports are compared with it after each generated step.
 - A generated test that tries every route with another trader's records, and every write as an analyst.
   It can't make up a `salable_waste`, and it lets declaration numbers repeat. Other tests cover both.
+  It also checks that an admin's writes leave traders' records alone, apart from amendments and withdrawals,
+  which it can't repeat. Scenes and the model cover those.
 - A scene that's played with and without one trader's records, in which another trader has to be sent the
   same bytes. It leaves out the two things that NOTES.md says a trader can learn, which are that a number
   is taken and how many ids others have used. It doesn't compare how long replies take.
+- A withdrawal that races a claim, on one server and on two, or an amendment. One that waits 33 s for a claim,
+  and a trader's changes that wait as long for one. A withdrawal of 100,000 claim lines, which takes about five seconds.
 - Claims sent at once to two servers, several traders' large claims at once, a claim while the program
   changes, and a claim of 100,000 lines, which takes about ten seconds.
