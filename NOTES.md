@@ -2,23 +2,27 @@
 
 ## Open questions
 
-- **Should an admin be able to sign in as a trader?** The admin hands out every token, so they can make one
-  for a trader and use it. What they then do is recorded as that trader's, and rule 8 can't tell. The
-  trader's own token stops working, which is the only sign of it.
+- **How should a repayment that was recorded in error be put right?** None can be changed, and a reference
+  may be used again. So if two officers each record the same cheque, the trader is let off that much for good.
 
 ## What must always hold
 
 1. An import supports only exports that leave after it and within the time limit, and that are made
    of its material or of one that it may stand in for.
-2. No imported unit is claimed twice.
+2. No imported unit is claimed twice among the claims that aren't rejected.
 3. Refunds never exceed the duty paid on their import line, and salable waste earns none.
 4. Among eligible imports, the one expiring soonest is used first.
-5. No export is claimed for more material than went into it.
+5. Among those claims, no export is claimed for more material than went into it.
 6. No claim goes on relying on a line that has been amended or a declaration that has been withdrawn, and
    analysts see each claim that did, even if it was being prepared at that moment.
 7. A trader never sees or changes another's records, and only an officer changes the program.
-8. The only change that staff can make to a trader's records is an officer's or an admin's withdrawal of
-   a whole declaration, and it always shows who made it and why.
+8. The only changes that staff can make to a trader's records are an officer's or an admin's: withdrawing a
+   whole declaration, deciding a claim and recording a repayment. Each shows who made it, and a withdrawal
+   or a rejection shows why.
+9. For each trader, `paid` less `repaid` equals `approved` plus `owed`, and `owed` is never negative.
+10. No approval pays a trader anything while leaving them in debt.
+11. A rejected claim is never paid.
+12. A decision, its `set_off` and `paid`, and a repayment never change.
 
 ## Other rules
 
@@ -52,19 +56,31 @@
 - Only its trader restates a declaration. Lines are known by their numbers, any change to a line replaces
   it, and a new date replaces them all. An amendment that changes nothing is refused.
 - An amendment strikes the claims' lines that relied on what it replaced, and the trader may claim those
-  units afresh. Whoever pays recovers or sets off the struck refund.
+  units afresh. If the claim was already approved, the trader owes those lines' refund, even if it was set
+  off and not paid. An affected claim's `was_approved` is as of that amendment.
 - An amendment that leaves no lines withdraws the declaration for good, and frees its number. Imports
   and exports are numbered separately.
 - An officer or an admin may withdraw any trader's declaration, with a reason of 1 to 1,000 characters.
   That's an amendment with no lines and the same date, and is one of the trader's records. One that's
   already withdrawn is refused with 409 and the code `withdrawn`.
-- A withdrawal takes effect wholly before or wholly after a change that its trader is making, and neither
-  fails because they came together. Each has five minutes in all, including its wait. While one waits, it's
-  still its account's turn, so a further change from that same account may get `busy`.
+- A withdrawal, a decision or a repayment takes effect wholly before or wholly after any other change to that
+  trader's records, and neither fails because they came together. Each has five minutes in all, including its
+  wait. While one waits, it's still its account's turn, so a further change from that same account may get `busy`.
 - An amendment's `amended_by` is the account that made it. For those from before that was recorded, it's
   the trader.
+- A claim is pending until it's approved or rejected. A further decision gets 409 `decided`, whatever its `refund`.
+- An approval names the claim's present `refund`, which may be 0.00, or it gets 409 `refund_changed`. A negative
+  one gets 400. Its `set_off` is the lesser of that refund and what the trader owes, and `paid` is the rest.
+- A rejection has a reason of 1 to 1,000 characters. The claim keeps its number, its lines and its earlier strikes,
+  and what was left of its `refund` becomes its `rejected_refund`. It then relies on nothing, so later amendments
+  don't affect it, and the trader may claim the same units again, even with nothing changed.
+- A repayment is above zero, and has a reference of 1 to 100 characters. More than the trader owes gets 409
+  `more_than_owed`, and an id that isn't a trader's gets 404.
+- A trader has a balance once they have a claim, even a rejected one. Its totals have no upper limit.
+- `decided_at`, `recorded_at` and `amended_at` are when the change began, before any wait for its trader. So
+  they may not show which of two came first, though `was_approved` does.
 - A product's materials can't be corrected while a claim's line relies on them. The trader first amends
-  those exports. If the product itself has changed, it gets a new code.
+  those exports, unless the claim is rejected. If the product itself has changed, it gets a new code.
 - Today is the date in UTC, and no declaration may be dated after it. The expiry report runs from
   today, so it leaves out what has already expired.
 - Codes are capital letters, digits, dots and hyphens, and a declaration's number is capital letters
