@@ -71,15 +71,15 @@ pub Officer is verbs.Caller<Text> {
   }
 }
 
-// An officer who is withdrawing a declaration. They mustn't hold the program's lock, since they
+// An officer who is acting on a trader's records. They mustn't hold the program's lock, since they
 // wait for the trader's, and a claim takes the two in the other order.
-pub check Withdrawer { staff: Staff<Text> }
+pub check Caseworker { staff: Staff<Text> }
 
-pub Withdrawer is verbs.Caller<Text> {
+pub Caseworker is verbs.Caller<Text> {
   checks = ["officer"]
   role = Int(Role.officer)
-  fn admit(take by: Staff<Text>, _given: (), edit _tx: NoDatabase) -> Withdrawer {
-    Withdrawer { staff: by }
+  fn admit(take by: Staff<Text>, _given: (), edit _tx: NoDatabase) -> Caseworker {
+    Caseworker { staff: by }
   }
 }
 
@@ -92,7 +92,7 @@ pub fn Trader.amender(self) -> Amender {
 }
 
 // Waits for the declaration's trader to finish any change. Read the declaration only after this.
-pub fn Withdrawer.amender_of(self, edit tx: Tx, declaration_id: Int) -> Amender {
+pub fn Caseworker.amender_of(self, edit tx: Tx, declaration_id: Int) -> Amender {
   claim if succeeds { Tx.lock returned _ and result.account_id == @staff.id }
 
   trader = error.found(owned.owner_by_row_in(edit tx, Declarations.whole(), "id", declaration_id))

@@ -7,7 +7,7 @@ import time { Date }
 import server/db { Page, Tx }
 import server/http { Created }
 import server/verbs { Verbs }
-import ./access { Amender, ExportLines, Reader, Trader, Withdrawer }
+import ./access { Amender, ExportLines, Reader, Trader, Caseworker }
 import ./amendments { Reason, Withdrawal }
 import ./amounts { PositiveQuantity }
 import ./api { Added, Code, Paging }
@@ -62,7 +62,7 @@ fn amend_export(trader: Trader, edit tx: Tx, id: Int, new: AmendedExport) -> Cre
   Created(amendment)
 }
 
-fn withdraw_export(officer: Withdrawer, edit tx: Tx, id: Int, new: Withdrawal) -> Created<Added> {
+fn withdraw_export(officer: Caseworker, edit tx: Tx, id: Int, new: Withdrawal) -> Created<Added> {
   claim before amendments.record<ExportLine>(_, _, found, _, reason, date, after) {
     after.is_empty() and date == found.date and reason == new.reason
   }

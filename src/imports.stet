@@ -6,7 +6,7 @@ import time { Date }
 import server/db { Page, Tx }
 import server/http { Created }
 import server/verbs { Verbs }
-import ./access { Amender, ImportLines, Reader, Trader, Withdrawer }
+import ./access { Amender, ImportLines, Reader, Trader, Caseworker }
 import ./amendments { Reason, Withdrawal }
 import ./amounts { Duty, PositiveQuantity }
 import ./api { Added, Code, Paging }
@@ -66,7 +66,7 @@ fn amend_import(trader: Trader, edit tx: Tx, id: Int, new: AmendedImport) -> Cre
   Created(amendment)
 }
 
-fn withdraw_import(officer: Withdrawer, edit tx: Tx, id: Int, new: Withdrawal) -> Created<Added> {
+fn withdraw_import(officer: Caseworker, edit tx: Tx, id: Int, new: Withdrawal) -> Created<Added> {
   claim before amendments.record<ImportLine>(_, _, found, _, reason, date, after) {
     after.is_empty() and date == found.date and reason == new.reason
   }

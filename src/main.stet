@@ -21,7 +21,7 @@ import ./reports
 import ./turns
 
 // Only these two routes let staff act on a trader's records.
-claim never uses access.Withdrawer.amender_of except [
+claim never uses access.Caseworker.amender_of except [
   imports.withdraw_import,
   exports.withdraw_export,
 ]

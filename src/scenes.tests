@@ -140,3 +140,21 @@ pub fn amend_export(trader: TestClient, id: Int, date: Str, lines: Str) -> Reply
 pub fn withdraw(officer: TestClient, path: Str, reason: Str = "Not theirs") -> Reply {
   officer.post("{path}/withdrawal", json.object().text("reason", reason).finish())
 }
+
+// Their accounts' ids are 2 to 5, in this order. The admin's is 1.
+pub data People { acme: TestClient, bolt: TestClient, officer: TestClient, analyst: TestClient }
+
+pub fn with_people(scene: fn(People)) {
+  with_server(() => {
+    set_limit("general", 1095)
+    (acme, bolt) = (join("acme", :trader), join("bolt", :trader))
+    for trader in [acme, bolt] { _ = add_product(trader, "BIKE", "STEEL 2.5 0.25") }
+    scene(People { acme, bolt, officer: join("olga", :officer), analyst: join("ana", :analyst) })
+  })
+}
+
+pub fn fields(reply: Reply, names: [Str]) -> Text {
+  names.map(name => reply.json_at(name)).join(" ")
+}
+
+pub fn refusal(reply: Reply) -> Text { "{reply.status()} {reply.text_at("code")}" }

@@ -3,28 +3,12 @@ import keys
 import tasks
 import server/scenarios { Reply, TestClient, anonymous }
 import ./scenes {
-  add_product, admin, amend_export, amend_import, columns, exported, imported, join, send_claim,
-  send_export, send_import, set_limit, test_keys, with_server, withdraw,
+  People, admin, amend_export, amend_import, columns, exported, fields, imported, refusal,
+  send_claim, send_export, send_import, set_limit, test_keys, with_people, withdraw,
 }
 
 with scenarios
 with Keys, keys.KeyChecks = test_keys()
-
-// Their accounts' ids are 2 to 5, in this order. The admin's is 1.
-data People { acme: TestClient, bolt: TestClient, officer: TestClient, analyst: TestClient }
-
-fn with_people(scene: fn(People)) {
-  with_server(() => {
-    set_limit("general", 1095)
-    (acme, bolt) = (join("acme", :trader), join("bolt", :trader))
-    for trader in [acme, bolt] { _ = add_product(trader, "BIKE", "STEEL 2.5 0.25") }
-    scene(People { acme, bolt, officer: join("olga", :officer), analyst: join("ana", :analyst) })
-  })
-}
-
-fn fields(reply: Reply, names: [Str]) -> Text { names.map(name => reply.json_at(name)).join(" ") }
-
-fn refusal(reply: Reply) -> Text { "{reply.status()} {reply.text_at("code")}" }
 
 test "an officer frees a number that the wrong trader took, and the right one gets the refund" {
   with_people(people => {
