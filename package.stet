@@ -7,6 +7,6 @@ limits src/main.stet
 
   // One file says which rows a statement can reach. Plain SQL or an opt-out could reach any.
   only src/access may use server/tables
-  only src/access may use owned.owner_by_row_in  // to find whose declaration an officer withdraws
+  only src/access may use owned.owner_by_row_in  // to find the trader whose records an officer acts on
   nobody may use db.unchecked
   nobody may use other opt-outs

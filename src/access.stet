@@ -100,6 +100,18 @@ pub fn Caseworker.amender_of(self, edit tx: Tx, declaration_id: Int) -> Amender 
   Amender { account_id: @staff.id, trader }
 }
 
+// An officer who is deciding a trader's claim, and holds that trader's lock.
+pub check Settler { pub readonly account_id: Text, trader: auth.Owner }
+
+// Waits for the claim's trader to finish any change. Read the claim only after this.
+pub fn Caseworker.settler_of_claim(self, edit tx: Tx, claim_id: Int) -> Settler {
+  claim if succeeds { Tx.lock returned _ and result.account_id == @staff.id }
+
+  trader = error.found(owned.owner_by_row_in(edit tx, Claims.whole(), "id", claim_id))
+  tx.lock(trader)
+  Settler { account_id: @staff.id, trader }
+}
+
 pub check Admin { staff: Staff<Text> }
 
 pub Admin is verbs.Caller<Text> {
@@ -210,6 +222,7 @@ Amendments is tables.OfMember {
 
 pub fn amendments(reader: Reader) -> sql.Rows<Amendments> { visible<Amendments>(reader) }
 pub fn Amender.amendments(self) -> sql.Writable<Amendments> { Amendments.writable(@trader) }
+pub fn Settler.amendments(self) -> sql.Rows<Amendments> { Amendments.readable(@trader) }
 
 pub type Claims {}
 
@@ -220,6 +233,7 @@ Claims is tables.OfMember {
 
 pub fn claims(reader: Reader) -> sql.Rows<Claims> { visible<Claims>(reader) }
 pub fn Trader.claims(self) -> sql.Writable<Claims> { Claims.writable(@member.owner()) }
+pub fn Settler.claims(self) -> sql.Writable<Claims> { Claims.writable(@trader) }
 
 // ## Lines
 // A line is never edited. An amendment replaces a declaration's line, and strikes the claims' lines
@@ -276,3 +290,7 @@ pub fn claim_lines(reader: Reader, hidden: Hidden = :left_out) -> sql.Rows<Claim
 
 pub fn Trader.claim_lines(self) -> sql.Writable<ClaimLines> { ClaimLines.writable(@member.owner()) }
 pub fn Amender.claim_lines(self) -> sql.Writable<ClaimLines> { ClaimLines.writable(@trader) }
+
+pub fn Settler.claim_lines(self, hidden: Hidden = :left_out) -> sql.Writable<ClaimLines> {
+  ClaimLines.writable(@trader, hidden)
+}

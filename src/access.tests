@@ -7,8 +7,8 @@ import server/test_db
 import ./database
 import ./main
 import ./scenes {
-  add_product, admin, amend_export, amend_import, exported, imported, join, materials, send_claim,
-  set_limit, test_keys, with_server, withdraw,
+  add_product, admin, amend_export, amend_import, approve, exported, imported, join, materials,
+  send_claim, set_limit, test_keys, with_server, withdraw,
 }
 
 with scenarios
@@ -45,7 +45,7 @@ fn set_up_trader(name: Str) -> Customer {
 
   import_id = imported(trader, code, "2027-01-01", "STEEL 30 30")
   export_id = exported(trader, code, "2027-02-01", "{code} 10")
-  expect send_claim(trader, [export_id]).status() == 201
+  expect approve(admin(), send_claim(trader, [export_id]).int_at("id"), "18").status() == 201
   expect amend_import(trader, import_id, "2027-01-01", "STEEL 30 20").status() == 201
   expect amend_export(trader, export_id, "2027-02-01", "{code} 9").status() == 201
 
@@ -58,18 +58,19 @@ fn set_up_trader(name: Str) -> Customer {
       "PUT DELETE /substitutes/*",
       "POST /imports/:id/withdrawal",
       "POST /exports/:id/withdrawal",
+      "POST /claims/:id/approval",
     ],
   }
 }
 
-// All of traders' records, but for what an officer's withdrawal changes.
-const beyond_withdrawal: [Sql] = [
+// All of traders' records, but for what an officer's withdrawal or decision changes.
+const beyond_casework: [Sql] = [
   "select * from product",
   "select * from component",
   "select id, trader_id, kind, number, date from declaration",
   "select id, declaration_id, line, imported_on, material, quantity, duty from import_line",
   "select id, declaration_id, line, exported_on, product, quantity from export_line",
-  "select * from claim",
+  "select id, trader_id, number, prepared_at, duty, refund from claim",
   "select id, claim_id, quantity, duty, refund from claim_line",
   "select * from amendment where coalesce(amended_by, trader_id) = trader_id",
 ]
@@ -84,7 +85,7 @@ fn set_up_with_stock(name: Str) -> Customer {
     ..copy customer,
     staff: [admin(), copy analyst],
     refused: [(analyst, "POST PUT DELETE /*")],
-    never_changes: beyond_withdrawal.map(query => ([admin()], copy query)),
+    never_changes: beyond_casework.map(query => ([admin()], copy query)),
   }
 }
 
@@ -105,7 +106,7 @@ fn with_repeatable_server(scene: fn()) {
 }
 
 // This finds each route by itself, including any that's added later.
-test "each route keeps traders apart, an analyst changes nothing, and other staff only withdraw" {
+test "each route keeps traders apart, an analyst changes nothing, and other staff only do casework" {
   set_time_limit(10m)
   access_test.run(
     with_repeatable_server,

@@ -7,7 +7,7 @@ import server/db { Page, Tx }
 import server/http { Created }
 import server/row
 import server/verbs { Verbs }
-import ./access { Reader, Trader }
+import ./access { ClaimLines, Claims, Reader, Settler, Trader }
 import ./amounts { Duty, Money, PositiveQuantity }
 import ./api { Added, ByTrader, Paging }
 import ./declarations { Kind, max_lines }
@@ -21,37 +21,55 @@ pub fn add_routes(edit router: http.Router<Text>) {
   router.with(api.large_change, group => group.change("POST /claims", prepare_claim))
 }
 
+pub type Status = pending | approved
+pub Status is Json
+pub Status is Row
+
 // `duty` was paid on the units that were matched. `refund` is that less `waste_deduction`, and less
-// the `struck_refund` that amendments have since taken off the claim.
-data Claim is Json, Row {
+// the `struck_refund` that amendments have since taken off the claim. `paid` is as of its approval.
+pub data Claim is Json, Row {
   id: Int,
   trader_id: Int,
   number: Int,
   prepared_at: Moment,
+  status: Status,
   duty: Money,
   waste_deduction: Money,
   struck_refund: Money,
   refund: Money,
+  paid: Money,
+  decided_by: Int?,
+  decided_at: Moment?,
 }
 
-fn summaries(reader: Reader) -> sql.Rows<Claim> {
+// `lines` has to include those that were struck.
+fn summaries(claims: sql.Rows<Claims>, lines: sql.Rows<ClaimLines>) -> sql.Rows<Claim> {
   """
-    select id, trader_id, number, prepared_at, duty, duty - refund as waste_deduction,
-      struck.total as struck_refund, refund - struck.total as refund
-    from {access.claims(reader)} cross join lateral (
-      select coalesce(sum(claim_line.refund), 0) as total
-      from {access.claim_lines(reader, :included)}
+    select id, trader_id, number, prepared_at, status, duty, duty - refund as waste_deduction,
+      struck.total as struck_refund, refund - struck.total as refund, paid, decided_by, decided_at
+    from {claims} cross join lateral (
+      select coalesce(sum(claim_line.refund), 0) as total from {lines}
       where claim_line.claim_id = claim.id and struck_by is not null) struck
     """
 }
 
-fn list_claims(reader: Reader, by: ByTrader, paging: Paging) -> Page<Claim> {
-  db.page<Claim>(by.narrow(summaries(reader)), "id", paging.page())
+pub fn seen_by(reader: Reader) -> sql.Rows<Claim> {
+  summaries(access.claims(reader), access.claim_lines(reader, :included))
 }
 
-fn show_claim(reader: Reader, id: Int) -> Claim {
-  error.found(db.find<Claim>(summaries(reader), id))
+pub fn settled_by(settler: Settler) -> sql.Rows<Claim> {
+  summaries(settler.claims().read_only(), settler.claim_lines(:included).read_only())
 }
+
+data Search is http.Query { trader_id: Int? = none, status: Status? = none }
+
+fn list_claims(reader: Reader, search: Search, paging: Paging) -> Page<Claim> {
+  var rows = ByTrader { trader_id: search.trader_id }.narrow(seen_by(reader))
+  if search.status is some(status) { rows = rows.where("status = {status}") }
+  db.page<Claim>(rows, "id", paging.page())
+}
+
+fn show_claim(reader: Reader, id: Int) -> Claim { error.found(db.find<Claim>(seen_by(reader), id)) }
 
 // Some units of an import line that went to one material of an export line. `imported_material`
 // differs from `material` if it's a substitute.

@@ -354,5 +354,24 @@ pub Migrations is db.Schema {
         """,
     ),
     db_rules.on_update("amendment_is_final", "amendment", "false"),
+
+    // `approved_after` is the trader's last amendment before the approval, if they had one. Their
+    // amendments' ids are drawn under their lock, and so are in order, which the times needn't be.
+    db.step(
+      "add_approvals",
+      """
+        alter table claim
+          add column status text not null default 'pending',
+          add column decided_by bigint,
+          add column decided_at timestamptz,
+          add column approved_after bigint,
+          add column paid numeric(19, 2) not null default 0,
+          add foreign key (trader_id, approved_after) references amendment (trader_id, id)
+        """,
+    ),
+    db.step(
+      "index_claim_status",
+      "create index concurrently if not exists claim_by_status on claim (status, id)",
+    ),
   ]
 }

@@ -13,6 +13,7 @@ import ./accounts
 import ./amendments
 import ./claims
 import ./database
+import ./decisions
 import ./exports
 import ./imports
 import ./products
@@ -20,11 +21,13 @@ import ./program
 import ./reports
 import ./turns
 
-// Only these two routes let staff act on a trader's records.
+// Only these routes let staff act on a trader's records.
 claim never uses access.Caseworker.amender_of except [
   imports.withdraw_import,
   exports.withdraw_export,
 ]
+
+claim never uses access.Caseworker.settler_of_claim except [decisions.approve_claim]
 
 fn add_routes(edit router: http.Router<Text>) {
   accounts.add_routes(edit router)
@@ -33,6 +36,7 @@ fn add_routes(edit router: http.Router<Text>) {
   imports.add_routes(edit router)
   exports.add_routes(edit router)
   claims.add_routes(edit router)
+  decisions.add_routes(edit router)
   amendments.add_routes(edit router)
   reports.add_routes(edit router)
   router.health("/healthz", () => true)

@@ -9,6 +9,7 @@ import ./access { Reader }
 import ./amendments { ByDeclaration }
 import ./amounts { Duty, Money, PositiveQuantity }
 import ./api { ByTrader, Paging }
+import ./claims { Status }
 import ./declarations { Kind }
 import ./unclaimed
 
@@ -60,13 +61,15 @@ data AffectedClaim is Json, Row {
   claim_number: Int,
   struck_lines: Int,
   struck_refund: Money,
+  was_approved: Bool,  // Whether the claim's approval came before the amendment.
 }
 
 fn list_affected_claims(reader: Reader, by: ByDeclaration, paging: Paging) -> Page<AffectedClaim> {
   rows: sql.Rows<AffectedClaim> = """
     select amendment.id as amendment_id, amended_at, amended_by, reason, amendment.trader_id,
       declaration_id, declaration.kind as declaration_kind, declaration.number as declaration_number,
-      claim_id, claim.number as claim_number, struck_lines, struck_refund
+      claim_id, claim.number as claim_number, struck_lines, struck_refund,
+      status = {Status.approved} and coalesce(approved_after, 0) < amendment.id as was_approved
     from {by.amendments(reader)} amendment
     cross join lateral (
       select claim_id, count(*) as struck_lines, sum(claim_line.refund) as struck_refund

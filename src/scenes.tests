@@ -141,6 +141,10 @@ pub fn withdraw(officer: TestClient, path: Str, reason: Str = "Not theirs") -> R
   officer.post("{path}/withdrawal", json.object().text("reason", reason).finish())
 }
 
+pub fn approve(officer: TestClient, claim_id: Int, refund: Str) -> Reply {
+  officer.post("/claims/{claim_id}/approval", "\{\"refund\":{refund}}")
+}
+
 // Their accounts' ids are 2 to 5, in this order. The admin's is 1.
 pub data People { acme: TestClient, bolt: TestClient, officer: TestClient, analyst: TestClient }
 

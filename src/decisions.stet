@@ -1,0 +1,52 @@
+// An officer decides a claim, once and for good.
+import error
+import json { Json }
+import server/db { Tx }
+import server/http { Created }
+import server/verbs { Verbs }
+import ./access { Caseworker, Settler }
+import ./amounts { Money }
+import ./api
+import ./claims { Claim, Status }
+
+pub fn add_routes(edit router: http.Router<Text>) {
+  router.with(api.small_change, group => group.change("POST /claims/:id/approval", approve_claim))
+}
+
+// A claim adds up many lines, so its refund may be more than a Duty.
+type Refund = Money where it >= 0
+
+// The refund that the officer examined, which an amendment may have lowered since.
+data Approval is Json { refund: Refund }
+
+fn approve_claim(officer: Caseworker, edit tx: Tx, id: Int, approval: Approval) -> Created<Claim> {
+  settler = officer.settler_of_claim(edit tx, id)
+  refund = find_pending(settler, edit tx, id).refund
+  if approval.refund != refund {
+    fail error.conflict("That isn't the claim's refund now.", code: "refund_changed")
+  }
+
+  tx.must_change("""
+    update {settler.claims()}
+    set status = {Status.approved}, decided_by = {settler.account_id}::int8, decided_at = now(),
+      approved_after = (select max(amendment.id) from {settler.amendments()}),
+      paid = {refund}
+    where id = {id}
+    """)
+  Created(find(settler, edit tx, id))
+}
+
+fn find(settler: Settler, edit tx: Tx, id: Int) -> Claim {
+  error.found(tx.find<Claim>(claims.settled_by(settler), id))
+}
+
+fn find_pending(settler: Settler, edit tx: Tx, id: Int) -> Claim {
+  claim if succeeds { result.status == :pending }
+
+  found = find(settler, edit tx, id)
+  if found.status != :pending {
+    fail error.conflict("That claim was already decided.", code: "decided")
+  }
+
+  found
+}
