@@ -26,7 +26,8 @@ pub Status is Json
 pub Status is Row
 
 // `duty` was paid on the units that were matched. `refund` is that less `waste_deduction`, and less
-// the `struck_refund` that amendments have since taken off the claim. `paid` is as of its approval.
+// the `struck_refund` that amendments have since taken off the claim. `set_off` and `paid` add up
+// to the refund that was approved.
 pub data Claim is Json, Row {
   id: Int,
   trader_id: Int,
@@ -37,6 +38,7 @@ pub data Claim is Json, Row {
   waste_deduction: Money,
   struck_refund: Money,
   refund: Money,
+  set_off: Money,
   paid: Money,
   decided_by: Int?,
   decided_at: Moment?,
@@ -46,7 +48,8 @@ pub data Claim is Json, Row {
 fn summaries(claims: sql.Rows<Claims>, lines: sql.Rows<ClaimLines>) -> sql.Rows<Claim> {
   """
     select id, trader_id, number, prepared_at, status, duty, duty - refund as waste_deduction,
-      struck.total as struck_refund, refund - struck.total as refund, paid, decided_by, decided_at
+      struck.total as struck_refund, refund - struck.total as refund, set_off, paid,
+      decided_by, decided_at
     from {claims} cross join lateral (
       select coalesce(sum(claim_line.refund), 0) as total from {lines}
       where claim_line.claim_id = claim.id and struck_by is not null) struck

@@ -373,5 +373,9 @@ pub Migrations is db.Schema {
       "index_claim_status",
       "create index concurrently if not exists claim_by_status on claim (status, id)",
     ),
+    db.step(
+      "add_set_off",
+      "alter table claim add column set_off numeric(19, 2) not null default 0",
+    ),
   ]
 }

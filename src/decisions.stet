@@ -7,6 +7,7 @@ import server/verbs { Verbs }
 import ./access { Caseworker, Settler }
 import ./amounts { Money }
 import ./api
+import ./balances
 import ./claims { Claim, Status }
 
 pub fn add_routes(edit router: http.Router<Text>) {
@@ -26,11 +27,12 @@ fn approve_claim(officer: Caseworker, edit tx: Tx, id: Int, approval: Approval) 
     fail error.conflict("That isn't the claim's refund now.", code: "refund_changed")
   }
 
+  set_off = balances.debt_up_to(settler, edit tx, refund)
   tx.must_change("""
     update {settler.claims()}
     set status = {Status.approved}, decided_by = {settler.account_id}::int8, decided_at = now(),
       approved_after = (select max(amendment.id) from {settler.amendments()}),
-      paid = {refund}
+      set_off = {set_off}, paid = {refund - set_off}
     where id = {id}
     """)
   Created(find(settler, edit tx, id))

@@ -1,24 +1,16 @@
 import keys
 import sql
-import server/scenarios { TestClient, anonymous }
+import server/scenarios { anonymous }
 import server/test_db
 import ./database
 import ./main
 import ./scenes {
-  People, admin, amend_export, approve, columns, exported, fields, imported, refusal, send_claim,
-  test_keys, with_people, withdraw,
+  People, admin, amend_export, approve, claim_for, columns, fields, refusal, test_keys, with_people,
+  withdraw,
 }
 
 with scenarios
 with Keys, keys.KeyChecks = test_keys()
-
-// Claims for a new export of these bikes, on steel of their own that refunds 1.80 a bike. Returns
-// the export's id and the claim's.
-fn claim_for(trader: TestClient, number: Str, bikes: Str) -> (Int, Int) {
-  _ = imported(trader, number, "2026-01-10", "STEEL 1000 800")
-  export_id = exported(trader, number, "2026-06-01", bikes)
-  (export_id, send_claim(trader, [export_id]).int_at("id"))
-}
 
 test "an officer approves a claim once, with the refund that it has now" {
   with_people(people => {

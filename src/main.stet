@@ -11,6 +11,7 @@ import server/http
 import ./access { Role }
 import ./accounts
 import ./amendments
+import ./balances
 import ./claims
 import ./database
 import ./decisions
@@ -39,6 +40,7 @@ fn add_routes(edit router: http.Router<Text>) {
   decisions.add_routes(edit router)
   amendments.add_routes(edit router)
   reports.add_routes(edit router)
+  balances.add_routes(edit router)
   router.health("/healthz", () => true)
 }
 

@@ -162,3 +162,17 @@ pub fn fields(reply: Reply, names: [Str]) -> Text {
 }
 
 pub fn refusal(reply: Reply) -> Text { "{reply.status()} {reply.text_at("code")}" }
+
+// Claims for a new export of these bikes, on steel of their own that refunds 1.80 a bike. Returns
+// the export's id and the claim's.
+pub fn claim_for(trader: TestClient, number: Str, bikes: Str) -> (Int, Int) {
+  _ = imported(trader, number, "2026-01-10", "STEEL 1000 800")
+  export_id = exported(trader, number, "2026-06-01", bikes)
+  (export_id, send_claim(trader, [export_id]).int_at("id"))
+}
+
+// Each balance that `reader` sees, as pending / approved / paid / repaid / owed.
+pub fn balances_seen(reader: TestClient, query: Str = "") -> List<Text> {
+  columns(reader.get("/reports/balances{query}"), ["pending", "approved", "paid", "repaid", "owed"])
+    .map(balance => balance.replace(" ", " / "))
+}
