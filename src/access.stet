@@ -100,7 +100,8 @@ pub fn Caseworker.amender_of(self, edit tx: Tx, declaration_id: Int) -> Amender 
   Amender { account_id: @staff.id, trader }
 }
 
-// An officer who is deciding a trader's claim, and holds that trader's lock.
+// An officer who is deciding a trader's claim or recording their repayment, and holds that trader's
+// lock.
 pub check Settler { pub readonly account_id: Text, trader: auth.Owner }
 
 // Waits for the claim's trader to finish any change. Read the claim only after this.
@@ -108,6 +109,18 @@ pub fn Caseworker.settler_of_claim(self, edit tx: Tx, claim_id: Int) -> Settler 
   claim if succeeds { Tx.lock returned _ and result.account_id == @staff.id }
 
   trader = error.found(owned.owner_by_row_in(edit tx, Claims.whole(), "id", claim_id))
+  tx.lock(trader)
+  Settler { account_id: @staff.id, trader }
+}
+
+// Waits for the trader to finish any change. An account that isn't a trader's isn't found.
+pub fn Caseworker.settler_of_trader(self, edit tx: Tx, trader_id: Int) -> Settler {
+  claim if succeeds { Tx.lock returned _ and result.account_id == @staff.id }
+
+  trader = error.found(owned.owner_by_row_in(edit tx, Accounts.whole(), "id", trader_id))
+  _ = error.found(
+    tx.one<Int>("select id from {Accounts.readable(trader)} where role = {Role.trader}")
+  )
   tx.lock(trader)
   Settler { account_id: @staff.id, trader }
 }
@@ -234,6 +247,16 @@ Claims is tables.OfMember {
 pub fn claims(reader: Reader) -> sql.Rows<Claims> { visible<Claims>(reader) }
 pub fn Trader.claims(self) -> sql.Writable<Claims> { Claims.writable(@member.owner()) }
 pub fn Settler.claims(self) -> sql.Writable<Claims> { Claims.writable(@trader) }
+
+pub type Repayments {}
+
+Repayments is tables.OfMember {
+  name = "repayment"
+  member_column = "trader_id"
+}
+
+pub fn repayments(reader: Reader) -> sql.Rows<Repayments> { visible<Repayments>(reader) }
+pub fn Settler.repayments(self) -> sql.Writable<Repayments> { Repayments.writable(@trader) }
 
 // ## Lines
 // A line is never edited. An amendment replaces a declaration's line, and strikes the claims' lines

@@ -8,7 +8,7 @@ import ./database
 import ./main
 import ./scenes {
   add_product, admin, amend_export, amend_import, approve, exported, imported, join, materials,
-  send_claim, set_limit, test_keys, with_server, withdraw,
+  repay, send_claim, set_limit, test_keys, with_server, withdraw,
 }
 
 with scenarios
@@ -45,9 +45,10 @@ fn set_up_trader(name: Str) -> Customer {
 
   import_id = imported(trader, code, "2027-01-01", "STEEL 30 30")
   export_id = exported(trader, code, "2027-02-01", "{code} 10")
-  expect approve(admin(), send_claim(trader, [export_id]).int_at("id"), "18").status() == 201
+  approved = approve(admin(), send_claim(trader, [export_id]).int_at("id"), "18")
   expect amend_import(trader, import_id, "2027-01-01", "STEEL 30 20").status() == 201
   expect amend_export(trader, export_id, "2027-02-01", "{code} 9").status() == 201
+  expect repay(admin(), approved.int_at("trader_id"), "0.01", code).status() == 201
 
   Customer {
     people: [trader],
@@ -59,11 +60,12 @@ fn set_up_trader(name: Str) -> Customer {
       "POST /imports/:id/withdrawal",
       "POST /exports/:id/withdrawal",
       "POST /claims/:id/approval",
+      "POST /repayments",
     ],
   }
 }
 
-// All of traders' records, but for what an officer's withdrawal or decision changes.
+// All of traders' records, but for what an officer's withdrawal, decision or repayment changes.
 const beyond_casework: [Sql] = [
   "select * from product",
   "select * from component",
@@ -96,7 +98,7 @@ const for_access_test: [Sql] = [
   """
     select setval('product_id_seq', 1000), setval('declaration_id_seq', 2000),
       setval('amendment_id_seq', 3000), setval('claim_id_seq', 4000),
-      setval('claim_line_id_seq', 5000)
+      setval('claim_line_id_seq', 5000), setval('repayment_id_seq', 6000)
     """,
   "drop index declaration_number",
 ]

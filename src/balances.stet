@@ -4,9 +4,8 @@ import json { Json }
 import sql { Row }
 import server/db { Page, Tx }
 import server/http
-import server/row
 import server/verbs { Verbs }
-import ./access { Reader, Settler }
+import ./access { Reader, Repayments, Settler }
 import ./amounts { Money }
 import ./api { ByTrader, Paging }
 import ./claims { Claim, Status }
@@ -29,28 +28,31 @@ data Balance is Json, Row {
 }
 
 // A trader owes whatever they've kept beyond what their approved claims now refund. So a strike
-// adds to that if its claim was approved, and a set-off takes from it.
-fn balances(all_claims: sql.Rows<Claim>) -> sql.Rows<Balance> {
+// adds to that if its claim was approved, and a set-off or a repayment takes from it.
+fn balances(all_claims: sql.Rows<Claim>, repayments: sql.Rows<Repayments>) -> sql.Rows<Balance> {
   """
     select trader_id, pending::text, approved::text, paid::text, repaid::text,
       (paid - repaid - approved)::text as owed
     from (
-      select trader_id, sum(paid) as paid, 0.00 as repaid,
+      select trader_id, sum(paid) as paid,
         coalesce(sum(refund) filter (where status = {Status.pending}), 0.00) as pending,
         coalesce(sum(refund) filter (where status = {Status.approved}), 0.00) as approved
       from {all_claims} claim group by trader_id) totals
+    cross join lateral (
+      select coalesce(sum(amount), 0.00) as repaid from {repayments}
+      where repayment.trader_id = totals.trader_id) returned
     """
 }
 
 fn list_balances(reader: Reader, by: ByTrader, paging: Paging) -> Page<Balance> {
-  db.page<Balance>(by.narrow(balances(claims.seen_by(reader))), "trader_id", paging.page())
+  rows = balances(claims.seen_by(reader), access.repayments(reader))
+  db.page<Balance>(by.narrow(rows), "trader_id", paging.page())
 }
 
 // The lesser of what the trader owes and `most`.
 pub fn debt_up_to(settler: Settler, edit tx: Tx, most: Money) -> Money {
-  // A trader who has no claim has no balance.
-  row.required(tx.one<Money>("""
-    select least(coalesce(sum(owed::numeric), 0), {most})
-    from {balances(claims.settled_by(settler))} balance
-    """))
+  rows = balances(claims.settled_by(settler), settler.repayments().read_only())
+
+  // A trader who has no claim has no balance, and owes nothing.
+  tx.one<Money>("select least(owed::numeric, {most}) from {rows} balance") else 0
 }

@@ -377,5 +377,18 @@ pub Migrations is db.Schema {
       "add_set_off",
       "alter table claim add column set_off numeric(19, 2) not null default 0",
     ),
+    db.step(
+      "create_repayment",
+      """
+        create table repayment (
+          id bigserial primary key,
+          trader_id bigint not null references account,
+          amount numeric(19, 2) not null check (amount > 0),
+          reference text not null,
+          recorded_by bigint not null,
+          recorded_at timestamptz not null default now());
+        create index repayment_by_trader on repayment (trader_id, id)
+        """,
+    ),
   ]
 }

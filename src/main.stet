@@ -19,6 +19,7 @@ import ./exports
 import ./imports
 import ./products
 import ./program
+import ./repayments
 import ./reports
 import ./turns
 
@@ -29,6 +30,7 @@ claim never uses access.Caseworker.amender_of except [
 ]
 
 claim never uses access.Caseworker.settler_of_claim except [decisions.approve_claim]
+claim never uses access.Caseworker.settler_of_trader except [repayments.record_repayment]
 
 fn add_routes(edit router: http.Router<Text>) {
   accounts.add_routes(edit router)
@@ -40,6 +42,7 @@ fn add_routes(edit router: http.Router<Text>) {
   decisions.add_routes(edit router)
   amendments.add_routes(edit router)
   reports.add_routes(edit router)
+  repayments.add_routes(edit router)
   balances.add_routes(edit router)
   router.health("/healthz", () => true)
 }

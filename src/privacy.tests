@@ -5,22 +5,25 @@ import server/scenarios { Reply, TestClient }
 import server/test_db
 import server/two_worlds
 import ./scenes {
-  add_product, amend_export, amend_import, imported, join, materials, send_claim, send_export,
-  set_limit, test_keys, with_server,
+  add_product, admin, amend_export, amend_import, approve, imported, join, materials, repay,
+  send_claim, send_export, set_limit, test_keys, with_server,
 }
 
 with scenarios
 with Keys, keys.KeyChecks = test_keys()
 
 // Leaves a row in each of a trader's tables, with an import that's about to expire, a claim that
-// was struck and one that stands. Returns the reply to the export.
+// was paid and then struck, a repayment, and a claim that stands. Returns the reply to the export.
 fn trade(trader: TestClient, number: Str) -> Reply {
   _ = add_product(trader, "BIKE", "STEEL 2 0.2")
   import_id = imported(trader, number, "2027-01-01", "STEEL 30 30")
   reply = send_export(trader, number, "2027-02-01", "BIKE 10")
   export_id = reply.int_at("id")
-  expect send_claim(trader.with_header("idempotency-key", "k"), [export_id]).status() == 201
+  prepared = send_claim(trader.with_header("idempotency-key", "k"), [export_id])
+  expect prepared.status() == 201
+  expect approve(admin(), prepared.int_at("id"), "18").status() == 201
   expect amend_import(trader, import_id, "2027-01-01", "STEEL 30 20").status() == 201
+  expect repay(admin(), prepared.int_at("trader_id"), "1").status() == 201
   expect send_claim(trader, [export_id]).status() == 201
   reply
 }
@@ -29,7 +32,7 @@ fn trade(trader: TestClient, number: Str) -> Reply {
 // (NOTES.md). This moves on to the same ids in both worlds, so that all else can be compared.
 fn skip_ids() {
   with db.Pool = db.new_pool(), db.Db = test_db.of_scene() {
-    for name in ["product", "declaration", "amendment", "claim", "claim_line"] {
+    for name in ["product", "declaration", "amendment", "claim", "claim_line", "repayment"] {
       _ = db.execute("select setval(pg_get_serial_sequence({name}, 'id'), 2)")
     }
   }

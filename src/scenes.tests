@@ -145,6 +145,13 @@ pub fn approve(officer: TestClient, claim_id: Int, refund: Str) -> Reply {
   officer.post("/claims/{claim_id}/approval", "\{\"refund\":{refund}}")
 }
 
+pub fn repay(officer: TestClient, trader_id: Int, amount: Str, reference: Str = "Cheque") -> Reply {
+  officer.post(
+    "/repayments",
+    "\{\"trader_id\":{trader_id},\"amount\":{amount},\"reference\":{json.quote(reference)}}",
+  )
+}
+
 // Their accounts' ids are 2 to 5, in this order. The admin's is 1.
 pub data People { acme: TestClient, bolt: TestClient, officer: TestClient, analyst: TestClient }
 
@@ -175,4 +182,11 @@ pub fn claim_for(trader: TestClient, number: Str, bikes: Str) -> (Int, Int) {
 pub fn balances_seen(reader: TestClient, query: Str = "") -> List<Text> {
   columns(reader.get("/reports/balances{query}"), ["pending", "approved", "paid", "repaid", "owed"])
     .map(balance => balance.replace(" ", " / "))
+}
+
+// Has the trader paid 180.00 for an export that's then withdrawn.
+pub fn overpay(trader: TestClient, number: Str) {
+  (export_id, claim_id) = claim_for(trader, number, "BIKE 100")
+  expect approve(admin(), claim_id, "180").json_at("paid") == "180.00"
+  expect amend_export(trader, export_id, "2026-06-01", "").status() == 201
 }
