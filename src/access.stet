@@ -9,6 +9,7 @@ import server/auth
 import server/db { Tx }
 import server/http { MaybeStaff, SignedIn, Staff }
 import server/owned
+import server/row_ids
 import server/tables { Hidden }
 import server/verbs { NoDatabase }
 
@@ -244,6 +245,11 @@ Claims is tables.OfMember {
   member_column = "trader_id"
 }
 
+pub Claims is row_ids.Table {
+  Key = Int
+  fn column() -> row_ids.Column { Claims.whole().ids_in("id") }
+}
+
 pub fn claims(reader: Reader) -> sql.Rows<Claims> { visible<Claims>(reader) }
 pub fn Trader.claims(self) -> sql.Writable<Claims> { Claims.writable(@member.owner()) }
 pub fn Settler.claims(self) -> sql.Writable<Claims> { Claims.writable(@trader) }
@@ -260,7 +266,8 @@ pub fn Settler.repayments(self) -> sql.Writable<Repayments> { Repayments.writabl
 
 // ## Lines
 // A line is never edited. An amendment replaces a declaration's line, and strikes the claims' lines
-// that relied on it. Both are kept as history, which a statement only sees if it asks.
+// that relied on it. A rejection releases the rest of its claim's lines. All of those are kept as
+// history, which a statement only sees if it asks.
 
 pub type ImportLines {}
 
@@ -303,7 +310,7 @@ pub type ClaimLines {}
 ClaimLines is tables.OfMember {
   name = "claim_line"
   member_column = "trader_id"
-  shown_if = "struck_by is null"
+  shown_if = "struck_by is null and not is_released"
   outlives = ["import_line_id", "export_line_id"]
 }
 

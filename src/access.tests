@@ -8,7 +8,7 @@ import ./database
 import ./main
 import ./scenes {
   add_product, admin, amend_export, amend_import, approve, exported, imported, join, materials,
-  repay, send_claim, set_limit, test_keys, with_server, withdraw,
+  reject, repay, send_claim, set_limit, test_keys, with_server, withdraw,
 }
 
 with scenarios
@@ -45,6 +45,7 @@ fn set_up_trader(name: Str) -> Customer {
 
   import_id = imported(trader, code, "2027-01-01", "STEEL 30 30")
   export_id = exported(trader, code, "2027-02-01", "{code} 10")
+  expect reject(admin(), send_claim(trader, [export_id]).int_at("id"), code).status() == 201
   approved = approve(admin(), send_claim(trader, [export_id]).int_at("id"), "18")
   expect amend_import(trader, import_id, "2027-01-01", "STEEL 30 20").status() == 201
   expect amend_export(trader, export_id, "2027-02-01", "{code} 9").status() == 201
@@ -60,6 +61,7 @@ fn set_up_trader(name: Str) -> Customer {
       "POST /imports/:id/withdrawal",
       "POST /exports/:id/withdrawal",
       "POST /claims/:id/approval",
+      "POST /claims/:id/rejection",
       "POST /repayments",
     ],
   }

@@ -6,6 +6,7 @@ import time { Date }
 import server/db { Page, Tx }
 import server/http { Created }
 import server/row
+import server/row_ids { Id }
 import server/verbs { Verbs }
 import ./access { ClaimLines, Claims, Reader, Settler, Trader }
 import ./amounts { Duty, Money, PositiveQuantity }
@@ -21,15 +22,15 @@ pub fn add_routes(edit router: http.Router<Text>) {
   router.with(api.large_change, group => group.change("POST /claims", prepare_claim))
 }
 
-pub type Status = pending | approved
+pub type Status = pending | approved | rejected
 pub Status is Json
 pub Status is Row
 
 // `duty` was paid on the units that were matched. `refund` is that less `waste_deduction`, and less
-// the `struck_refund` that amendments have since taken off the claim. `set_off` and `paid` add up
-// to the refund that was approved.
+// the `struck_refund` and the `rejected_refund` that amendments and a rejection have since taken
+// off the claim. `set_off` and `paid` add up to the refund that was approved.
 pub data Claim is Json, Row {
-  id: Int,
+  id: Id<Claims>,
   trader_id: Int,
   number: Int,
   prepared_at: Moment,
@@ -37,19 +38,23 @@ pub data Claim is Json, Row {
   duty: Money,
   waste_deduction: Money,
   struck_refund: Money,
+  rejected_refund: Money,
   refund: Money,
   set_off: Money,
   paid: Money,
   decided_by: Int?,
   decided_at: Moment?,
+  rejection_reason: Text?,
 }
 
 // `lines` has to include those that were struck.
 fn summaries(claims: sql.Rows<Claims>, lines: sql.Rows<ClaimLines>) -> sql.Rows<Claim> {
   """
     select id, trader_id, number, prepared_at, status, duty, duty - refund as waste_deduction,
-      struck.total as struck_refund, refund - struck.total as refund, set_off, paid,
-      decided_by, decided_at
+      struck.total as struck_refund,
+      case when status = {Status.rejected} then refund - struck.total else 0 end as rejected_refund,
+      case when status = {Status.rejected} then 0 else refund - struck.total end as refund,
+      set_off, paid, decided_by, decided_at, rejection_reason
     from {claims} cross join lateral (
       select coalesce(sum(claim_line.refund), 0) as total from {lines}
       where claim_line.claim_id = claim.id and struck_by is not null) struck
@@ -145,7 +150,7 @@ fn prepare_claim(trader: Trader, edit tx: Tx, new: NewClaim) -> Created<Claim> {
 
   prepared = add_claim(trader, edit tx, draws)
   rows = draws.map(draw => LineRow {
-    claim_id: prepared.id,
+    claim_id: prepared.id.value,
     export_line_id: needs[draw.need].export_line_id,
     material: needs[draw.need].material,
     import_line_id: lots[draw.lot].id,
@@ -186,6 +191,6 @@ fn add_claim(trader: Trader, edit tx: Tx, draws: [Draw]) -> Claim {
   number = row.required(tx.one<Int>("select coalesce(max(number), 0) + 1 from {trader.claims()}"))
   row.required(tx.execute_one<Claim>("""
     insert into {trader.claims()} (number, duty, refund) values ({number}, {duty}, {refund})
-    returning *, duty - refund as waste_deduction, 0 as struck_refund
+    returning *, duty - refund as waste_deduction, 0 as struck_refund, 0 as rejected_refund
     """))
 }

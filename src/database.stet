@@ -390,5 +390,67 @@ pub Migrations is db.Schema {
         create index repayment_by_trader on repayment (trader_id, id)
         """,
     ),
+    db.step("add_rejection_reason", "alter table claim add column rejection_reason text"),
+
+    // A rejection releases the lines of its claim that haven't been struck. An older build would go
+    // on counting those, and show the claim's refund as due, so it mustn't start.
+    db.step(
+      "add_is_released",
+      "alter table claim_line add column is_released boolean not null default false",
+    ).block_rollback(),
+
+    // These are the first two rules again, leaving out the lines that were released.
+    db_rules.always(
+      "import_covers_standing_claims",
+      "import_line",
+      """
+        (select coalesce(sum(quantity), 0) <= import_line.quantity
+          and coalesce(sum(refund), 0) <= import_line.duty
+          and (import_line.replaced_by is null or count(*) = 0)
+        from claim_line
+        where import_line_id = import_line.id and struck_by is null and not is_released)
+        """,
+    ),
+    db_rules.drop("import_covers_its_claims"),
+    db_rules.always(
+      "export_covers_standing_claims",
+      "export_line",
+      """
+        not exists (
+          select 1 from claim_line
+          where claim_line.export_line_id = export_line.id and claim_line.struck_by is null
+            and not claim_line.is_released
+          group by claim_line.material
+          having export_line.replaced_by is not null
+            or sum(claim_line.quantity) > export_line.quantity * (
+              select coalesce(sum(component.amount), 0) from product
+              join component
+                on component.trader_id = product.trader_id and component.product_id = product.id
+              where product.trader_id = export_line.trader_id and product.code = export_line.product
+                and component.material = claim_line.material))
+        """,
+    ),
+    db_rules.drop("export_covers_its_claims"),
+
+    // A line may now be released in place of being struck, while all that it relied on still holds.
+    db.step(
+      "let_lines_be_released",
+      """
+        create or replace function check_struck_lines() returns trigger language plpgsql
+          set search_path from current set enable_seqscan = off set jit = off as $$
+        begin
+          if exists (
+            select 1 from struck
+            where is_released = (struck_by is not null) or struck_by is distinct from least(
+              (select replaced_by from import_line where id = struck.import_line_id),
+              (select replaced_by from export_line where id = struck.export_line_id))
+          ) then
+            raise 'a claim line is struck by the first amendment to replace a line that it relied on'
+              using errcode = '23R01', constraint = 'strike_follows_amendment';
+          end if;
+          return null;
+        end $$
+        """,
+    ),
   ]
 }

@@ -71,12 +71,12 @@ fn permit(pair: Str) {
 test "the database refuses to claim more than an import or an export has left" {
   with_a_claim(() => {
     expect refusal_of_claim(Line { quantity: 11, duty: 11, refund: 9.9 })
-      == "import_covers_its_claims"
-    expect refusal_of_claim(Line { export_line: 1 }) == "export_covers_its_claims"
+      == "import_covers_standing_claims"
+    expect refusal_of_claim(Line { export_line: 1 }) == "export_covers_standing_claims"
 
     // A line that's priced rightly can't overdraw the duty, so this goes round that check.
     expect refusal_of("alter table claim_line disable trigger check_new_claim_lines") is none
-    expect refusal_of_claim(Line { duty: 99, refund: 12.01 }) == "import_covers_its_claims"
+    expect refusal_of_claim(Line { duty: 99, refund: 12.01 }) == "import_covers_standing_claims"
     expect refusal_of_claim(Line { duty: 99, refund: 12 }) is none
   })
 }
@@ -133,13 +133,13 @@ test "the database refuses to change a line under a claim that isn't struck" {
       """)
       is none
     expect refusal_of("update import_line set replaced_by = 1 where id = 1")
-      == "import_covers_its_claims"
+      == "import_covers_standing_claims"
     expect refusal_of("update import_line set duty = 17 where id = 1") == "line_is_final"
     expect refusal_of("update export_line set replaced_by = 1 where id = 1")
-      == "export_covers_its_claims"
-    expect refusal_of("delete from component") == "export_covers_its_claims"
+      == "export_covers_standing_claims"
+    expect refusal_of("delete from component") == "export_covers_standing_claims"
     expect refusal_of("update export_line set replaced_by = 1 where id = 2") is none
-    expect refusal_of_claim(Line {}) == "export_covers_its_claims"
+    expect refusal_of_claim(Line {}) == "export_covers_standing_claims"
   })
 }
 

@@ -5,6 +5,7 @@ import server/db { Tx }
 import server/http { Created }
 import server/verbs { Verbs }
 import ./access { Caseworker, Settler }
+import ./amendments { Reason }
 import ./amounts { Money }
 import ./api
 import ./balances
@@ -12,6 +13,7 @@ import ./claims { Claim, Status }
 
 pub fn add_routes(edit router: http.Router<Text>) {
   router.with(api.small_change, group => group.change("POST /claims/:id/approval", approve_claim))
+  router.with(api.large_change, group => group.change("POST /claims/:id/rejection", reject_claim))
 }
 
 // A claim adds up many lines, so its refund may be more than a Duty.
@@ -35,6 +37,21 @@ fn approve_claim(officer: Caseworker, edit tx: Tx, id: Int, approval: Approval) 
       set_off = {set_off}, paid = {refund - set_off}
     where id = {id}
     """)
+  Created(find(settler, edit tx, id))
+}
+
+data Rejection is Json { reason: Reason }
+
+fn reject_claim(officer: Caseworker, edit tx: Tx, id: Int, rejection: Rejection) -> Created<Claim> {
+  settler = officer.settler_of_claim(edit tx, id)
+  _ = find_pending(settler, edit tx, id)
+  tx.must_change("""
+    update {settler.claims()}
+    set status = {Status.rejected}, decided_by = {settler.account_id}::int8, decided_at = now(),
+      rejection_reason = {rejection.reason}
+    where id = {id}
+    """)
+  tx.execute("update {settler.claim_lines()} set is_released = true where claim_id = {id}")
   Created(find(settler, edit tx, id))
 }
 

@@ -5,8 +5,9 @@ import server/test_db
 import ./database
 import ./main
 import ./scenes {
-  People, admin, amend_export, approve, claim_for, columns, fields, refusal, test_keys, with_people,
-  withdraw,
+  People, admin, amend_export, amend_import, approve, balances_seen, claim_for, claimed, columns,
+  exported, fields, imported, materials, overpay, refusal, reject, send_claim, test_keys,
+  with_people, withdraw,
 }
 
 with scenarios
@@ -100,6 +101,81 @@ test "a repeated approval gets its first reply" {
 
     expect withdraw(officer, "/exports/{export_id}").status() == 201
     expect approve(retrying, id, "180").body == first.body
+  })
+}
+
+test "a rejected claim keeps its lines and its strikes, and settles nothing" {
+  with_people(people => {
+    People { acme, officer, analyst, .. } = people
+    overpay(acme, "A0")
+    (export_id, id) = claim_for(acme, "A1", "BIKE 100, BIKE 40")
+    expect amend_export(acme, export_id, "2026-06-01", "BIKE 100").status() == 201
+    expect not acme.get("/claims/{id}").contains("rejection_reason")
+    history = ["/claims/{id}/lines", "/reports/affected-claims"]
+    before = history.map(path => copy analyst.get(path).body)
+
+    rejected = reject(officer, id, "No proof of export")
+    expect rejected.status() == 201
+    expect fields(rejected, ["status", "number", "decided_by", "rejection_reason"])
+      == `"rejected" 2 4 "No proof of export"`
+    expect rejected.text_at("decided_at").starts_with("2027-03-01T09:")
+    expect fields(rejected, ["struck_refund", "rejected_refund", "refund", "set_off", "paid"])
+      == "72.00 180.00 0.00 0.00 0.00"
+
+    for again in [reject(admin(), id), approve(officer, id, "0"), approve(officer, id, "180")] {
+      expect refusal(again) == "409 decided"
+    }
+
+    // Later amendments pass it by.
+    expect amend_export(acme, export_id, "2026-06-01", "BIKE 1").status() == 201
+    expect amend_import(acme, 1, "2026-01-10", "").status() == 201
+    expect acme.get("/claims/{id}").body == rejected.body
+    expect history.map(path => copy analyst.get(path).body) == before
+    expect columns(acme.get("/claims?status=rejected"), ["id"]) == ["{id}"]
+    expect balances_seen(acme) == ["0.00 / 0.00 / 180.00 / 0.00 / 180.00"]
+  })
+}
+
+test "a rejection frees its own units and its product, and no other claim's" {
+  with_people(people => {
+    People { acme, officer, .. } = people
+    _ = imported(acme, "I1", "2026-01-10", "STEEL 100 80")
+    export_id = exported(acme, "E1", "2026-06-01", "BIKE 100")
+    expect claimed(acme, [export_id]) == ["E1 I1 100"]
+    _ = imported(acme, "I2", "2026-01-11", "STEEL 150 120")
+    expect claimed(acme, [export_id]) == ["E1 I2 150"]
+    correction = "\{\"materials\":{materials("STEEL 2 0")}}"
+
+    expect reject(officer, 1).status() == 201
+    expect columns(acme.get("/reports/expiring?within_days=36500"), ["number", "unclaimed"])
+      == ["I1 100.000000"]
+    expect refusal(acme.put("/products/1", correction)) == "409 product_claimed"
+    expect claimed(acme, [export_id]) == ["E1 I1 100"]
+    expect refusal(send_claim(acme, [export_id])) == "409 nothing_to_claim"
+
+    for id in [2, 3] { expect reject(officer, id).status() == 201 }
+    expect balances_seen(acme) == ["0.00 / 0.00 / 0.00 / 0.00 / 0.00"]
+    expect acme.put("/products/1", correction).status() == 204
+    expect claimed(acme, [export_id]) == ["E1 I1 100", "E1 I2 100"]
+  })
+}
+
+test "a rejection takes an officer, a claim that exists and a reason, and may be repeated" {
+  with_people(people => {
+    People { acme, bolt, officer, analyst } = people
+    (export_id, id) = claim_for(acme, "A1", "BIKE 100")
+    for caller in [acme, bolt, analyst] { expect reject(caller, id).status() == 403 }
+    expect reject(officer, 99).status() == 404
+    for reason in ["", "a\0", "é".repeat(1001)] {
+      expect reject(officer, id, reason).status() == 400
+    }
+
+    // Even a claim with nothing left can be rejected.
+    expect withdraw(officer, "/exports/{export_id}").status() == 201
+    retrying = officer.with_header("idempotency-key", "k")
+    first = reject(retrying, id, "é".repeat(1000))
+    expect fields(first, ["struck_refund", "rejected_refund"]) == "180.00 0.00"
+    expect reject(retrying, id, "é".repeat(1000)).body == first.body
   })
 }
 

@@ -29,7 +29,11 @@ claim never uses access.Caseworker.amender_of except [
   exports.withdraw_export,
 ]
 
-claim never uses access.Caseworker.settler_of_claim except [decisions.approve_claim]
+claim never uses access.Caseworker.settler_of_claim except [
+  decisions.approve_claim,
+  decisions.reject_claim,
+]
+
 claim never uses access.Caseworker.settler_of_trader except [repayments.record_repayment]
 
 fn add_routes(edit router: http.Router<Text>) {

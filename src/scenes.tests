@@ -145,6 +145,10 @@ pub fn approve(officer: TestClient, claim_id: Int, refund: Str) -> Reply {
   officer.post("/claims/{claim_id}/approval", "\{\"refund\":{refund}}")
 }
 
+pub fn reject(officer: TestClient, claim_id: Int, reason: Str = "Unproven") -> Reply {
+  officer.post("/claims/{claim_id}/rejection", json.object().text("reason", reason).finish())
+}
+
 pub fn repay(officer: TestClient, trader_id: Int, amount: Str, reference: Str = "Cheque") -> Reply {
   officer.post(
     "/repayments",
