@@ -452,5 +452,112 @@ pub Migrations is db.Schema {
         end $$
         """,
     ),
+
+    db_rules.on_insert("claim_starts_pending", "claim", "new.status = 'pending'"),
+    db_rules.on_update("decision_is_final", "claim", "old.status = 'pending'"),
+    db_rules.always(
+      "only_approved_is_paid",
+      "claim",
+      "set_off >= 0 and paid >= 0 and (status = 'approved' or set_off + paid = 0)",
+    ),
+    db_rules.on_update("repayment_is_final", "repayment", "false"),
+    db_rules.on_delete("repayment_is_kept", "repayment", "false"),
+
+    // The debt is worked out here from the strikes, and in balances.stet from what was paid. Only
+    // an approval or a repayment lowers it, so only those are checked, under their trader's lock.
+    // As db_rules, these would run for each line of a claim, and have all traders take turns.
+    db.step(
+      "check_settlements",
+      """
+        create function debt_of(trader bigint) returns numeric language sql
+          set search_path from current set enable_seqscan = off set jit = off as $$
+          select coalesce(sum((
+              select coalesce(sum(refund) filter (where struck_by > coalesce(approved_after, 0)), 0)
+              from claim_line where claim_id = claim.id and struck_by is not null) - set_off), 0)
+            - (select coalesce(sum(amount), 0) from repayment where trader_id = trader)
+          from claim where trader_id = trader and status = 'approved'
+          $$;
+
+        create function check_decision() returns trigger language plpgsql
+          set search_path from current set enable_seqscan = off set jit = off as $$
+        declare broken text;
+        begin
+          if new.decided_at is null or not exists (
+            select 1 from account where id = new.decided_by and role in ('officer', 'admin')
+          ) then
+            broken = 'officer_decides';
+          elsif new.status = 'approved' then
+            select case
+              when new.approved_after is distinct from (
+                  select max(id) from amendment where trader_id = new.trader_id)
+                then 'approval_follows_amendments'
+              when new.set_off + new.paid <> new.refund - (
+                  select coalesce(sum(refund), 0) from claim_line
+                  where claim_id = new.id and struck_by is not null)
+                then 'approval_is_its_refund'
+              when debt < 0 then 'debt_is_not_negative'
+              when debt > 0 and new.paid > 0 then 'debt_is_settled_first'
+              end
+            into broken from debt_of(new.trader_id) debt;
+          elsif new.status <> 'rejected' or coalesce(new.rejection_reason, '') = '' then
+            broken = 'rejection_has_reason';
+          elsif exists (
+            select 1 from claim_line where claim_id = new.id and struck_by is null and not is_released
+          ) then
+            broken = 'rejection_releases_lines';
+          end if;
+
+          if broken is not null then
+            raise 'a decision would break the rule %', broken
+              using errcode = '23R01', constraint = broken;
+          end if;
+          return null;
+        end $$;
+        create constraint trigger check_decision after update on claim initially deferred
+          for each row when (new.status <> 'pending') execute function check_decision();
+
+        create function check_repayment() returns trigger language plpgsql
+          set search_path from current as $$
+        declare
+          broken text = case
+            when not exists (
+                select 1 from account where id = new.recorded_by and role in ('officer', 'admin'))
+              then 'officer_records_repayment'
+            when debt_of(new.trader_id) < 0 then 'debt_is_not_negative'
+            end;
+        begin
+          if broken is not null then
+            raise 'a repayment would break the rule %', broken
+              using errcode = '23R01', constraint = broken;
+          end if;
+          return null;
+        end $$;
+        create trigger check_repayment after insert on repayment
+          for each row execute function check_repayment()
+        """,
+    ),
+
+    // A released line's units can be claimed again, so only a rejected claim may have one.
+    db.step(
+      "check_released_lines",
+      """
+        create function check_released_lines() returns trigger language plpgsql
+          set search_path from current set enable_seqscan = off set jit = off as $$
+        begin
+          if exists (
+            select 1 from (select distinct claim_id, is_released from written offset 0) line
+            where is_released <> (select status = 'rejected' from claim where id = claim_id)
+          ) then
+            raise 'a line is released if its claim is rejected, and only then'
+              using errcode = '23R01', constraint = 'rejection_releases_lines';
+          end if;
+          return null;
+        end $$;
+        create trigger check_released_on_insert after insert on claim_line
+          referencing new table as written execute function check_released_lines();
+        create trigger check_released_on_update after update on claim_line
+          referencing new table as written execute function check_released_lines()
+        """,
+    ),
   ]
 }

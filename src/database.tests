@@ -7,8 +7,8 @@ import server/scenarios
 import server/test_db
 import ./amounts { Money }
 import ./scenes {
-  admin, amend_export, amend_import, claimed, exported, imported, join, set_limit, test_keys,
-  with_bike_maker,
+  People, admin, amend_export, amend_import, approve, claim_for, claimed, exported, imported, join,
+  overpay, reject, set_limit, test_keys, with_bike_maker, with_people, withdraw,
 }
 
 with scenarios
@@ -48,6 +48,8 @@ data Line {
   quantity: Int = 10,
   duty: Money = 10,
   refund: Money = 9,
+  is_released: Bool = false,
+  claim_status: Text = "pending",
 }
 
 const alloy = Line { import_line: 2, quantity: 1, duty: 0.66, refund: 0.59 }
@@ -55,12 +57,13 @@ const alloy = Line { import_line: 2, quantity: 1, duty: 0.66, refund: 0.59 }
 fn refusal_of_claim(line: Line) -> Text? {
   refusal_of("""
     with added as (
-      insert into claim (trader_id, number, duty, refund)
-      select 2, max(number) + 1, {line.duty}, {line.refund} from claim returning id)
+      insert into claim (trader_id, number, duty, refund, status)
+      select 2, max(number) + 1, {line.duty}, {line.refund}, {line.claim_status} from claim
+      returning id)
     insert into claim_line (trader_id, claim_id, export_line_id, material, import_line_id,
-      expires_on, quantity, duty, refund)
+      expires_on, quantity, duty, refund, is_released)
     select 2, id, {line.export_line}, {line.material}, {line.import_line}, {line.expires_on}::date,
-      {line.quantity}, {line.duty}, {line.refund} from added
+      {line.quantity}, {line.duty}, {line.refund}, {line.is_released} from added
     """)
 }
 
@@ -245,6 +248,121 @@ test "the database refuses a line that doesn't go with its declaration" {
     expect refusal_of_export_line(export_id, "2027-02-02") == rule
     expect refusal_of_export_line(import_id, "2027-02-01") == rule
     expect refusal_of_export_line(export_id, "2027-02-01") is none
+  })
+}
+
+// Acme was paid 180.00 on claim 1, which amendment 1 then struck. Claim 2 is pending. It refunds
+// 252.00, after amendment 2 struck 18.00.
+fn with_a_debt(scene: fn(People)) {
+  with_people(people => {
+    overpay(people.acme, "A1")
+    (export_id, _) = claim_for(people.acme, "A2", "BIKE 100, BIKE 40, BIKE 10")
+    expect amend_export(people.acme, export_id, "2026-06-01", "BIKE 100, BIKE 40").status() == 201
+    scene(people)
+  })
+}
+
+// By default, it's the right approval of claim 2.
+data Approval { by: Int = 4, after: Int? = 2, set_off: Money = 180, paid: Money = 72 }
+
+fn refusal_of_approval(approval: Approval) -> Text? {
+  refusal_of("""
+    update claim set status = 'approved', decided_by = {approval.by}, decided_at = now(),
+      approved_after = {approval.after}, set_off = {approval.set_off}, paid = {approval.paid}
+    where id = 2
+    """)
+}
+
+test "the database refuses an approval that's a cent out, or isn't an officer's" {
+  with_a_debt(_ => {
+    for by in [2, 5, 99] {
+      expect refusal_of_approval(Approval { by }) == "officer_decides"
+    }
+
+    expect refusal_of_approval(Approval { after: 1 }) == "approval_follows_amendments"
+    expect refusal_of_approval(Approval { after: none }) == "approval_follows_amendments"
+    expect refusal_of_approval(Approval { paid: 72.01 }) == "approval_is_its_refund"
+    expect refusal_of_approval(Approval { paid: 71.99 }) == "approval_is_its_refund"
+    expect refusal_of_approval(Approval { set_off: 180.01, paid: 71.99 }) == "debt_is_not_negative"
+    expect refusal_of_approval(Approval { set_off: 179.99, paid: 72.01 }) == "debt_is_settled_first"
+    expect refusal_of_approval(Approval {}) is none
+  })
+}
+
+test "the database refuses to change a decision, or to pay a claim that isn't approved" {
+  with_a_debt(people => {
+    expect refusal_of("update claim set paid = 1 where id = 2") == "only_approved_is_paid"
+    expect refusal_of("update claim set set_off = -1, paid = 1 where id = 2")
+      == "only_approved_is_paid"
+    expect refusal_of("update claim set status = 'pending', paid = 0 where id = 1")
+      == "decision_is_final"
+
+    expect reject(people.officer, 2).status() == 201
+    expect refusal_of_approval(Approval {}) == "decision_is_final"
+    expect refusal_of("update claim set rejection_reason = 'Other' where id = 2")
+      == "decision_is_final"
+  })
+}
+
+test "the database refuses a new claim that's already decided" {
+  with_a_claim(() => {
+    expect refusal_of_claim(Line { claim_status: "approved" }) == "claim_starts_pending"
+  })
+}
+
+fn refusal_of_rejection(reason: Str, releases: Bool) -> Text? {
+  refusal_of("""
+    with rejected as (
+      update claim
+      set status = 'rejected', decided_by = 1, decided_at = now(), rejection_reason = {reason})
+    update claim_line set is_released = true where {releases}
+    """)
+}
+
+test "the database releases a claim's lines if it's rejected, and only then" {
+  with_a_claim(() => {
+    rule = "rejection_releases_lines"
+    expect refusal_of("update claim_line set is_released = true") == rule
+    expect refusal_of_claim(Line { is_released: true }) == rule
+    expect refusal_of_rejection("Unproven", releases: false) == rule
+    expect refusal_of_rejection("", releases: true) == "rejection_has_reason"
+    expect refusal_of_rejection("Unproven", releases: true) is none
+    expect refusal_of("update claim_line set is_released = false") == rule
+
+    // Its units can be claimed again, but only once.
+    again = Line { export_line: 1, quantity: 20, duty: 20, refund: 18 }
+    expect refusal_of_claim(again) is none
+    expect refusal_of_claim(Line { ..again, export_line: 2 }) == "import_covers_standing_claims"
+    expect refusal_of_claim(Line { export_line: 1 }) == "export_covers_standing_claims"
+
+    expect withdraw(admin(), "/imports/1").status() == 201
+    expect refusal_of("update claim_line set struck_by = 1 where id = 1")
+      == "strike_follows_amendment"
+  })
+}
+
+fn refusal_of_repayment(trader_id: Int, amount: Money, by: Int = 4) -> Text? {
+  refusal_of("""
+    insert into repayment (trader_id, amount, reference, recorded_by)
+    values ({trader_id}, {amount}, 'test', {by})
+    """)
+}
+
+test "the database refuses a repayment of more than is owed, and any change to one" {
+  with_a_debt(people => {
+    for by in [2, 5, 99] {
+      expect refusal_of_repayment(2, 1, by) == "officer_records_repayment"
+    }
+
+    expect refusal_of_repayment(3, 0.01) == "debt_is_not_negative"
+    expect refusal_of_repayment(2, 180.01) == "debt_is_not_negative"
+    expect refusal_of_repayment(2, 100) is none
+    expect refusal_of_repayment(2, 80.01) == "debt_is_not_negative"
+    expect approve(people.officer, 2, "252").json_at("set_off") == "80.00"
+    expect refusal_of_repayment(2, 0.01) == "debt_is_not_negative"
+
+    expect refusal_of("update repayment set reference = 'other'") == "repayment_is_final"
+    expect refusal_of("delete from repayment") == "repayment_is_kept"
   })
 }
 
