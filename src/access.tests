@@ -4,11 +4,13 @@ import server/access_test { Customer }
 import server/request_search
 import server/scenarios
 import server/test_db
+import ./claims
 import ./database
 import ./main
 import ./scenes {
-  add_product, admin, amend_export, amend_import, approve, exported, imported, join, materials,
-  reject, repay, send_claim, set_limit, test_keys, with_server, withdraw,
+  add_product, admin, amend_export, amend_import, approve, entries_read_by, exported, imported,
+  with_bike_maker, join, materials, reject, repay, send_claim, set_limit, test_keys, with_server,
+  withdraw,
 }
 
 with scenarios
@@ -124,4 +126,24 @@ test "each route keeps traders apart, an analyst changes nothing, and other staf
 test "no request gets a 500, or breaks one of the database's rules" {
   set_time_limit(10m)
   request_search.run(with_server, 1, set_up_trader, requests: 300)
+}
+
+// Each approval adds up all of its trader's claims. This is here because it has to make a Settler.
+test "a claim's struck lines are found at once, even if the statistics know of only one claim" {
+  with_bike_maker(acme => {
+    _ = imported(acme, "I1", "2027-01-01", "STEEL 9000 9000")
+    large = exported(acme, "LARGE", "2027-02-01", "BIKE 1,".repeat(1000))
+    expect send_claim(acme, [large]).status() == 201
+    expect amend_export(acme, large, "2027-02-01", "").status() == 201
+    with db.Pool = db.new_pool(), db.Db = test_db.of_scene() {
+      _ = db.execute("analyze claim_line")
+    }
+
+    for at in 0..5 {
+      expect send_claim(acme, [exported(acme, "E{at}", "2027-02-01", "BIKE 1")]).status() == 201
+    }
+
+    rows = claims.settled_by(Settler { account_id: "1", trader: test_db.owner("2") })
+    expect entries_read_by("select count(*) from {rows} claim where refund > 0") == 1000
+  })
 }

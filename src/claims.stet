@@ -47,7 +47,8 @@ pub data Claim is Json, Row {
   rejection_reason: Text?,
 }
 
-// `lines` has to include those that were struck.
+// `lines` has to include those that were struck. With `=` for the `between`, statistics that one
+// huge claim has skewed would have Postgres go through all of the lines for each claim.
 fn summaries(claims: sql.Rows<Claims>, lines: sql.Rows<ClaimLines>) -> sql.Rows<Claim> {
   """
     select id, trader_id, number, prepared_at, status, duty, duty - refund as waste_deduction,
@@ -57,7 +58,7 @@ fn summaries(claims: sql.Rows<Claims>, lines: sql.Rows<ClaimLines>) -> sql.Rows<
       set_off, paid, decided_by, decided_at, rejection_reason
     from {claims} cross join lateral (
       select coalesce(sum(claim_line.refund), 0) as total from {lines}
-      where claim_line.claim_id = claim.id and struck_by is not null) struck
+      where claim_line.claim_id between claim.id and claim.id and struck_by is not null) struck
     """
 }
 

@@ -2,13 +2,12 @@
 import error
 import keys
 import sql
-import server/row
 import server/scenarios
 import server/test_db
 import ./amounts { Money }
 import ./scenes {
-  People, admin, amend_export, amend_import, approve, claim_for, claimed, exported, imported, join,
-  overpay, reject, set_limit, test_keys, with_bike_maker, with_people, withdraw,
+  People, admin, amend_export, amend_import, approve, claim_for, claimed, entries_read_by, exported,
+  imported, join, overpay, reject, set_limit, test_keys, with_bike_maker, with_people, withdraw,
 }
 
 with scenarios
@@ -364,24 +363,6 @@ test "the database refuses a repayment of more than is owed, and any change to o
     expect refusal_of("update repayment set reference = 'other'") == "repayment_is_final"
     expect refusal_of("delete from repayment") == "repayment_is_kept"
   })
-}
-
-// How many entries Postgres goes through to run `query`, in tables of lines and in their indexes.
-fn entries_read_by(query: sql.Statement<Int>) -> Int {
-  with db.Pool = db.new_pool(), db.Db = test_db.of_scene() {
-    db.transaction(tx => {
-      before = entries_read(edit tx)
-      _ = tx.all<Int>(query)
-      entries_read(edit tx) - before
-    })
-  }
-}
-
-fn entries_read(edit tx: db.Tx) -> Int {
-  row.required(tx.one<Int>("""
-    select sum(pg_stat_get_xact_tuples_returned(oid))::int8 from pg_class
-    where relname ~ '^(import|export)_line'
-    """))
 }
 
 // Each line of a claim looks up its import line and its export line in this way, for its foreign
