@@ -6,7 +6,8 @@ import server/scenarios
 import server/test_db
 import ./scenes {
   admin, columns, exported, imported, join, send_claim, send_import, test_keys, with_bike_maker,
-  add_product, materials, send_export, withdraw,
+  add_product, materials, send_export, withdraw, amend_export, approve, balances_seen, claim_for,
+  reject, repay, with_people,
 }
 
 with scenarios
@@ -110,5 +111,34 @@ test "a trader's small change waits for a slow withdrawal" {
 
     expect withdrawals == [201, 201, 201, 201]
     expect changes == [201, 201, 201, 204]
+  })
+}
+
+test "decisions and a repayment wait for their trader's slow amendment, and go by it" {
+  set_time_limit(120s)
+  with_people(people => {
+    acme = people.acme
+    (export_id, first) = claim_for(acme, "A1", "BIKE 100, BIKE 40")
+    ((_, second), (_, third)) = (claim_for(acme, "A2", "BIKE 10"), claim_for(acme, "A3", "BIKE 10"))
+    expect approve(admin(), first, "252").status() == 201
+    officers = List.filled_by(3, at => join("officer {at}", :officer))
+    (_, amended, statuses) = tasks.all(
+      () => hold_up("lock table amendment in share mode", 35s),
+      () => {
+        _ = tasks.sleep(1s)
+        amend_export(acme, export_id, "2026-06-01", "BIKE 100")
+      },
+      () => {
+        _ = tasks.sleep(2s)
+        tasks.map_index(3, at => match at {
+          0 => approve(officers[0], second, "18").status()
+          1 => reject(officers[1], third).status()
+          else => repay(officers[2], 2, "50").status()
+        })
+      },
+    )
+
+    expect amended.status() == 201 and statuses == [201, 201, 201]
+    expect balances_seen(acme) == ["0.00 / 198.00 / 252.00 / 50.00 / 4.00"]
   })
 }
