@@ -14,7 +14,19 @@ pub data Component { material: Text, millionths: Int, wasted: Int }
 
 pub data Place { declaration: Int, line: Int }
 
-pub data Claim { trader: Trader, number: Int }
+pub type Status = pending | approved | rejected
+
+pub data Claim {
+  trader: Trader,
+  number: Int,
+  status: Status = :pending,
+  rejected_refund: Int = 0,
+  set_off: Int = 0,
+  paid: Int = 0,
+}
+
+// Running totals, which each change adds to or takes from.
+pub data Ledger { owed: Int = 0, repaid: Int = 0 }
 
 // A line of a claim. `in_claim` and `struck_by` are positions among the claims and the amendments.
 pub data Match {
@@ -27,6 +39,7 @@ pub data Match {
   duty: Int,
   refund: Int,
   struck_by: Int? = none,
+  was_approved: Bool = false,  // When it was struck.
 }
 
 pub data Amendment { declaration: Int, changed_lines: List<Int>, is_by_officer: Bool = false }
@@ -39,9 +52,21 @@ pub data Model {
   amendments: List<Amendment> = [],
   claims: List<Claim> = [],
   matches: List<Match> = [],
+  ledgers: List<Ledger> = Trader.all.map(_ => Ledger {}),
 }
 
-fn Model.standing(self) -> List<Match> { @matches.filter(m => m.struck_by is none) }
+// The claim that's being prepared isn't among the claims yet.
+fn Model.standing(self) -> List<Match> {
+  @matches.filter(m => m.struck_by is none and @claims.get(m.in_claim)?.status != some(:rejected))
+}
+
+pub fn Model.refund(self, claim_at: Int) -> Int {
+  @standing().filter(m => m.in_claim == claim_at).sum(m => m.refund)
+}
+
+pub fn Model.claims_of(self, trader: Trader) -> List<Int> {
+  List.filled_by(@claims.size, at => at).filter(at => @claims[at].trader == trader)
+}
 
 pub fn Model.positions(self, trader: Trader, kind: Kind) -> List<Int> {
   List
@@ -135,7 +160,11 @@ pub fn Model.amend(edit self, at: Int, after: Declaration) -> Text? {
   for edit m in @matches {
     relied =
       [m.export, m.source].any(place => place.declaration == at and changed_lines.has(place.line))
-    if relied and m.struck_by is none { m.struck_by = amendment }
+    status = @claims[m.in_claim].status
+    if not relied or m.struck_by is not none or status == :rejected { continue }
+    m.struck_by = amendment
+    m.was_approved = status == :approved
+    if m.was_approved { @ledgers[Int(before.trader)].owed += m.refund }
   }
 
   @amendments.push(Amendment { declaration: at, changed_lines })
@@ -162,5 +191,30 @@ pub fn Model.correct(
   }
 
   @products[(trader, product)] = components
+  none
+}
+
+pub fn Model.approve(edit self, at: Int, examined: Int) -> Text? {
+  if @claims[at].status != :pending { return "decided" }
+  if examined != @refund(at) { return "refund_changed" }
+
+  edit ledger = @ledgers[Int(@claims[at].trader)]
+  set_off = min(ledger.owed, examined)
+  ledger.owed -= set_off
+  @claims[at] = Claim { ..@claims[at], status: :approved, set_off, paid: examined - set_off }
+  none
+}
+
+pub fn Model.reject(edit self, at: Int) -> Text? {
+  if @claims[at].status != :pending { return "decided" }
+  @claims[at] = Claim { ..@claims[at], status: :rejected, rejected_refund: @refund(at) }
+  none
+}
+
+pub fn Model.repay(edit self, trader: Trader, cents: Int) -> Text? {
+  edit ledger = @ledgers[Int(trader)]
+  if cents > ledger.owed { return "more_than_owed" }
+  ledger.owed -= cents
+  ledger.repaid += cents
   none
 }

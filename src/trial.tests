@@ -1,10 +1,10 @@
 // Runs generated steps on the server and on the plain model, and compares what they show.
 import keys
 import server/scenarios { Reply, TestClient, kill, start }
-import ./model { Component, Declaration, Kind, Line, Match, Model, Trader }
+import ./model { Component, Declaration, Kind, Line, Match, Model, Status, Trader }
 import ./scenes {
-  add_product, admin, columns, declaration, join, materials, send_claim, set_limit, test_keys,
-  with_server, withdraw,
+  add_product, admin, approve, balances_seen, columns, declaration, join, materials, reject, repay,
+  send_claim, set_limit, test_keys, with_server, withdraw,
 }
 
 with scenarios
@@ -46,6 +46,9 @@ type Edit =
   | reorder
   | withdraw
 
+// How much of their debt a trader repays.
+type Share = a_cent | half | all | a_cent_more
+
 type Step =
   | submit(Kind, Day, Lines)
   | amend(Kind, Pick, Edit)
@@ -53,12 +56,17 @@ type Step =
   | correct(Product, Parts)
   | claim_one(Pick)
   | claim_all
+  | approve(Pick)
+  | approve_as_prepared(Pick)
+  | reject(Pick)
+  | repay(Share)
   | limit(Material?, Days)
   | remove_limit(Material)
   | toggle_substitute(Material, Material)
   | crash
 
-// Each step has a trader, though the admin changes the program and the officer withdraws.
+// Each step has a trader, though the admin changes the program and the officer withdraws,
+// decides and records repayments.
 type Steps = List<(Trader, Step)> where it.size <= 24
 
 fn line_of(kind: Kind, number: Int, goods: Goods) -> Line {
@@ -179,6 +187,19 @@ fn Trial.run(edit self, trader: Trader, step: Step) {
     :correct(product, parts) => @correct(trader, product.name.upper_ascii(), components_of(parts))
     :claim_one(pick) => @prepare(trader, [@pick(trader, :exports, pick)])
     :claim_all => @prepare(trader, @model.positions(trader, :exports).reversed())
+    :approve(pick) => {
+      at = @pick_claim(trader, pick)
+      @approve(at, @model.refund(at))
+    }
+    :approve_as_prepared(pick) => {
+      at = @pick_claim(trader, pick)
+      @approve(at, @model.matches.filter(m => m.in_claim == at).sum(m => m.refund))
+    }
+    :reject(pick) => {
+      at = @pick_claim(trader, pick)
+      expect refusal(reject(@officer, @claim_ids[at])) == @model.reject(at)
+    }
+    :repay(share) => @repay(trader, share)
     :limit(material, days) => {
       applies_to = material.map(each => each.name.upper_ascii()) else "general"
       set_limit(applies_to, days)
@@ -201,6 +222,12 @@ fn Trial.run(edit self, trader: Trader, step: Step) {
 
 fn Trial.pick(self, trader: Trader, kind: Kind, pick: Pick) -> Int {
   positions = @model.positions(trader, kind)
+  positions[pick % positions.size]
+}
+
+// Counts back from the latest, which is the likeliest to be pending.
+fn Trial.pick_claim(self, trader: Trader, pick: Pick) -> Int {
+  positions = @model.claims_of(trader).reversed()
   positions[pick % positions.size]
 }
 
@@ -256,6 +283,29 @@ fn Trial.prepare(edit self, trader: Trader, exports: [Int]) {
   }
 }
 
+fn Trial.approve(edit self, at: Int, examined: Int) {
+  reply = approve(@officer, @claim_ids[at], money(examined))
+  expect refusal(reply) == @model.approve(at, examined)
+
+  // Nobody is paid and left in debt.
+  if refusal(reply) is none and reply.json_at("paid") != "0.00" {
+    expect @client(@model.claims[at].trader).get("/reports/balances").json_at("items.0.owed")
+      == "0.00"
+  }
+}
+
+fn Trial.repay(edit self, trader: Trader, share: Share) {
+  owed = @model.ledgers[Int(trader)].owed
+  cents = match share {
+    :a_cent => 1
+    :half => max(owed / 2, 1)
+    :all => max(owed, 1)
+    :a_cent_more => owed + 1
+  }
+
+  expect refusal(repay(@officer, account_id(trader), money(cents))) == @model.repay(trader, cents)
+}
+
 fn Trial.toggle_substitute(edit self, material: Text, substitute: Text) {
   path = "/substitutes/{material}/{substitute}"
   if @model.substitutes.has((material, substitute)) {
@@ -274,6 +324,7 @@ fn Trial.compare(self, reader: TestClient, traders: [Trader]) {
   @compare_claims(reader, traders)
   @compare_expiring(reader, traders)
   @compare_amendments(reader, traders)
+  @compare_balances(reader, traders)
 }
 
 fn Trial.compare_claims(self, reader: TestClient, traders: [Trader]) {
@@ -292,12 +343,20 @@ fn Trial.compare_claims(self, reader: TestClient, traders: [Trader]) {
       lines.sum(m => m.duty),
       lines.sum(m => m.duty - m.refund),
       lines.filter(m => m.struck_by is not none).sum(m => m.refund),
-      lines.filter(m => m.struck_by is none).sum(m => m.refund),
+      prepared.rejected_refund,
+      @model.refund(at),
+      prepared.set_off,
+      prepared.paid,
     ]
-    totals.push("{prepared.number} {amounts.map(cents => money(cents)).join(" ")}")
+    totals.push(
+      "{prepared.number} {prepared.status.name} {amounts.map(cents => money(cents)).join(" ")}"
+    )
   }
 
-  fields = ["number", "duty", "waste_deduction", "struck_refund", "refund"]
+  fields = [
+    "number", "status", "duty", "waste_deduction", "struck_refund", "rejected_refund", "refund",
+    "set_off", "paid",
+  ]
   expect columns(reader.get("/claims"), fields) == totals
 }
 
@@ -324,14 +383,38 @@ fn Trial.compare_amendments(self, reader: TestClient, traders: [Trader]) {
       struck = @model.matches.filter(m => m.in_claim == claim_at and m.struck_by == some(at))
       if struck.is_empty() { continue }
       refund = money(struck.sum(m => m.refund))
-      affected.push("D{amendment.declaration} {prepared.number} {struck.size} {refund} {by}")
+      affected.push(
+        "D{amendment.declaration} {prepared.number} {struck.size} {refund} {by} "
+          + "{struck[0].was_approved}"
+      )
     }
   }
 
   expect columns(reader.get("/amendments"), ["declaration_id", "changed_lines", "amended_by"])
     == amendments
-  fields = ["declaration_number", "claim_number", "struck_lines", "struck_refund", "amended_by"]
+  fields = [
+    "declaration_number", "claim_number", "struck_lines", "struck_refund", "amended_by",
+    "was_approved",
+  ]
   expect columns(reader.get("/reports/affected-claims"), fields) == affected
+}
+
+fn Trial.compare_balances(self, reader: TestClient, traders: [Trader]) {
+  expected = traders.map(trader => {
+    (pending, approved) = (@total_refund(trader, :pending), @total_refund(trader, :approved))
+    paid = @model.claims_of(trader).sum(at => @model.claims[at].paid)
+    ledger = @model.ledgers[Int(trader)]
+    expect paid - ledger.repaid == approved + ledger.owed and ledger.owed >= 0
+    [pending, approved, paid, ledger.repaid, ledger.owed].map(cents => money(cents)).join(" / ")
+  })
+
+  expect balances_seen(reader) == expected
+}
+
+fn Trial.total_refund(self, trader: Trader, status: Status) -> Int {
+  @model.claims_of(trader)
+    .filter(at => @model.claims[at].status == status)
+    .sum(at => @model.refund(at))
 }
 
 // ## The test
@@ -349,7 +432,8 @@ fn batch(product: Product, amount: Amount) -> Goods {
 }
 
 // These come first, so that most generated steps have something to act on. The traders use the same
-// codes for different products. Acme runs short of steel, and Bolt has some to spare.
+// codes for different products. Acme runs short of steel, and Bolt has some to spare. Acme's
+// claim is paid, so that an amendment leaves it in debt, and Bolt's is still to be decided.
 const opening: List<(Trader, Step)> = [
   (:acme, :limit(none, 7)),
   (:acme, :toggle_substitute(:steel, :alloy)),
@@ -367,6 +451,15 @@ const opening: List<(Trader, Step)> = [
   (:acme, :submit(:exports, 5, [(1, batch(:cart, :seven)), (2, batch(:axle, :a_third))])),
   (:acme, :claim_one(0)),
   (:bolt, :claim_one(0)),
+  (:acme, :approve(0)),
+]
+
+// These bring out whatever the generated steps have left to claim, and to set off.
+const closing: List<(Trader, Step)> = [
+  (:acme, :claim_all),
+  (:bolt, :claim_all),
+  (:acme, :approve(0)),
+  (:bolt, :approve(0)),
 ]
 
 test "the server agrees with a plain model" (steps: Steps) {
@@ -375,7 +468,7 @@ test "the server agrees with a plain model" (steps: Steps) {
     clients = Trader.all.map(trader => join(trader.name, :trader))
     var trial = Trial { clients, officer: join("olga", :officer), analyst: join("ana", :analyst) }
     for (trader, step) in opening { trial.run(trader, step) }
-    for (trader, step) in steps + Trader.all.map(trader => (trader, Step.claim_all)) {
+    for (trader, step) in steps + closing {
       trial.run(trader, step)
       trial.compare(trial.client(trader), [trader])
     }
