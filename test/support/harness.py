@@ -1,0 +1,87 @@
+"""Starts two copies of the built program, and sends them requests."""
+import concurrent.futures
+import json
+import os
+import subprocess
+import time
+import urllib.error
+import urllib.request
+from decimal import Decimal
+
+ADMIN = "an-admin-token-for-this-script"
+PORTS = [int(os.environ["PORT"]), int(os.environ["PORT"]) + 1]
+LINES, MATERIALS = 1000, 100
+OPENER = urllib.request.build_opener(urllib.request.ProxyHandler({}))
+
+
+def send(token, method, path, body=None, port=PORTS[0]):
+    request = urllib.request.Request(
+        f"http://127.0.0.1:{port}{path}",
+        method=method,
+        data=None if body is None else json.dumps(body).encode(),
+        headers={"authorization": f"Bearer {token}", "content-type": "application/json"},
+    )
+    began = time.monotonic()
+    try:
+        reply = OPENER.open(request, timeout=300)
+    except urllib.error.HTTPError as refusal:
+        reply = refusal
+    text = reply.read()
+    if time.monotonic() - began > 0.5:
+        print(f"{method} {path}: {reply.status} in {time.monotonic() - began:.1f} s", flush=True)
+    return reply.status, json.loads(text, parse_float=Decimal) if text else None
+
+
+def call(token, method, path, body=None):
+    status, reply = send(token, method, path, body)
+    assert status < 300, (method, path, status, reply)
+    return reply
+
+
+def start(port):
+    settings = {**os.environ, "PORT": str(port), "ADMIN_TOKEN": ADMIN}
+    return subprocess.Popen([os.environ["PROGRAM"]], env=settings)
+
+
+def wait_until_up(port):
+    for _ in range(600):
+        try:
+            if OPENER.open(f"http://127.0.0.1:{port}/healthz", timeout=5).status == 200:
+                return
+        except OSError:
+            time.sleep(0.1)
+    raise AssertionError("the server didn't start")
+
+
+def join(name, role="trader"):
+    account = call(ADMIN, "POST", "/accounts", {"name": name, "role": role})
+    return call(ADMIN, "POST", f"/accounts/{account['id']}/token")["token"]
+
+
+def numbered(lines):
+    return [{"line": at + 1, **line} for at, line in enumerate(lines)]
+
+
+def declare(trader, path, number, date, lines):
+    body = {"number": number, "date": date, "lines": numbered(lines)}
+    return call(trader, "POST", path, body)["id"]
+
+
+def at_once(requests, is_reversed):
+    order = -1 if is_reversed else 1
+    with concurrent.futures.ThreadPoolExecutor(len(requests)) as pool:
+        return list(pool.map(lambda request: send(*request), requests[::order]))[::order]
+
+
+def run(*scenes):
+    servers = [start(port) for port in PORTS]
+    try:
+        for port in PORTS:
+            wait_until_up(port)
+        call(ADMIN, "PUT", "/time-limits/general", {"days": 36500})
+        for scene in scenes:
+            scene()
+    finally:
+        for server in servers:
+            server.terminate()
+            server.wait()
