@@ -23,6 +23,12 @@ type Refund = Money where it >= 0
 data Approval is Json { refund: Refund }
 
 fn approve_claim(officer: Caseworker, edit tx: Tx, id: Int, approval: Approval) -> Created<Claim> {
+  claim if succeeds {
+    any find_pending(_, _, found_id) returned found {
+      found_id == id and found.refund == approval.refund
+    }
+  }
+
   settler = officer.settler_of_claim(edit tx, id)
   refund = find_pending(settler, edit tx, id).refund
   if approval.refund != refund {
@@ -43,6 +49,8 @@ fn approve_claim(officer: Caseworker, edit tx: Tx, id: Int, approval: Approval) 
 data Rejection is Json { reason: Reason }
 
 fn reject_claim(officer: Caseworker, edit tx: Tx, id: Int, rejection: Rejection) -> Created<Claim> {
+  claim if succeeds { find_pending(_, _, id) returned _ }
+
   settler = officer.settler_of_claim(edit tx, id)
   _ = find_pending(settler, edit tx, id)
   tx.must_change("""
