@@ -12,6 +12,9 @@ unless `HOST` and `PORT` say otherwise.
     export ADMIN_TOKEN=$(openssl rand -hex 16)
     DATABASE_URL=postgres://user:password@localhost/drawback tmp/main &
 
+To upgrade from a build that couldn't decide claims, stop all of its copies first. It would count a rejected
+claim's lines, so it won't start again on the upgraded database.
+
 ## A first claim
 
 This starts from an empty database.
@@ -32,18 +35,27 @@ call $ACME POST /exports '{"number": "EX1", "date": "2026-06-01",
 
 # The bikes took 250 of the 1,000 units: a duty of 200.00, less 20.00 for waste, refunds 180.00.
 call $ACME POST /claims '{"exports": [2]}'
+call $ADMIN_TOKEN POST /claims/1/approval '{"refund": 180}'
 
 # The duty turns out to have been 600. That strikes the 180.00, and a new claim refunds 135.00.
 call $ACME POST /imports/1/amendments '{"reason": "Duty reassessed", "date": "2026-01-10",
   "lines": [{"line": 1, "material": "STEEL", "quantity": 1000, "duty": 600}]}'
 call $ADMIN_TOKEN GET '/reports/affected-claims?declaration_id=1'
 call $ACME POST /claims '{"exports": [2]}'
+
+# Acme owes the 180.00 that it was paid. So all of the 135.00 is set off, and it repays the rest.
+call $ADMIN_TOKEN POST /claims/2/approval '{"refund": 135}'
+call $ADMIN_TOKEN POST /repayments '{"trader_id": 2, "amount": 45, "reference": "Cheque 17"}'
+call $ACME GET /reports/balances
 ```
 
 ## Routes
 
 An account is a `trader`, an `analyst`, an `officer` or an `admin`. The last three are staff, and each
 can do all that the one before can. Staff read every trader's records, and a trader only their own.
+
+The admin is trusted with every token. They can issue one for any account and use it, and what they then do is
+recorded as that account's. The only sign is that its own token stops working.
 
 | Who | Route | Body |
 |-|-|-|
@@ -52,6 +64,9 @@ can do all that the one before can. Staff read every trader's records, and a tra
 | Officer | `PUT /time-limits/general`, `PUT` or `DELETE /time-limits/:material` | `days` |
 | Officer | `PUT` or `DELETE /substitutes/:material/:substitute` | |
 | Officer | `POST /imports/:id/withdrawal`, `POST /exports/:id/withdrawal`, for any trader's | `reason` |
+| Officer | `POST /claims/:id/approval` | `refund`, as they examined it |
+| Officer | `POST /claims/:id/rejection` | `reason` |
+| Officer | `POST /repayments` | `trader_id`, `amount`, `reference` |
 | Trader | `POST /products` | `code`, `materials` |
 | Trader | `PUT /products/:id` | `materials` |
 | Trader | `POST /imports`, `POST /exports` | `number`, `date`, `lines` |
@@ -59,15 +74,31 @@ can do all that the one before can. Staff read every trader's records, and a tra
 | Trader | `POST /claims` | `exports`, a list of ids |
 | All | `GET /time-limits`, `/substitutes` | |
 | All | `GET /products`, `/imports`, `/exports`, `/claims`, each also with `/:id` | |
-| All | `GET /claims/:id/lines`, `/amendments` | |
+| All | `GET /claims/:id/lines`, `/amendments`, `/repayments` | |
 | All | `GET /reports/expiring?within_days=30`: unclaimed quantities nearing expiry | |
 | All | `GET /reports/affected-claims`: what each amendment took off each claim | |
+| All | `GET /reports/balances`: what each trader has claimed, been paid and owes | |
 
 A list returns up to 500 `items`, or `?limit=`, and a `next` to pass as `?after=`. Narrow traders'
-records with `?trader_id=`, declarations with `?number=`, and amendments or affected claims with
-`?declaration_id=`. A write that's repeated with the same `Idempotency-Key` header gets its first
-reply. An error is `{"error": "…"}`, with a `code` if a program might act on it. `GET /healthz` needs no
+records with `?trader_id=`, declarations with `?number=`, claims with `?status=`, and amendments or
+affected claims with `?declaration_id=`. A write that's repeated with the same `Idempotency-Key` header gets
+its first reply. An error is `{"error": "…"}`, with a `code` if a program might act on it. `GET /healthz` needs no
 token. NOTES.md has the finer rules.
+
+## Decisions and debts
+
+A claim's `status` is `pending` until an officer makes it `approved` or `rejected`, which is final. It then shows
+`decided_by` and `decided_at`. A rejected one also has its `rejection_reason`, its `refund` moves to
+`rejected_refund`, and its imports and exports can be claimed again.
+
+If an amendment or a withdrawal strikes lines of a claim that's already approved, the trader owes their refund,
+and the affected claim has `was_approved` true. An approval settles that debt first, as its `set_off`, and only the
+rest is `paid`. Money that comes back is recorded as a repayment. A balance has `pending` and `approved`, which
+total the present `refund` of such claims, and the totals `paid`, `repaid` and `owed`.
+
+**The service knows nothing of payments made before it could decide claims.** Every claim from then is pending, even
+one that was paid by hand, and what was struck from it isn't owed. Approving it records a new payment, and rejecting
+it frees its units, so check those claims against the old books.
 
 ## A number that the wrong trader took
 
@@ -103,13 +134,18 @@ trader who had it.
 **Proved** of an officer's withdrawal: it asks for an amendment with no lines, the officer's reason and the date
 that it read, and it adds no lines. No other route uses the one function that lets staff amend for a trader.
 
+**Proved** of a decision: it succeeds only if the claim that it read was pending, and an approval only if that had
+the `refund` that the officer sent. Only the routes for decisions and repayments use the two functions that let
+staff settle with a trader.
+
 The proofs stop at SQL. They say nothing of which rows are loaded, in what order, or what's saved.
+Debts and set-offs are worked out in SQL, so they're checked and tested, and not proved.
 
 **Checked by the database** on each write, whichever route makes it:
 
-- Across all claims, leaving out struck lines: an import line's claims are within its quantity and its
-  duty, an export line's are within the material that went into it, and no claim relies on a line that
-  has been amended.
+- Across all claims that aren't rejected, leaving out struck lines: an import line's claims are within its
+  quantity and its duty, an export line's are within the material that went into it, and no claim relies on a
+  line that has been amended.
 - For each claim line as it's added, by the program and the product as they then stand: its expiry date
   is the one that the time limits give, its export left after its import and by that date, its import is
   of the export's material or a permitted substitute, and its duty and refund are right to the cent.
@@ -119,23 +155,35 @@ The proofs stop at SQL. They say nothing of which rows are loaded, in what order
   to replace its import line or its export line, and stays struck.
 - An amendment in the name of anyone but its trader is an officer's or an admin's, has a reason, and leaves the
   declaration withdrawn. No amendment is edited.
+- A claim starts as pending, and only an approved one has anything set off or paid. No decided claim is edited, and
+  no repayment is edited or deleted. Both are in the name of an officer or an admin.
+- An approval's `set_off` and `paid` add up to the claim's refund at that time, and it pays nothing if it leaves a
+  debt. No approval or repayment settles more than is owed.
+- A rejection has a reason, and frees all of its claim's lines that weren't struck, and no others. None is struck later.
+
+The last two count on a trader's changes taking turns, which the server sees to.
 
 **Only tested:** that a claim finds every open import and export, and lists them in the right order, so that
 the soonest to expire really goes first; that an amendment saves what was picked out, in the name of whoever
-sent it; that a claimed product can't be corrected; claims' numbers; the reports; who may see and do what;
-and that changes which are sent at once take turns, including a withdrawal and its trader's change. The
-tests include:
+sent it; that a claimed product can't be corrected; claims' numbers; the reports, including the balances; who
+may see and do what; and that changes to a trader's records which are sent at once take turns, whoever makes
+them. The tests include:
 
 - A plain model with two traders, several products, fractions and declarations of several lines. Claims,
-  their totals, amendments, officers' withdrawals and both reports are compared with it after each generated step.
+  their totals, amendments, officers' withdrawals, decisions, repayments and all three reports are compared with it
+  after each generated step. It keeps a running debt, where the server takes `owed` to be `paid` less `repaid`
+  and `approved`.
 - A generated test that tries every route with another trader's records, and every write as an analyst.
   It can't make up a `salable_waste`, and it lets declaration numbers repeat. Other tests cover both.
-  It also checks that an admin's writes leave traders' records alone, apart from amendments and withdrawals,
-  which it can't repeat. Scenes and the model cover those.
+  It also checks that an admin's writes leave traders' records alone, apart from repayments and what it can't
+  repeat: amendments, withdrawals and decisions. Scenes and the model cover those.
 - A scene that's played with and without one trader's records, in which another trader has to be sent the
   same bytes. It leaves out the two things that NOTES.md says a trader can learn, which are that a number
   is taken and how many ids others have used. It doesn't compare how long replies take.
 - A withdrawal that races a claim, on one server and on two, or an amendment. One that waits 33 s for a claim,
   and a trader's changes that wait as long for one. A withdrawal of 100,000 claim lines, which takes about five seconds.
+- Decisions that race each other, an amendment or a repayment, or wait 33 s for an amendment. On two servers, an
+  approval that races another, or an amendment. A rejection of 100,000 lines, which takes about as long as their
+  withdrawal, and a debt of more cents than 64 bits hold.
 - Claims sent at once to two servers, several traders' large claims at once, a claim while the program
   changes, and a claim of 100,000 lines, which takes about ten seconds.
