@@ -2,8 +2,11 @@
 
 ## Open questions
 
-- **How should a repayment that was recorded in error be put right?** None can be changed, and a reference
-  may be used again. So if two officers each record the same cheque, the trader is let off that much for good.
+- **Is it right that a line is cut short when its import's duty runs out?** To the nearest cent, three thirds of
+  200.00 would refund 200.01, and SPEC.md says that refunds never exceed the duty paid. That rule is kept, so
+  the third gets 66.66. It's the one exception to rounding each line by itself.
+- **Should anything stop a trader from splitting exports to gain by rounding?** If 1,000 screws paid 5.00, then
+  500 export lines of one screw each refund all of it, though half of the screws never left. Nothing does now.
 
 ## What must always hold
 
@@ -23,6 +26,8 @@
 10. No approval pays a trader anything while leaving them in debt.
 11. A rejected claim is never paid.
 12. A decision, its `set_off` and `paid`, and a repayment never change.
+13. A stored claim keeps its amounts, however they were rounded.
+14. Rounding never changes which imports a claim uses, or how much of each.
 
 ## Other rules
 
@@ -37,10 +42,14 @@
 - A product's `amount` of a material includes its `salable_waste`, which has to be less. Waste is
   deducted by quantity, and the wasted units still count as claimed. Waste that can't be sold isn't deducted.
 - The material in an export line is rounded down to six places, and the rest stays on the import.
-- Each of a claim's lines has its duty and then its refund rounded down to a cent. That costs less than
-  a cent a line, or less than two if there's salable waste, and it never comes back. It adds up over
-  lines with no other limit, so it can take all of an import's duty. If 100,000 screws paid 700.00, then
-  1,000 export lines of one screw each refund 0.00, where one line of 1,000 refunds 7.00.
+- A claim line's `duty` is its share of the import line's, to the nearest cent, and half a cent goes up. Its
+  `refund` is that less the share on salable waste, rounded down.
+- If that refund would take the import line's refunds past its duty, the line's `duty` is cut to the most whose
+  refund fits, which may be 0.00. It still takes its units. The refunds that count are those of the claim's earlier
+  lines, and of earlier claims' lines that aren't struck or rejected. A cut isn't made up if one of those goes later.
+- Only refunds are held to the duty paid. With salable waste, the `duty` of an import line's claims may add up to more.
+- Rounding adds up over lines, either way. If 100,000 screws paid 700.00, then 1,000 export lines of one screw each
+  refund 10.00, where one line of 1,000 refunds 7.00. If they paid 400.00, those lines refund 0.00 and not 4.00.
 - A claim serves its exports by date, then in the order that they were submitted, then by line and by
   material. Of imports that expire together, the older goes first, and then the one submitted first.
 - An import with no duty is matched like any other.
@@ -75,7 +84,7 @@
   and what was left of its `refund` becomes its `rejected_refund`. It then relies on nothing, so later amendments
   don't affect it, and the trader may claim the same units again, even with nothing changed.
 - A repayment is above zero, and has a reference of 1 to 100 characters. More than the trader owes gets 409
-  `more_than_owed`, and an id that isn't a trader's gets 404.
+  `more_than_owed`, and an id that isn't a trader's gets 404. A reference may be used again.
 - A trader has a balance once they have a claim, even a rejected one. Its totals have no upper limit.
 - `decided_at`, `recorded_at` and `amended_at` are when the change began, before any wait for its trader. So
   they may not show which of two came first, though `was_approved` does.
