@@ -96,6 +96,10 @@ and the affected claim has `was_approved` true. An approval settles that debt fi
 rest is `paid`. Money that comes back is recorded as a repayment. A balance has `pending` and `approved`, which
 total the present `refund` of such claims, and the totals `paid`, `repaid` and `owed`.
 
+**A repayment that's recorded in error can't be put right.** It's final, and a reference may be used again, so nothing
+stops one cheque from being recorded twice. Officers should look through the trader's repayments first, with
+`GET /repayments?trader_id=`.
+
 **The service knows nothing of payments made before it could decide claims.** Every claim from then is pending, even
 one that was paid by hand, and what was struck from it isn't owed. Approving it records a new payment, and rejecting
 it frees its units, so check those claims against the old books.
