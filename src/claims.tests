@@ -99,16 +99,20 @@ test "a retry gets the first claim, even if its reply was lost" {
   })
 }
 
-test "each line is rounded by itself, so many small ones can lose all of their duty" {
+test "each line is rounded by itself, so many small ones can lose all of their duty, or gain" {
   with_bike_maker(acme => {
     _ = add_product(acme, "KIT", "SCREW 1 0")
-    _ = imported(acme, "I1", "2027-01-01", "SCREW 100000 700")
+    _ = imported(acme, "I1", "2027-01-01", "SCREW 2000 8, SCREW 100000 700")
     apart = exported(acme, "APART", "2027-02-01", "KIT 1,".repeat(1000))
     expect send_claim(acme, [apart]).json_at("refund") == "0.00"
     expect send_claim(acme, [apart]).text_at("code") == "nothing_to_claim"
 
     together = exported(acme, "TOGETHER", "2027-02-01", "KIT 1000")
-    expect send_claim(acme, [together]).json_at("refund") == "7.00"
+    expect send_claim(acme, [together]).json_at("refund") == "4.00"
+
+    // The second line of the import paid 7.00 on as many.
+    dearer = exported(acme, "DEARER", "2027-02-01", "KIT 1,".repeat(1000))
+    expect send_claim(acme, [dearer]).json_at("refund") == "10.00"
   })
 }
 
@@ -127,7 +131,7 @@ test "a claim's line shows how its refund came about" {
       == `{"id":1,"export_number":"E1","export_line":1,"exported_on":"2027-02-01","product":"BIKE",`
         + `"material":"STEEL","import_number":"I1","import_line":2,"imported_on":"2027-01-01",`
         + `"expires_on":"2027-04-11","imported_material":"STEEL","quantity":20.000000,`
-        + `"duty":6.66,"waste_deduction":0.67,"refund":5.99}`
+        + `"duty":6.67,"waste_deduction":0.67,"refund":6.00}`
     expect join("bolt", :trader).get("/claims/{id}/lines").status() == 404
   })
 }

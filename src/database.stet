@@ -559,5 +559,68 @@ pub Migrations is db.Schema {
           referencing new table as written execute function check_released_lines()
         """,
     ),
+
+    // A new line's duty is now its share to the nearest cent. It may be less only if one more cent
+    // would add to its refund, and the refunds up to it have taken all of its import line's duty.
+    // That's summed for each import line's first such line alone, or it would take quadratic time.
+    // An older build rounds down, and so would have its claims refused.
+    db.step(
+      "round_duty_to_nearest",
+      """
+        create or replace function check_new_claim_lines() returns trigger language plpgsql
+          set search_path from current set enable_seqscan = off set jit = off as $$
+        declare broken text;
+        begin
+          with checked as (
+            select import_line_id, min(fault) as fault, min(paid) as paid,
+              min(added.id) filter (where added.duty * 100 < nearest) as first_cut
+            from added cross join lateral (
+              select import_line.duty as paid, nearest, case
+                when not (imported_on < exported_on and exported_on <= added.expires_on)
+                  then 'export_is_in_time'
+                when added.expires_on is distinct from imported_on + coalesce(
+                    (select days from time_limit where applies_to = import_line.material),
+                    (select days from time_limit where applies_to = 'general'))
+                  then 'expiry_follows_time_limit'
+                when import_line.material <> added.material and not exists (
+                    select 1 from substitute
+                    where material = added.material and substitute = import_line.material)
+                  then 'import_supplies_material'
+                when added.duty * 100 > nearest then 'duty_is_its_share'
+                when added.refund * 100 is distinct from div(added.duty * 100 * kept, amount)
+                  then 'refund_is_duty_less_waste'
+                when added.duty * 100 < nearest
+                    and added.refund * 100 = div((added.duty * 100 + 1) * kept, amount)
+                  then 'duty_is_its_share'
+                end as fault
+              from import_line
+              cross join div(import_line.duty * 200 * added.quantity + import_line.quantity,
+                2 * import_line.quantity) nearest
+              cross join export_line
+              left join lateral (
+                select amount, amount - salable_waste as kept from component
+                where trader_id = added.trader_id and material = added.material and product_id = (
+                  select id from product
+                  where trader_id = added.trader_id and code = export_line.product)
+                offset 0) usage on true
+              where import_line.id = added.import_line_id and export_line.id = added.export_line_id
+              offset 0) line
+            group by import_line_id)
+          select min(coalesce(fault, case
+            when first_cut is not null and paid > (
+                select sum(refund) filter (where id <= first_cut) from claim_line
+                where import_line_id = checked.import_line_id and struck_by is null and not is_released)
+              then 'duty_is_its_share'
+            end))
+          into broken from checked;
+
+          if broken is not null then
+            raise 'a new claim line would break the rule %', broken
+              using errcode = '23R01', constraint = broken;
+          end if;
+          return null;
+        end $$
+        """,
+    ).block_rollback(),
   ]
 }

@@ -6,8 +6,9 @@ import server/scenarios
 import server/test_db
 import ./amounts { Money }
 import ./scenes {
-  People, admin, amend_export, amend_import, approve, claim_for, claimed, entries_read_by, exported,
-  imported, join, overpay, reject, set_limit, test_keys, with_bike_maker, with_people, withdraw,
+  People, add_product, admin, amend_export, amend_import, approve, claim_for, claimed,
+  entries_read_by, exported, imported, join, overpay, reject, set_limit, test_keys, with_bike_maker,
+  with_people, withdraw,
 }
 
 with scenarios
@@ -51,7 +52,7 @@ data Line {
   claim_status: Text = "pending",
 }
 
-const alloy = Line { import_line: 2, quantity: 1, duty: 0.66, refund: 0.59 }
+const alloy = Line { import_line: 2, quantity: 1, duty: 0.67, refund: 0.6 }
 
 fn refusal_of_claim(line: Line) -> Text? {
   refusal_of("""
@@ -76,7 +77,7 @@ test "the database refuses to claim more than an import or an export has left" {
       == "import_covers_standing_claims"
     expect refusal_of_claim(Line { export_line: 1 }) == "export_covers_standing_claims"
 
-    // A line that's priced rightly can't overdraw the duty, so this goes round that check.
+    // These shares are whole cents, so overdrawing the duty takes a line that's priced wrongly.
     expect refusal_of("alter table claim_line disable trigger check_new_claim_lines") is none
     expect refusal_of_claim(Line { duty: 99, refund: 12.01 }) == "import_covers_standing_claims"
     expect refusal_of_claim(Line { duty: 99, refund: 12 }) is none
@@ -120,10 +121,50 @@ test "the database refuses an import that isn't of the material or a permitted s
 test "the database refuses a line that's a cent out" {
   with_a_claim(() => {
     permit("STEEL/ALLOY")
-    expect refusal_of_claim(Line { ..alloy, duty: 0.67, refund: 0.6 }) == "duty_is_its_share"
-    expect refusal_of_claim(Line { ..alloy, duty: 0.65, refund: 0.58 }) == "duty_is_its_share"
-    expect refusal_of_claim(Line { ..alloy, refund: 0.6 }) == "refund_is_duty_less_waste"
-    expect refusal_of_claim(Line { ..alloy, refund: 0.58 }) == "refund_is_duty_less_waste"
+    expect refusal_of_claim(Line { ..alloy, duty: 0.68, refund: 0.61 }) == "duty_is_its_share"
+    expect refusal_of_claim(Line { ..alloy, duty: 0.66, refund: 0.59 }) == "duty_is_its_share"
+    expect refusal_of_claim(Line { ..alloy, refund: 0.61 }) == "refund_is_duty_less_waste"
+    expect refusal_of_claim(Line { ..alloy, refund: 0.59 }) == "refund_is_duty_less_waste"
+  })
+}
+
+// Two thirds of the import's 200.00 have been refunded as 133.34. Export line 3 is still to come.
+fn with_a_third_left(scene: fn(Line)) {
+  with_bike_maker(acme => {
+    _ = add_product(acme, "CART", "STEEL 1 0")
+    _ = imported(acme, "I1", "2027-01-01", "STEEL 300 200")
+    _ = claimed(acme, [exported(acme, "E1", "2027-02-01", "CART 100, CART 100")])
+    _ = exported(acme, "E2", "2027-02-01", "CART 100")
+    scene(Line { export_line: 3, quantity: 100, duty: 66.66, refund: 66.66 })
+  })
+}
+
+test "the database has a line cut to what's left of its import's duty, and no further" {
+  with_a_third_left(cut => {
+    expect refusal_of_claim(Line { ..cut, duty: 66.67, refund: 66.67 })
+      == "import_covers_standing_claims"
+    expect refusal_of_claim(Line { ..cut, duty: 66.65, refund: 66.65 }) == "duty_is_its_share"
+    expect refusal_of_claim(Line { ..cut, duty: 66.67 }) == "refund_is_duty_less_waste"
+    expect refusal_of_claim(cut) is none
+  })
+}
+
+test "the database refuses a cut on account of refunds that were rejected or struck" {
+  with_a_third_left(cut => {
+    undone = if each(true, false) { reject(admin(), 1) } else { withdraw(admin(), "/exports/2") }
+    expect undone.status() == 201
+    expect refusal_of_claim(cut) == "duty_is_its_share"
+  })
+}
+
+test "the database refuses a cut that takes nothing off the refund" {
+  with_bike_maker(acme => {
+    _ = add_product(acme, "CART", "STEEL 1 0")
+    _ = imported(acme, "I1", "2027-01-01", "STEEL 2 0.01")
+    _ = claimed(acme, [exported(acme, "E1", "2027-02-01", "CART 1")])
+    _ = exported(acme, "E2", "2027-02-01", "BIKE 1")
+    expect refusal_of_claim(Line { quantity: 1, duty: 0, refund: 0 }) == "duty_is_its_share"
+    expect refusal_of_claim(Line { quantity: 1, duty: 0.01, refund: 0 }) is none
   })
 }
 

@@ -4,7 +4,7 @@ import time { Date }
 import ./amounts { Duty, PositiveQuantity, Quantity }
 import ./refunds { Usage }
 
-// An import line, and how much of it is still unclaimed.
+// An import line, and how much of its quantity and its duty earlier claims have left.
 pub data Lot {
   id: Int,
   material: Text,
@@ -14,6 +14,7 @@ pub data Lot {
   quantity: PositiveQuantity,
   duty: Duty,
   unclaimed: Quantity,
+  unrefunded: Duty,
 } where unclaimed <= quantity
 
 pub Lot is Row
@@ -35,13 +36,19 @@ pub data Draw { need: Size, lot: Size, quantity: PositiveQuantity, duty: Duty, r
 pub fn match_needs(needs: [Need], lots: [Lot]) -> List<Draw> {
   require every at in 1..lots.size { lots[at - 1].expires_on <= lots[at].expires_on }
 
-  // An import supports only the exports that it's eligible for, and each draw is refunded its share
-  // of the duty, less the waste's.
+  // An import supports only the exports that it's eligible for.
   claim every draw in result { is_sound(draw, needs, lots) }
 
-  // Rounding never adds to a draw's refund, and takes less than two cents off it.
+  // Each draw's duty is its share to the nearest cent, or the most of that whose refund fits in
+  // what the draws before it have left. It's refunded that duty, less the waste's.
+  claim are_priced(result, needs, lots)
+
+  // Rounding adds at most half a cent to a draw's refund. It takes less than a cent and a half off
+  // it, unless all of the lot's duty has been refunded.
   claim every draw in result {
-    is_nearly_exact(draw, lots[draw.lot], needs[draw.need].usage)
+    lot = lots[draw.lot]
+    is_all_refunded = refunded_on(result, draw.lot) == lot.unrefunded.units
+    is_nearly_exact(draw, lot, needs[draw.need].usage, is_all_refunded)
   }
 
   // No imported unit is claimed twice.
@@ -50,10 +57,8 @@ pub fn match_needs(needs: [Need], lots: [Lot]) -> List<Draw> {
   // No export is claimed for more than went into it.
   claim every at, need in needs { drawn_for(result, at) <= need.quantity.units }
 
-  // A lot's refunds are at most the duty paid on its unclaimed units.
-  claim every at, lot in lots {
-    refunded_on(result, at) * lot.quantity.units <= lot.duty.units * lot.unclaimed.units
-  }
+  // A lot's refunds are at most what earlier claims have left of its duty.
+  claim every at, lot in lots { refunded_on(result, at) <= lot.unrefunded.units }
 
   // A lot is only drawn on once every eligible lot that expires sooner, or that ties with it and is
   // listed first, has been used up.
@@ -66,9 +71,11 @@ pub fn match_needs(needs: [Need], lots: [Lot]) -> List<Draw> {
   claim every draw in result { waits_its_turn(draw, result, needs, lots) }
 
   positions = lots_by_material(lots)
-  var left = lots.map(lot => lot.unclaimed), draws = List<Draw>()
+  var left = lots.map(lot => lot.unclaimed), duty_left = lots.map(lot => lot.unrefunded)
+  var draws = List<Draw>()
   for need_at, need in needs {
     invariant is_tallied(draws, left, lots), are_in_order(draws, needs, lots)
+    invariant is_duty_tallied(draws, duty_left, lots), are_priced(draws, needs, lots)
     invariant every draw in draws {
       draw.need < need_at and waits_its_turn(draw, draws, needs, lots)
     }
@@ -76,33 +83,41 @@ pub fn match_needs(needs: [Need], lots: [Lot]) -> List<Draw> {
     invariant every at in 0..need_at { is_settled(at, needs[at], draws, left, lots) }
 
     candidates = positions.get(need.material) else continue
-    meet(needs, need_at, lots, candidates, edit left, edit draws)
+    meet(needs, need_at, lots, candidates, edit left, edit duty_left, edit draws)
   }
 
-  prove every draw in draws {
-    is_nearly_exact(draw, lots[draw.lot], needs[draw.need].usage)
+  prove every turn, draw in draws {
+    lot = lots[draw.lot]
+    is_all_refunded = refunded_on(draws, draw.lot) == lot.unrefunded.units
+    is_nearly_exact(draw, lot, needs[draw.need].usage, is_all_refunded)
   } by {
-    rounding_is_small(draw, lots[draw.lot], needs[draw.need].usage)
+    limit = lots[draw.lot].unrefunded.units - refunded_on(draws[..turn], draw.lot)
+    rounding_is_small(draw, lots[draw.lot], needs[draw.need].usage, limit)
+    refunds_only_grow(draws, turn)
   }
 
   draws
 }
 
-// Draws on each of `candidates` in turn, until one need is met. `left` is what remains of each lot.
+// Draws on each of `candidates` in turn, until one need is met. `left` and `duty_left` are what
+// remains of each lot.
 fn meet(
   needs: [Need],
   need_at: Size,
   lots: [Lot],
   candidates: [Size],
   edit left: List<Quantity>,
+  edit duty_left: List<Duty>,
   edit draws: List<Draw>,
 ) {
   proved require need_at < needs.size, is_by_expiry(lots)
   proved require lists_suppliers(candidates, needs[need_at].material, lots, lots.size, lots.size)
   proved require is_tallied(draws, left, lots), are_in_order(draws, needs, lots)
+  proved require is_duty_tallied(draws, duty_left, lots), are_priced(draws, needs, lots)
   proved require every draw in draws { is_sound(draw, needs, lots) }
   proved require drawn_for(draws, need_at) == 0
   claim is_tallied(draws, left, lots), are_in_order(draws, needs, lots)
+  claim is_duty_tallied(draws, duty_left, lots), are_priced(draws, needs, lots)
   claim every draw in draws { is_sound(draw, needs, lots) }
   claim is_settled(need_at, needs[need_at], draws, left, lots)
   claim every at in 0..needs.size {
@@ -118,6 +133,7 @@ fn meet(
   var wanted = need.quantity
   for tried, lot_at in candidates {
     invariant is_tallied(draws, left, lots), are_in_order(draws, needs, lots)
+    invariant is_duty_tallied(draws, duty_left, lots), are_priced(draws, needs, lots)
     invariant every draw in draws { is_sound(draw, needs, lots) }
     invariant drawn_for(draws, need_at) + wanted.units == need.quantity.units
     invariant every at in 0..needs.size {
@@ -137,7 +153,8 @@ fn meet(
     if left[lot_at] == 0 or not is_in_time(lot, need.exported_on) { continue }
 
     quantity = min(wanted, left[lot_at])
-    duty = refunds.duty_on(quantity, lot.quantity, lot.duty)
+    share = refunds.duty_on(quantity, lot.quantity, lot.duty)
+    duty = refunds.duty_within(share, need.usage, limit: duty_left[lot_at])
     refund = refunds.after_waste(duty, need.usage)
     draw = Draw { need: need_at, lot: lot_at, quantity, duty, refund }
     prove every at in 0..lot_at {
@@ -145,9 +162,11 @@ fn meet(
     }
 
     prove uses_soonest(draw, draws, needs, lots)
-    prove refund.units * lot.quantity.units <= lot.duty.units * quantity.units
+    prove is_priced(draw, lot, need.usage, duty_left[lot_at].units)
+    proof pricing_extends(draws, draw, needs, lots)
     draws.push(draw)
     left[lot_at] -= quantity
+    duty_left[lot_at] -= refund
     wanted -= quantity
   }
 }
@@ -208,16 +227,32 @@ spec fn refunded_on(draws: [Draw], lot: Int) -> Int {
 }
 
 spec fn is_sound(draw: Draw, needs: [Need], lots: [Lot]) -> Bool {
-  draw.need < needs.size
-    and draw.lot < lots.size
-    and is_eligible(lots[draw.lot], needs[draw.need])
-    and is_priced(draw, lots[draw.lot], needs[draw.need].usage)
+  draw.need < needs.size and draw.lot < lots.size and is_eligible(lots[draw.lot], needs[draw.need])
 }
 
-spec fn is_priced(draw: Draw, lot: Lot, usage: Usage) -> Bool {
+spec fn are_priced(draws: [Draw], needs: [Need], lots: [Lot]) -> Bool {
+  every turn, draw in draws {
+    draw.need < needs.size
+      and draw.lot < lots.size
+      and is_priced(
+        draw,
+        lots[draw.lot],
+        needs[draw.need].usage,
+        lots[draw.lot].unrefunded.units - refunded_on(draws[..turn], draw.lot),
+      )
+  }
+}
+
+// `limit` is the cents of the lot's duty that hadn't been refunded before this draw.
+spec fn is_priced(draw: Draw, lot: Lot, usage: Usage, limit: Int) -> Bool {
+  (duty, refund) = (draw.duty.units, draw.refund.units)
   in_product = usage.amount.units - usage.salable_waste.units
-  is_share(draw.duty.units, lot.duty.units, draw.quantity.units, lot.quantity.units)
-    and is_share(draw.refund.units, draw.duty.units, in_product, usage.amount.units)
+  twice_exact = 2 * lot.duty.units * draw.quantity.units
+  is_cut = twice_exact >= (2 * duty + 1) * lot.quantity.units
+  (2 * duty - 1) * lot.quantity.units <= twice_exact
+    and is_share(refund, duty, in_product, usage.amount.units)
+    and refund <= limit
+    and if is_cut { (duty + 1) * in_product >= (limit + 1) * usage.amount.units }
 }
 
 // Whether `share` is `part / whole` of `total`, rounded down.
@@ -226,10 +261,11 @@ spec fn is_share(share: Int, total: Int, part: Int, whole: Int) -> Bool {
 }
 
 // With no rounding, the refund would be `exact / scale` cents.
-spec fn is_nearly_exact(draw: Draw, lot: Lot, usage: Usage) -> Bool {
+spec fn is_nearly_exact(draw: Draw, lot: Lot, usage: Usage, is_all_refunded: Bool) -> Bool {
   exact = lot.duty.units * draw.quantity.units * (usage.amount.units - usage.salable_waste.units)
   scale = lot.quantity.units * usage.amount.units
-  draw.refund.units * scale <= exact < (draw.refund.units + 2) * scale
+  (2 * draw.refund.units - 1) * scale <= 2 * exact
+    and (2 * exact < (2 * draw.refund.units + 3) * scale or is_all_refunded)
 }
 
 spec fn uses_soonest(draw: Draw, earlier: [Draw], needs: [Need], lots: [Lot]) -> Bool {
@@ -255,9 +291,26 @@ spec fn is_met_or_exhausted(need_at: Int, need: Need, draws: [Draw], lots: [Lot]
 
 // ## The terms that only the proofs use
 
-proof fn rounding_is_small(draw: Draw, lot: Lot, usage: Usage) {
-  require is_priced(draw, lot, usage)
-  claim is_nearly_exact(draw, lot, usage)
+proof fn rounding_is_small(draw: Draw, lot: Lot, usage: Usage, limit: Int) {
+  require is_priced(draw, lot, usage, limit)
+  claim is_nearly_exact(draw, lot, usage, draw.refund.units == limit)
+}
+
+proof fn pricing_extends(draws: [Draw], draw: Draw, needs: [Need], lots: [Lot]) {
+  require are_priced(draws, needs, lots), draw.need < needs.size, draw.lot < lots.size
+
+  spec limit = lots[draw.lot].unrefunded.units - refunded_on(draws, draw.lot)
+
+  require is_priced(draw, lots[draw.lot], needs[draw.need].usage, limit)
+
+  claim are_priced(draws + [draw], needs, lots)
+}
+
+proof fn refunds_only_grow(draws: [Draw], turn: Size) {
+  require turn < draws.size
+
+  spec draw = draws[turn]
+  claim refunded_on(draws[..turn], draw.lot) + draw.refund.units <= refunded_on(draws, draw.lot)
 }
 
 spec fn is_by_expiry(lots: [Lot]) -> Bool {
@@ -293,7 +346,12 @@ spec fn is_index(positions: Map<Text, List<Size>>, lots: [Lot], end: Int) -> Boo
 spec fn is_tallied(draws: [Draw], left: [Quantity], lots: [Lot]) -> Bool {
   left.size == lots.size and every at, lot in lots {
     drawn_from(draws, at) + left[at].units == lot.unclaimed.units
-      and refunded_on(draws, at) * lot.quantity.units <= lot.duty.units * drawn_from(draws, at)
+  }
+}
+
+spec fn is_duty_tallied(draws: [Draw], duty_left: [Duty], lots: [Lot]) -> Bool {
+  duty_left.size == lots.size and every at, lot in lots {
+    refunded_on(draws, at) + duty_left[at].units == lot.unrefunded.units
   }
 }
 

@@ -11,6 +11,7 @@ fn steel(imported: Int, expires: Int, unclaimed: Quantity = 100) -> Lot {
     quantity: 100,
     duty: 100,
     unclaimed,
+    unrefunded: 100,
   }
 }
 
@@ -55,11 +56,21 @@ test "a draw is refunded its share of the duty, less the waste's" {
     == [Draw { need: 0, lot: 0, quantity: 40, duty: 40, refund: 36 }]
 }
 
-test "rounding can take nearly two cents off a draw" {
-  lot = Lot { ..steel(1, 20), duty: 1.99 }
+test "rounding can take nearly a cent and a half off a draw" {
+  lot = Lot { ..steel(1, 20), duty: 1.49, unrefunded: 1.49 }
   need = Need { ..need_of(1, 10), usage: Usage { amount: 1, salable_waste: 0.000001 } }
   expect match_needs([need], [lot])
     == [Draw { need: 0, lot: 0, quantity: 1, duty: 0.01, refund: 0 }]
+}
+
+test "a lot whose duty has run out still gives its units, and the next lot's duty is its own" {
+  lots = [Lot { ..steel(1, 20), unrefunded: 45 }, steel(1, 40)]
+  expect match_needs([need_of(40, 10), need_of(40, 10), need_of(40, 10)], lots) == [
+    Draw { need: 0, lot: 0, quantity: 40, duty: 40, refund: 36 },
+    Draw { need: 1, lot: 0, quantity: 40, duty: 10.01, refund: 9 },
+    Draw { need: 2, lot: 0, quantity: 20, duty: 0.01, refund: 0 },
+    Draw { need: 2, lot: 1, quantity: 20, duty: 20, refund: 18 },
+  ]
 }
 
 test "nothing comes of nothing" {

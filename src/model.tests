@@ -140,7 +140,12 @@ fn Model.serve(edit self, export: Place, component: Component) {
 
     source = @best_import(@declarations[export.declaration], material) else return
     millionths = min(open, @unclaimed(source))
-    duty = @line(source).cents * millionths / @line(source).millionths
+    (paid, imported) = (@line(source).cents, @line(source).millionths)
+    var duty = paid * millionths / imported
+    if 2 * (paid * millionths % imported) >= imported { duty += 1 }
+
+    refunded = @standing().filter(m => m.source == source).sum(m => m.refund)
+    while refunded + duty * (amount - wasted) / amount > paid { duty -= 1 }
     refund = duty * (amount - wasted) / amount
     (in_claim, expires) = (@claims.size, @expiry(source))
     @matches.push(Match { in_claim, export, material, source, expires, millionths, duty, refund })

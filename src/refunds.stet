@@ -1,5 +1,4 @@
-// How much material an export accounts for, and how much duty comes back for it. Everything is
-// rounded down, so that rounding never pays out more than was paid in.
+// How much material an export accounts for, and how much duty comes back for it.
 import sql { Row }
 import ./amounts { Duty, Measure, Money, PositiveQuantity, Quantity }
 
@@ -21,13 +20,14 @@ pub fn material_used(exported: PositiveQuantity, usage: Usage) -> Quantity? {
   Quantity.of(Measure.units(try exported.units.mul_div(usage.amount.units, 1_000_000, :floor)))
 }
 
-// The duty that was paid on `part` of an import line's units.
+// The duty that was paid on `part` of an import line's units, to the nearest cent. Half a cent goes
+// up.
 pub fn duty_on(part: Quantity, imported: PositiveQuantity, paid: Duty) -> Duty {
   require part <= imported
-  claim result.units * imported.units <= paid.units * part.units
-  claim paid.units * part.units < (result.units + 1) * imported.units
+  claim (2 * result.units - 1) * imported.units <= 2 * paid.units * part.units
+  claim 2 * paid.units * part.units < (2 * result.units + 1) * imported.units
 
-  Money.units(paid.units.mul_div(part.units, imported.units, :floor) else never)
+  Money.units(paid.units.mul_div(part.units, imported.units, :half_up) else never)
 }
 
 // What's left of `duty` once the share that fell on salable waste is deducted.
@@ -39,4 +39,20 @@ pub fn after_waste(duty: Duty, usage: Usage) -> Duty {
 
   kept = usage.amount - usage.salable_waste
   Money.units(duty.units.mul_div(kept.units, usage.amount.units, :floor) else never)
+}
+
+// The most of `duty` whose refund is within `limit`. Shares that were rounded up can come to more
+// than was paid, so an import line's last ones may have to be cut.
+pub fn duty_within(duty: Duty, usage: Usage, limit: Duty) -> Duty {
+  spec in_product = usage.amount.units - usage.salable_waste.units
+  spec too_much = (limit.units + 1) * usage.amount.units
+  claim result <= duty and result.units * in_product < too_much
+  claim result == duty or (result.units + 1) * in_product >= too_much
+
+  if after_waste(duty, usage) <= limit { return duty }
+
+  kept = usage.amount - usage.salable_waste
+  least_over = (limit.units + 1).mul_div(usage.amount.units, kept.units, :ceiling)
+    else panic("it's at most `duty`, which is over")
+  Money.units(least_over - 1)
 }

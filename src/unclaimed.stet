@@ -22,6 +22,7 @@ pub data Stock is Row {
   quantity: PositiveQuantity,
   duty: Duty,
   unclaimed: Quantity,
+  unrefunded: Duty,
 }
 
 // Fails until there's a general time limit, since nobody can say when an import expires.
@@ -38,12 +39,13 @@ pub fn stock(
   """
     select import_line.id, import_line.trader_id, declaration_id, line, material, imported_on,
       imported_on + coalesce(time_limit.days, {general_days}::int) as expires_on,
-      quantity, duty, quantity - claimed.total as unclaimed
+      quantity, duty, quantity - claimed.total as unclaimed, duty - claimed.refund as unrefunded
     from {lines}
     left join {access.time_limits()} on time_limit.applies_to = import_line.material
     cross join lateral (
-      select coalesce(sum(claim_line.quantity), 0) as total from {claim_lines}
-      where claim_line.import_line_id = import_line.id) claimed
+      select coalesce(sum(claim_line.quantity), 0) as total,
+        coalesce(sum(claim_line.refund), 0) as refund
+      from {claim_lines} where claim_line.import_line_id = import_line.id) claimed
     where claimed.total < quantity
     """
 }
