@@ -1,10 +1,14 @@
 // How a claim's lines are rounded, and cut if they would refund more than their import line paid.
 import keys
+import sql
 import tasks
 import server/scenarios { Reply, TestClient }
+import server/test_db
+import ./database
+import ./main
 import ./scenes {
-  add_product, admin, amend_export, approve, columns, exported, fields, imported, join, reject,
-  send_claim, set_limit, test_keys, with_server,
+  add_product, admin, amend_export, amend_import, approve, columns, exported, fields, imported,
+  join, refusal, reject, send_claim, set_limit, sign_in, test_keys, with_server,
 }
 
 with scenarios
@@ -29,6 +33,123 @@ fn export_and_claim(trader: TestClient, number: Str, lines: Str) -> Reply {
 
 fn lines_of(prepared: Reply, names: [Str]) -> List<Text> {
   columns(admin().get("/claims/{prepared.int_at("id")}/lines"), names)
+}
+
+// ## To the nearest cent
+
+test "a third of 200.00 is 66.67, which is what's approved and later owed" {
+  with_maker("BIKE", "STEEL 1 0", "STEEL 300 200.00", trader => {
+    export_id = exported(trader, "E1", "2026-06-01", "BIKE 100")
+    expect lines_of(send_claim(trader, [export_id]), [
+      "quantity", "duty", "waste_deduction", "refund",
+    ]) == ["100.000000 66.67 0.00 66.67"]
+    expect columns(trader.get("/reports/expiring?within_days=36500"), ["unclaimed"])
+      == ["200.000000"]
+
+    expect refusal(approve(admin(), 1, "66.66")) == "409 refund_changed"
+    expect approve(admin(), 1, "66.67").json_at("paid") == "66.67"
+    expect amend_import(trader, 1, "2026-01-10", "STEEL 300 50.00").status() == 201
+    expect columns(trader.get("/reports/balances"), ["owed"]) == ["66.67"]
+
+    expect send_claim(trader, [export_id]).json_at("refund") == "16.67"
+    expect fields(approve(admin(), 2, "16.67"), ["set_off", "paid"]) == "16.67 0.00"
+    expect columns(trader.get("/reports/balances"), ["owed"]) == ["50.00"]
+  })
+}
+
+test "a third of 100.00 is still 33.33" {
+  with_maker("BELL", "BRASS 1 0", "BRASS 300 100.00", trader => {
+    expect fields(export_and_claim(trader, "E1", "BELL 100"), amounts) == "33.33 0.00 33.33"
+  })
+}
+
+test "exactly half a cent goes up" {
+  with_maker("COIL", "WIRE 1 0", "WIRE 1000 5.00", trader => {
+    prepared = export_and_claim(trader, "E1", "COIL 1, COIL 5, COIL 0.999999")
+    expect lines_of(prepared, ["duty"]) == ["0.01", "0.03", "0.00"]
+    expect prepared.json_at("refund") == "0.04"
+  })
+}
+
+test "a refund is its rounded duty less the waste's, rounded down" {
+  with_maker("FRAME", "TUBE 2.5 0.25", "TUBE 900 800.00", trader => {
+    prepared = export_and_claim(trader, "E1", "FRAME 30, FRAME 20")
+    expect lines_of(prepared, amounts) == ["66.67 6.67 60.00", "44.44 4.45 39.99"]
+    expect fields(prepared, amounts) == "111.11 11.12 99.99"
+  })
+}
+
+test "each import line's share is rounded by itself" {
+  with_maker("PAIL", "ZINC 1 0", "ZINC 10 10.01, ZINC 30 20.00", trader => {
+    prepared = export_and_claim(trader, "E1", "PAIL 20")
+    expect lines_of(prepared, ["import_line", "quantity", "duty"])
+      == ["1 10.000000 10.01", "2 10.000000 6.67"]
+    expect prepared.json_at("refund") == "16.68"
+  })
+}
+
+// ## Claims that were rounded down
+
+const steps_before_rounding = 42
+
+// Traders 2 and 3 have each claimed 66.66 for 100 of their 300 STEEL. Their exports are 3 and 4.
+const old_rows: [Sql] = [
+  """
+    do $$ begin
+    insert into account (name, role) values ('acme', 'trader'), ('bolt', 'trader');
+    insert into time_limit values ('general', 1095);
+    insert into product (trader_id, code) values (2, 'BIKE'), (3, 'BIKE');
+    insert into component select trader_id, id, 'STEEL', 1, 0 from product;
+    insert into declaration (trader_id, kind, number, date)
+    values (2, 'import', 'A', '2026-01-10'), (3, 'import', 'B', '2026-01-10'),
+      (2, 'export', 'A', '2026-06-01'), (3, 'export', 'B', '2026-06-01');
+    insert into import_line (trader_id, declaration_id, line, imported_on, material, quantity, duty)
+    select trader_id, id, 1, date, 'STEEL', 300, 200 from declaration where id <= 2 order by id;
+    insert into export_line (trader_id, declaration_id, line, exported_on, product, quantity)
+    select trader_id, id, 1, date, 'BIKE', 100 from declaration where id > 2 order by id;
+    insert into claim (trader_id, number, duty, refund) values (2, 1, 66.66, 66.66), (3, 1, 66.66, 66.66);
+    insert into claim_line (trader_id, claim_id, export_line_id, material, import_line_id,
+      expires_on, quantity, duty, refund)
+    select trader_id, id, id, 'STEEL', id, '2029-01-09', 100, 66.66, 66.66 from claim;
+    end $$
+    """,
+]
+
+fn with_old_claims(scene: fn(TestClient, TestClient)) {
+  old_steps = database.Migrations.steps[..steps_before_rounding]
+  test_db.run(
+    main.main,
+    old_steps,
+    inserts: old_rows,
+    () => scene(sign_in("acme", 2), sign_in("bolt", 3)),
+  )
+}
+
+test "a stored claim keeps its amounts, and the next on its import is rounded to the nearest cent" {
+  with_old_claims((acme, bolt) => {
+    for id in [1, 2] {
+      stored = admin().get("/claims/{id}")
+      expect fields(stored, amounts) == "66.66 0.00 66.66"
+      expect lines_of(stored, amounts) == ["66.66 0.00 66.66"]
+    }
+
+    expect approve(admin(), 1, "66.66").json_at("paid") == "66.66"
+    expect export_and_claim(acme, "E2", "BIKE 100").json_at("refund") == "66.67"
+    expect reject(admin(), 2).json_at("rejected_refund") == "66.66"
+    expect send_claim(bolt, [4]).json_at("refund") == "66.67"
+
+    // The cent that the stored claim went without leaves room for the last third.
+    expect export_and_claim(acme, "E3", "BIKE 100").json_at("refund") == "66.67"
+  })
+}
+
+test "a stored claim is struck for what it was paid" {
+  with_old_claims((acme, _) => {
+    expect approve(admin(), 1, "66.66").status() == 201
+    expect amend_import(acme, 1, "2026-01-10", "").status() == 201
+    expect fields(acme.get("/claims/1"), ["struck_refund", "refund"]) == "66.66 0.00"
+    expect columns(acme.get("/reports/balances"), ["owed"]) == ["66.66"]
+  })
 }
 
 // ## Refunds never exceed the duty paid

@@ -29,7 +29,10 @@ pub fn admin() -> TestClient { with_token("admin", admin_token) }
 // Adds an account, and returns a client who is signed in to it.
 pub fn join(name: Str, role: Role) -> TestClient {
   body = json.object().text("name", name).text("role", role.name).finish()
-  id = admin().post("/accounts", body).int_at("id")
+  sign_in(name, admin().post("/accounts", body).int_at("id"))
+}
+
+pub fn sign_in(name: Str, id: Int) -> TestClient {
   with_token(name, admin().post("/accounts/{id}/token", "").text_at("token"))
 }
 
