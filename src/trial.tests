@@ -462,17 +462,55 @@ const closing: List<(Trader, Step)> = [
   (:bolt, :approve(0)),
 ]
 
-test "the server agrees with a plain model" (steps: Steps) {
-  set_time_limit(5m)
+fn run_trial(steps: [(Trader, Step)]) {
   with_server(() => {
     clients = Trader.all.map(trader => join(trader.name, :trader))
     var trial = Trial { clients, officer: join("olga", :officer), analyst: join("ana", :analyst) }
     for (trader, step) in opening { trial.run(trader, step) }
-    for (trader, step) in steps + closing {
+    for (trader, step) in copy steps + closing {
       trial.run(trader, step)
       trial.compare(trial.client(trader), [trader])
     }
 
     trial.compare(trial.analyst, Trader.all)
   })
+}
+
+test "the server agrees with a plain model" (steps: Steps) {
+  set_time_limit(5m)
+  run_trial(steps)
+}
+
+type FewSteps = List<Step> where it.size <= 6
+
+// Steps like those above seldom use up an import's duty. Here 20 units of alloy paid 0.10, and are
+// exported one at a time, for 0.01 each. When the generated steps begin, eight have been claimed,
+// and the next export asks for more than the 0.02 that's left.
+test "the server agrees with the model as an import's duty runs out" (
+  wasted: Sevenths,
+  steps: FewSteps,
+) {
+  set_time_limit(5m)
+  singles: Lines = [
+    (1, batch(:axle, :one)),
+    (2, batch(:axle, :one)),
+    (3, batch(:axle, :one)),
+    (4, batch(:axle, :one)),
+  ]
+  running_out: List<Step> = [
+    :correct(:axle, [part(:alloy, :one)]),
+    :submit(:imports, 7, [(1, lot(:alloy, :twenty, 10))]),
+    :submit(:exports, 8, singles),
+    :submit(:exports, 8, singles),
+    :claim_all,
+    :amend(:exports, 0, :withdraw),
+    :correct(:bike, [part(:alloy, :one, wasted)]),
+    :submit(:exports, 9, [
+      (1, batch(:axle, :one)),
+      (2, batch(:bike, :seven)),
+      (3, batch(:axle, :one)),
+    ]),
+  ]
+
+  run_trial((running_out + steps).map(step => (Trader.bolt, copy step)))
 }
