@@ -42,6 +42,19 @@ def largest_claim():
     assert (affected["struck_lines"], affected["struck_refund"]) == (100_000, 90_000), affected
 
 
+def duty_runs_out():
+    """A claim of 100,000 lines on one import line. Each is half a cent, so the last 50,000 are cut to nothing."""
+    trader, codes = join("fastener"), [f"FIXING{at}" for at in range(MATERIALS)]
+    for code in codes:
+        call(ADMIN, "PUT", f"/substitutes/{code}/SCREW")
+    call(trader, "POST", "/products", {"code": "KIT", "materials": [{"material": code, "amount": 1} for code in codes]})
+    declare(trader, "/imports", "SCREWS", "2020-01-01", [{"material": "SCREW", "quantity": 100_000, "duty": 500}])
+    export_id = declare(trader, "/exports", "KITS", "2020-02-01", [{"product": "KIT", "quantity": 1}] * LINES)
+    claim = call(trader, "POST", "/claims", {"exports": [export_id]})
+    assert (claim["duty"], claim["refund"]) == (500, 500), claim
+    assert call(trader, "GET", "/reports/expiring?within_days=36500")["items"] == []
+
+
 def many_small_lots():
     """One export line that takes 20,000 import lines."""
     trader = join("many")
@@ -151,4 +164,4 @@ def several_at_once():
             each.result()
 
 
-run(largest_claim, many_small_lots, many_substitutes, race, claim_or_withdrawal, beside_another_trader, several_at_once)
+run(largest_claim, duty_runs_out, many_small_lots, many_substitutes, race, claim_or_withdrawal, beside_another_trader, several_at_once)
