@@ -157,6 +157,27 @@ test "the database refuses a cut on account of refunds that were rejected or str
   })
 }
 
+fn refusal_of_thirds(duties: [Money]) -> Text? {
+  refusal_of("""
+    with added as (
+      insert into claim (trader_id, number, duty, refund) values (2, 1, 200, 200) returning id)
+    insert into claim_line (trader_id, claim_id, export_line_id, material, import_line_id,
+      expires_on, quantity, duty, refund)
+    select 2, id, 1, 'STEEL', 1, '2027-04-11', 100, duty, duty
+    from added, unnest({duties}::numeric[]) duty
+    """)
+}
+
+test "the database refuses a cut that comes before the duty has run out" {
+  with_bike_maker(acme => {
+    _ = add_product(acme, "CART", "STEEL 1 0")
+    _ = imported(acme, "I1", "2027-01-01", "STEEL 300 200")
+    _ = exported(acme, "E1", "2027-02-01", "CART 300")
+    expect refusal_of_thirds([66.67, 66.66, 66.67]) == "duty_is_its_share"
+    expect refusal_of_thirds([66.67, 66.67, 66.66]) is none
+  })
+}
+
 test "the database refuses a cut that takes nothing off the refund" {
   with_bike_maker(acme => {
     _ = add_product(acme, "CART", "STEEL 1 0")

@@ -48,6 +48,7 @@ pub fn duty_within(duty: Duty, usage: Usage, limit: Duty) -> Duty {
   spec too_much = (limit.units + 1) * usage.amount.units
   claim result <= duty and result.units * in_product < too_much
   claim result == duty or (result.units + 1) * in_product >= too_much
+  claim never panics
 
   if after_waste(duty, usage) <= limit { return duty }
 
