@@ -12,8 +12,8 @@ unless `HOST` and `PORT` say otherwise.
     export ADMIN_TOKEN=$(openssl rand -hex 16)
     DATABASE_URL=postgres://user:password@localhost/drawback tmp/main &
 
-To upgrade from a build that couldn't decide claims, stop all of its copies first. It would count a rejected
-claim's lines, so it won't start again on the upgraded database.
+To upgrade from a build that rounded duty down, stop all of its copies first. The upgraded database refuses a line
+that's rounded the old way, so some of its claims would get 500. It won't start again on that database.
 
 ## A first claim
 
@@ -85,6 +85,22 @@ affected claims with `?declaration_id=`. A write that's repeated with the same `
 its first reply. An error is `{"error": "…"}`, with a `code` if a program might act on it. `GET /healthz` needs no
 token. NOTES.md has the finer rules.
 
+## How amounts are rounded
+
+- A claim line's `duty` is its share of the import line's duty, by quantity, to the nearest cent. Exactly half a
+  cent goes up, and each line is rounded by itself. So a third of 200.00 is 66.67.
+- Its `refund` is that `duty` less the share on salable waste, rounded down. `waste_deduction` is the difference.
+- A claim's totals are the sums of its lines.
+- The material in an export line is rounded down to six places. Rounding money never changes which imports a claim
+  uses, or how much of each.
+
+**An import line never refunds more than it paid.** If a line's refund would take it past that, the line's `duty` is
+cut to the most whose refund fits. So three thirds of 200.00 get 66.67, 66.67 and 66.66, in one claim or in several.
+After many small lines that were rounded up, the cut can be more than a cent, and may leave 0.00. Lines that were
+struck or rejected don't count.
+
+Claims that were prepared when `duty` was rounded down keep their amounts.
+
 ## Decisions and debts
 
 A claim's `status` is `pending` until an officer makes it `approved` or `rejected`, which is final. It then shows
@@ -121,9 +137,11 @@ trader who had it.
 - An import supports only exports that leave after it and by its expiry date, and that are made of its
   material or of one that it stands in for.
 - It takes no more of an import than is unclaimed, and no more for an export than is still open.
-- Each match is refunded exactly its share of the duty, less the share on salable waste, both rounded
-  down. Rounding costs a match less than two cents. An import's refunds are at most the duty paid on
-  its unclaimed units.
+- An import's refunds are at most what it's told that earlier claims have left of its duty.
+- Each match's duty is its share to the nearest cent, or if that would refund too much, the most that doesn't. Its
+  refund is that less the share on salable waste, rounded down.
+- Rounding adds at most half a cent to a match's refund. It takes less than a cent and a half off, unless all of
+  the import's duty has been refunded.
 - An import is used only once every eligible one that expires sooner, or that ties with it and is listed
   first, is used up. An export goes short only when no eligible import is left, and never because one
   that's listed after it took what it could have used.
@@ -148,11 +166,12 @@ Debts and set-offs are worked out in SQL, so they're checked and tested, and not
 **Checked by the database** on each write, whichever route makes it:
 
 - Across all claims that aren't rejected, leaving out struck lines: an import line's claims are within its
-  quantity and its duty, an export line's are within the material that went into it, and no claim relies on a
-  line that has been amended.
+  quantity and its refunds within its duty, an export line's claims are within the material that went into it,
+  and no claim relies on a line that has been amended.
 - For each claim line as it's added, by the program and the product as they then stand: its expiry date
   is the one that the time limits give, its export left after its import and by that date, its import is
-  of the export's material or a permitted substitute, and its duty and refund are right to the cent.
+  of the export's material or a permitted substitute, and its duty and refund are right to the cent,
+  including any cut.
 - A claim's duty and refund, as it was prepared, are the sums of its lines'.
 - A current line has its declaration's date and kind, and a withdrawn declaration has none.
 - No line is deleted, and what it says is never edited. A claim line is struck only by the first amendment
@@ -168,7 +187,8 @@ Debts and set-offs are worked out in SQL, so they're checked and tested, and not
 The last two count on a trader's changes taking turns, which the server sees to.
 
 **Only tested:** that a claim finds every open import and export, and lists them in the right order, so that
-the soonest to expire really goes first; that an amendment saves what was picked out, in the name of whoever
+the soonest to expire really goes first; that it finds how much of each import's duty is left; that stored claims
+keep their amounts through an upgrade; that an amendment saves what was picked out, in the name of whoever
 sent it; that a claimed product can't be corrected; claims' numbers; the reports, including the balances; who
 may see and do what; and that changes to a trader's records which are sent at once take turns, whoever makes
 them. The tests include:
@@ -176,7 +196,7 @@ them. The tests include:
 - A plain model with two traders, several products, fractions and declarations of several lines. Claims,
   their totals, amendments, officers' withdrawals, decisions, repayments and all three reports are compared with it
   after each generated step. It keeps a running debt, where the server takes `owed` to be `paid` less `repaid`
-  and `approved`.
+  and `approved`. A second run of it starts with an import whose duty is about to run out.
 - A generated test that tries every route with another trader's records, and every write as an analyst.
   It can't make up a `salable_waste`, and it lets declaration numbers repeat. Other tests cover both.
   It also checks that an admin's writes leave traders' records alone, apart from repayments and what it can't
@@ -190,4 +210,5 @@ them. The tests include:
   approval that races another, or an amendment. A rejection of 100,000 lines, which takes about as long as their
   withdrawal, and a debt of more cents than 64 bits hold.
 - Claims sent at once to two servers, several traders' large claims at once, a claim while the program
-  changes, and a claim of 100,000 lines, which takes about ten seconds.
+  changes, and a claim of 100,000 lines, which takes about ten seconds. Another as large uses up its import's duty
+  halfway through.
