@@ -132,36 +132,38 @@ trader who had it.
 
 ## What's proved, and what isn't
 
-**Proved** of the matching, for any open imports and exports that it's given:
+**Proved** of how a claim's lines are worked out, from the import and export lines that were loaded for it:
 
 - An import supports only exports that leave after it and by its expiry date, and that are made of its
   material or of one that it stands in for.
-- It takes no more of an import than is unclaimed, and no more for an export than is still open.
-- An import's refunds are at most what it's told that earlier claims have left of its duty.
-- Each match's duty is its share to the nearest cent, or if that would refund too much, the most that doesn't. Its
-  refund is that less the share on salable waste, rounded down.
-- Rounding adds at most half a cent to a match's refund. It takes less than a cent and a half off, unless all of
-  the import's duty has been refunded.
-- An import is used only once every eligible one that expires sooner, or that ties with it and is listed
-  first, is used up. An export goes short only when no eligible import is left, and never because one
-  that's listed after it took what it could have used.
-
-**Proved** of two steps around it, for any rows that they're given:
-
 - What's open of an export line is the material that went into it, rounded down to six places, less what
   has been claimed.
-- An amendment picks out for replacement just the lines that it changes or removes, or all of them if
-  the date changes, and for adding just those that are new or restated.
+- A claim takes no more of an import line than is unclaimed, and no more for an export line than is open.
+- A claim refunds no more on an import line than is left of its duty.
+- A claim line's `duty` is its share to the nearest cent. If that would refund more than is left, it's cut to the
+  most that fits. Its `refund` is that `duty` less the share on salable waste, rounded down.
+- Rounding adds at most half a cent to one line's refund. It takes off less than a cent and a half, unless all of
+  the import line's duty has been refunded. These limits are for each line, so over many small lines a trader can
+  gain or lose much of a refund, or get some of it for salable waste.
+- Of the imports that could support an export, the one that expires soonest is used up first. In a tie, it's the
+  one that was loaded first.
+- An export goes short only when no import that could support it is left. Exports are served in the order that
+  they were loaded, so a later one never takes what an earlier one went short of.
 
-**Proved** of an officer's withdrawal: it asks for an amendment with no lines, the officer's reason and the date
-that it read, and it adds no lines. No other route uses the one function that lets staff amend for a trader.
+**Proved** of amendments and decisions:
 
-**Proved** of a decision: it succeeds only if the claim that it read was pending, and an approval only if that had
-the `refund` that the officer sent. Only the routes for decisions and repayments use the two functions that let
-staff settle with a trader.
+- An amendment picks out just the lines that it changes, removes or adds, or every line if there's a new date.
+- An officer's withdrawal asks for an amendment with no lines, the officer's reason and the same date. It never
+  adds a line.
+- A decision succeeds only if its claim was pending when it was read. An approval also needs that claim's `refund`
+  to be the one that the officer sent.
+- Only the withdrawal routes use the function by which staff amend for a trader. Only the routes for decisions and
+  repayments use those by which staff settle with one. That staff have no other way in is only tested.
 
-The proofs stop at SQL. They say nothing of which rows are loaded, in what order, or what's saved.
-Debts and set-offs are worked out in SQL, so they're checked and tested, and not proved.
+**The proofs stop at SQL.** They say nothing of which rows are loaded, in what order, or what's saved. They take as
+given each import's expiry date, what it may stand in for, and what earlier claims have used. So the rules that span
+several claims aren't proved, such as that no unit is claimed twice and that refunds never exceed the duty paid.
+Nor are striking a claim's lines, debts, set-offs or what's paid. Those are checked or tested, as follows.
 
 **Checked by the database** on each write, whichever route makes it:
 
