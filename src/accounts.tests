@@ -1,6 +1,12 @@
 import keys
 import server/scenarios { anonymous }
-import ./scenes { admin, join, test_keys, with_server, with_token }
+import server/test_db
+import ./database
+import ./main
+import ./scenes {
+  add_product, admin, approve, claim_for, join, refusal, set_limit, sign_in, test_keys, with_server,
+  with_token,
+}
 
 with scenarios
 with Keys, keys.KeyChecks = test_keys()
@@ -28,5 +34,43 @@ test "only the admin manages accounts, and a new token ends the last one" {
     expect admin().post("/accounts/99/token", "").status() == 404
     expect admin().post("/accounts/2/token", "").status() == 201
     expect acme.get("/accounts").status() == 401
+  })
+}
+
+test "nobody is issued a token for the first admin" {
+  with_server(() => {
+    (second, acme) = (join("second", :admin), join("acme", :trader))
+    for client in [admin(), copy second] {
+      expect refusal(client.post("/accounts/1/token", "")) == "409 first_admin"
+    }
+
+    expect join("olga", :officer).post("/accounts/1/token", "").status() == 403
+    expect admin().get("/accounts").status() == 200
+
+    renewed = with_token("acme", second.post("/accounts/3/token", "").text_at("token"))
+    expect (acme.get("/claims").status(), renewed.get("/claims").status()) == (401, 200)
+  })
+}
+
+const steps_before_first_admin = 43
+
+// Each account's token is its name, and that includes the first admin's.
+const old_rows: [Sql] = [
+  "insert into account (name, role) values ('acme', 'trader'), ('second', 'admin')",
+  "update account set token_hash = sha256(name::bytea)",
+]
+
+test "a token that an older build issued for the first admin has ended, and no other has" {
+  old_steps = database.Migrations.steps[..steps_before_first_admin]
+  test_db.run(main.main, old_steps, inserts: old_rows, () => {
+    (kept, acme) = (with_token("kept", "admin"), with_token("acme", "acme"))
+    set_limit("general", 1095)
+    _ = add_product(acme, "BIKE", "STEEL 2.5 0.25")
+    (_, claim_id) = claim_for(acme, "A1", "BIKE 100")
+
+    expect kept.get("/accounts").status() == 401
+    expect approve(kept, claim_id, "180").status() == 401
+    expect admin().get("/claims/{claim_id}").text_at("status") == "pending"
+    expect with_token("second", "second").get("/accounts").status() == 200
   })
 }
