@@ -1,11 +1,12 @@
 import keys
-import server/scenarios { anonymous }
+import tasks
+import server/scenarios { TestClient, anonymous, start }
 import server/test_db
 import ./database
 import ./main
 import ./scenes {
-  add_product, admin, approve, claim_for, join, refusal, set_limit, sign_in, test_keys, with_server,
-  with_token,
+  add_product, admin, approve, claim_for, join, refusal, declaration, export_lines, overpay,
+  with_people, set_limit, sign_in, test_keys, with_server, with_token,
 }
 
 with scenarios
@@ -72,5 +73,65 @@ test "a token that an older build issued for the first admin has ended, and no o
     expect approve(kept, claim_id, "180").status() == 401
     expect admin().get("/claims/{claim_id}").text_at("status") == "pending"
     expect with_token("second", "second").get("/accounts").status() == 200
+  })
+}
+
+// Accounts 1 and 2 are admins, 3 is an officer and 4 a trader.
+type AccountId = Int where 1 <= it <= 4
+type Issuer = Int where 1 <= it <= 2
+type Renewal = issue(Issuer, AccountId) | change_setting
+type Renewals = List<Renewal> where it.size <= 5
+
+test "only an account's newest token signs in, however it got that" (renewals: Renewals) {
+  with_server(() => {
+    var newest = [admin(), join("second", :admin), join("olga", :officer), join("acme", :trader)]
+    var ended = List<TestClient>()
+    for at, renewal in renewals {
+      (account, token) = match renewal {
+        :issue(by, id) => {
+          reply = newest[by - 1].post("/accounts/{id}/token", "")
+          if reply.status() == 409 { continue }
+          (Int(id), reply.text_at("token"))
+        }
+        :change_setting => {
+          setting = "the admin's token after change {at}"
+          Keys.put("ADMIN_TOKEN", setting.bytes)
+          start([])
+          (1, setting)
+        }
+      }
+
+      ended.push(replace(edit newest[account - 1], with_token("holder {at}", token)))
+      for client in ended { expect client.get("/time-limits").status() == 401 }
+      for client in newest { expect client.get("/time-limits").status() == 200 }
+    }
+  })
+}
+
+// A token is looked up as its request arrives, and the sender can take their time over the rest.
+test "a change isn't made if its token is replaced while it's on its way" {
+  with_people(people => {
+    overpay(people.acme, "A1")
+    (export_id, claim_id) = claim_for(people.acme, "A2", "BIKE 100")
+    second = join("second", :admin)
+    (id, client, method, path, body) = each(
+      (2, people.acme, "POST", "/exports", declaration("E", "2026-06-01", export_lines("BIKE 1"))),
+      (4, people.officer, "PUT", "/time-limits/general", `{"days":1}`),
+      (4, people.officer, "POST", "/exports/{export_id}/withdrawal", `{"reason":"Unproven"}`),
+      (4, people.officer, "POST", "/claims/{claim_id}/approval", `{"refund":180}`),
+      (4, people.officer, "POST", "/repayments", `{"trader_id":2,"amount":1,"reference":"Cheque"}`),
+      (6, second, "POST", "/accounts", `{"name":"Me again","role":"admin"}`),
+      (6, second, "POST", "/accounts/6/token", "\{}"),
+    )
+
+    (reply, _) = tasks.all(
+      () => client.with_slow_body(2s).call(method, path, body),
+      () => {
+        _ = tasks.sleep(1s)
+        sign_in("rightful holder", id)
+      },
+    )
+
+    expect reply.status() == 401
   })
 }

@@ -7,7 +7,7 @@ import server/test_db
 import ./scenes {
   admin, columns, exported, imported, join, send_claim, send_import, test_keys, with_bike_maker,
   add_product, materials, send_export, withdraw, amend_export, approve, balances_seen, claim_for,
-  reject, repay, with_people,
+  reject, repay, with_people, sign_in,
 }
 
 with scenarios
@@ -140,5 +140,38 @@ test "decisions and a repayment wait for their trader's slow amendment, and go b
 
     expect amended.status() == 201 and statuses == [201, 201, 201]
     expect balances_seen(acme) == ["0.00 / 198.00 / 252.00 / 50.00 / 4.00"]
+  })
+}
+
+test "a change isn't made if its token is replaced while it waits" {
+  with_people(people => {
+    (export_id, claim_id) = claim_for(people.acme, "A1", "BIKE 100")
+    slow = exported(people.acme, "A2", "2026-06-01", "BIKE 1")
+    _ = imported(people.bolt, "B1", "2026-01-10", "STEEL 9 9")
+    queued = exported(people.bolt, "B1", "2026-06-01", "BIKE 1")
+    officers = List.filled_by(4, at => join("officer {at}", :officer))
+    (_, _, statuses, _) = tasks.all(
+      () => hold_up("lock table claim in share mode", 5s),
+      () => {
+        _ = tasks.sleep(1s)
+        expect send_claim(people.acme, [slow]).status() == 201
+      },
+      () => tasks.map_index(5, at => {
+        _ = tasks.sleep(2s + 100ms * at)
+        match at {
+          0 => withdraw(officers[0], "/exports/{export_id}").status()
+          1 => approve(officers[1], claim_id, "180").status()
+          2 => repay(officers[2], 2, "1").status()
+          3 => officers[3].put("/time-limits/ZINC", `{"days":90}`).status()
+          else => send_claim(people.bolt, [queued]).status()
+        }
+      }),
+      () => {
+        _ = tasks.sleep(3s)
+        for id in [3, 6, 7, 8, 9] { _ = sign_in("rightful holder", id) }
+      },
+    )
+
+    expect statuses == [401, 401, 401, 401, 401]
   })
 }
