@@ -28,6 +28,7 @@
 12. A decision, its `set_off` and `paid`, and a repayment never change.
 13. A stored claim keeps its amounts, however they were rounded.
 14. Rounding never changes which imports a claim uses, or how much of each.
+15. Once an account's token is replaced, or `ADMIN_TOKEN` is changed, no earlier token acts as that account.
 
 ## Other rules
 

@@ -54,8 +54,11 @@ call $ACME GET /reports/balances
 An account is a `trader`, an `analyst`, an `officer` or an `admin`. The last three are staff, and each
 can do all that the one before can. Staff read every trader's records, and a trader only their own.
 
-The admin is trusted with every token. They can issue one for any account and use it, and what they then do is
-recorded as that account's. The only sign is that its own token stops working.
+Only `ADMIN_TOKEN` signs in as account 1, the first admin, so asking for its token gets 409 `first_admin`. One that
+an older build issued for it gets 401. To change `ADMIN_TOKEN`, restart every copy of the server with the new one.
+
+An admin is trusted with every other token. They can issue one for any other account and use it, and what they then do
+is recorded as that account's. The only sign is that its own token stops working.
 
 | Who | Route | Body |
 |-|-|-|
@@ -180,6 +183,7 @@ Nor are striking a claim's lines, debts, set-offs or what's paid. Those are chec
   to replace its import line or its export line, and stays struck.
 - An amendment in the name of anyone but its trader is an officer's or an admin's, has a reason, and leaves the
   declaration withdrawn. No amendment is edited.
+- No token is stored for the first admin.
 - A claim starts as pending, and only an approved one has anything set off or paid. No decided claim is edited, and
   no repayment is edited or deleted. Both are in the name of an officer or an admin.
 - An approval's `set_off` and `paid` add up to the claim's refund at that time, and it pays nothing if it leaves a

@@ -1,4 +1,5 @@
 // The admin adds accounts, and hands out their tokens.
+import error
 import json { Json }
 import sql { Row }
 import server/auth
@@ -34,6 +35,10 @@ fn add_account(admin: Admin, edit tx: Tx, new: NewAccount) -> Created<Added> {
 
 // The account's last token stops working.
 fn replace_token(admin: Admin, edit tx: Tx, id: Int) -> http.Response {
+  if id == access.first_admin_id {
+    fail error.conflict("Only ADMIN_TOKEN signs in as the first admin.", code: "first_admin")
+  }
+
   token = auth.new_token()
   tx.must_change("update {admin.accounts()} set token_hash = {token.hash} where id = {id}")
   http.json_with_token(201, "token", token)

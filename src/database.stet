@@ -622,5 +622,15 @@ pub Migrations is db.Schema {
         end $$
         """,
     ).block_rollback(),
+
+    // Only ADMIN_TOKEN signs in as the first admin, so that changing it ends every way in.
+    db.step(
+      "first_admin_has_no_token",
+      """
+        lock table account;
+        update account set token_hash = null where id = 1;
+        alter table account add constraint first_admin_has_no_token check (id <> 1 or token_hash is null)
+        """,
+    ),
   ]
 }

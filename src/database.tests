@@ -427,6 +427,16 @@ test "the database refuses a repayment of more than is owed, and any change to o
   })
 }
 
+test "the database stores no token for the first admin" {
+  with_bike_maker(_ => {
+    expect refusal_of("update account set token_hash = 'new' where id = 2") is none
+    expect refusal_of("update account set token_hash = 'other' where id = 1") fails error.Error {
+      code: "23514",
+      ..,
+    }
+  })
+}
+
 // Each line of a claim looks up its import line and its export line in this way, for its foreign
 // keys. Postgres goes by its statistics, which lag behind a trader who has just sent many lines.
 test "a line is found at once, even if the statistics say that each trader has only one" {
