@@ -61,6 +61,7 @@
 - An account's changes are made one at a time. One that has waited 25 s for its turn is refused with 429
   and the code `busy`, and can be sent again. Different traders' changes run side by side, though one may
   wait a second or two while another's very large claim or amendment is saved.
+- A change whose token is replaced while it waits is refused, with 401 or 503. One that's past its waits is finished.
 - A change to the program waits for the claims that are being prepared, and new claims wait for it.
 - Claims and the expiry report are refused until there's a general time limit.
 - Only its trader restates a declaration. Lines are known by their numbers, any change to a line replaces

@@ -23,63 +23,90 @@ pub Role is Row
 // The first migration adds this account.
 pub const first_admin_id = 1
 
+// Who sent a request, and with which of the stored tokens. The first admin has none.
+pub type Login { pub readonly account_id: Text, token_hash: [u8; 32]? }
+
 data TokenOwner is Row { id: Int, role: Role }
 
 // The first admin's token is a setting. Every other is stored, as its hash.
-pub fn sign_in(request: http.SignInRequest, admin_token: keys.Key) -> auth.SignIn<Text> {
+pub fn sign_in(request: http.SignInRequest, admin_token: keys.Key) -> auth.SignIn<Login> {
   proof = auth.verify_key("ADMIN_TOKEN", request.bearer(), admin_token) catch e {
     return auth.key_unavailable(e)
   }
 
   if proof is not none {
-    return auth.by_proof_lookup(proof, _ => :found("{first_admin_id}", Int(Role.admin)))
+    admin = Login { account_id: "{first_admin_id}", token_hash: none }
+    return auth.by_proof_lookup_with_id<Login>(
+      proof,
+      _ => :found(copy admin, Int(Role.admin)),
+      id_of,
+    )
   }
 
-  auth.by_hash(request.bearer(), hash => {
-    owner = Accounts.whole().find_by_token<TokenOwner>("token_hash", hash) else return :unknown
-    :found("{owner.id}", Int(owner.role))
-  })
+  auth.by_hash_with_id(request.bearer(), find_login, id_of)
+}
+
+fn find_login(take hash: [u8; 32]) -> auth.LookupResult<Login> {
+  owner = Accounts.whole().find_by_token<TokenOwner>("token_hash", hash) else return :unknown
+  :found(Login { account_id: "{owner.id}", token_hash: hash }, Int(owner.role))
+}
+
+fn id_of(login: Login) -> Text { login.account_id }
+
+// A change may wait for minutes after its caller was signed in, so this comes after each wait.
+fn confirm_token(by: SignedIn<Login>, edit tx: Tx) {
+  hash = by.id.token_hash else return
+  if tx.one<Int>("select id from {Accounts.readable(by.owner())} where token_hash = {hash}")
+      is none {
+    fail error.new(401, "That token has been replaced.")
+  }
+}
+
+fn lock_trader(by: SignedIn<Login>, edit tx: Tx, trader: auth.Owner) {
+  tx.lock(trader)
+  confirm_token(by, edit tx)
 }
 
 // A trader who is making a change. Their changes run one at a time, across all copies of the
 // server, so none of their rows can change under a handler. Staff have no goods of their own, so
 // they aren't traders.
-pub check Trader { member: SignedIn<Text> }
+pub check Trader { member: SignedIn<Login> }
 
-pub Trader is verbs.Caller<Text> {
+pub Trader is verbs.Caller<Login> {
   checks = ["trader"]
-  fn admit(take by: SignedIn<Text>, _given: (), edit tx: Tx) -> Trader {
+  fn admit(take by: SignedIn<Login>, _given: (), edit tx: Tx) -> Trader {
     claim if succeeds { Tx.lock returned _ }
 
     if by.role != Int(Role.trader) { fail error.forbidden("Only a trader may do that.") }
-    tx.lock(by.owner())
+    lock_trader(by, edit tx, by.owner())
     Trader { member: by }
   }
 }
 
 // Staff may read every trader's records, and a trader only their own.
-pub type Reader = MaybeStaff<Text>
+pub type Reader = MaybeStaff<Login>
 
 // An officer who is changing the program. They wait for the claims that are being prepared.
-pub check Officer { staff: Staff<Text> }
+pub check Officer { staff: Staff<Login> }
 
-pub Officer is verbs.Caller<Text> {
+pub Officer is verbs.Caller<Login> {
   checks = ["officer"]
   role = Int(Role.officer)
-  fn admit(take by: Staff<Text>, _given: (), edit tx: Tx) -> Officer {
+  fn admit(take by: Staff<Login>, _given: (), edit tx: Tx) -> Officer {
     _ = tx.one<Int>("select 1 from pg_advisory_xact_lock({program_lock})")
+    confirm_token(http.caller_of_staff(by), edit tx)
     Officer { staff: by }
   }
 }
 
 // An officer who is acting on a trader's records. They mustn't hold the program's lock, since they
 // wait for the trader's, and a claim takes the two in the other order.
-pub check Caseworker { staff: Staff<Text> }
+pub check Caseworker { staff: Staff<Login> }
 
-pub Caseworker is verbs.Caller<Text> {
+pub Caseworker is verbs.Caller<Login> {
   checks = ["officer"]
   role = Int(Role.officer)
-  fn admit(take by: Staff<Text>, _given: (), edit _tx: NoDatabase) -> Caseworker {
+  fn admit(take by: Staff<Login>, _given: (), edit _tx: NoDatabase) -> Caseworker {
     Caseworker { staff: by }
   }
 }
@@ -89,16 +116,18 @@ pub Caseworker is verbs.Caller<Text> {
 pub check Amender { pub readonly account_id: Text, trader: auth.Owner }
 
 pub fn Trader.amender(self) -> Amender {
-  Amender { account_id: @member.id, trader: @member.owner() }
+  Amender { account_id: @member.id.account_id, trader: @member.owner() }
 }
 
 // Waits for the declaration's trader to finish any change. Read the declaration only after this.
 pub fn Caseworker.amender_of(self, edit tx: Tx, declaration_id: Int) -> Amender {
-  claim if succeeds { Tx.lock returned _ and result.account_id == @staff.id }
+  claim if succeeds {
+    Tx.lock returned _ and result.account_id == @staff.id.account_id
+  }
 
   trader = error.found(owned.owner_by_row_in(edit tx, Declarations.whole(), "id", declaration_id))
-  tx.lock(trader)
-  Amender { account_id: @staff.id, trader }
+  lock_trader(http.caller_of_staff(@staff), edit tx, trader)
+  Amender { account_id: @staff.id.account_id, trader }
 }
 
 // An officer who is deciding a trader's claim or recording their repayment, and holds that trader's
@@ -107,31 +136,38 @@ pub check Settler { pub readonly account_id: Text, trader: auth.Owner }
 
 // Waits for the claim's trader to finish any change. Read the claim only after this.
 pub fn Caseworker.settler_of_claim(self, edit tx: Tx, claim_id: Int) -> Settler {
-  claim if succeeds { Tx.lock returned _ and result.account_id == @staff.id }
+  claim if succeeds {
+    Tx.lock returned _ and result.account_id == @staff.id.account_id
+  }
 
   trader = error.found(owned.owner_by_row_in(edit tx, Claims.whole(), "id", claim_id))
-  tx.lock(trader)
-  Settler { account_id: @staff.id, trader }
+  lock_trader(http.caller_of_staff(@staff), edit tx, trader)
+  Settler { account_id: @staff.id.account_id, trader }
 }
 
 // Waits for the trader to finish any change. An account that isn't a trader's isn't found.
 pub fn Caseworker.settler_of_trader(self, edit tx: Tx, trader_id: Int) -> Settler {
-  claim if succeeds { Tx.lock returned _ and result.account_id == @staff.id }
+  claim if succeeds {
+    Tx.lock returned _ and result.account_id == @staff.id.account_id
+  }
 
   trader = error.found(owned.owner_by_row_in(edit tx, Accounts.whole(), "id", trader_id))
   _ = error.found(
     tx.one<Int>("select id from {Accounts.readable(trader)} where role = {Role.trader}")
   )
-  tx.lock(trader)
-  Settler { account_id: @staff.id, trader }
+  lock_trader(http.caller_of_staff(@staff), edit tx, trader)
+  Settler { account_id: @staff.id.account_id, trader }
 }
 
-pub check Admin { staff: Staff<Text> }
+pub check Admin { staff: Staff<Login> }
 
-pub Admin is verbs.Caller<Text> {
+pub Admin is verbs.Caller<Login> {
   checks = ["admin"]
   role = Int(Role.admin)
-  fn admit(take by: Staff<Text>, _given: (), edit _tx: NoDatabase) -> Admin { Admin { staff: by } }
+  fn admit(take by: Staff<Login>, _given: (), edit tx: Tx) -> Admin {
+    confirm_token(http.caller_of_staff(by), edit tx)
+    Admin { staff: by }
+  }
 }
 
 // ## Accounts
@@ -170,8 +206,9 @@ Substitutes is tables.Unowned {
 const program_lock: Sql = "hashtext(current_schema() || '.program')"
 
 // Keeps officers from changing the program until this transaction ends.
-pub fn hold_program(edit tx: Tx) {
+pub fn Trader.hold_program(self, edit tx: Tx) {
   _ = tx.one<Int>("select 1 from pg_advisory_xact_lock_shared({program_lock})")
+  confirm_token(@member, edit tx)
 }
 
 pub fn time_limits() -> sql.Rows<TimeLimit> { TimeLimits.readable() }

@@ -7,10 +7,10 @@ import server/db { Page, Tx }
 import server/http { Created }
 import server/row
 import server/verbs { Verbs }
-import ./access { Admin, Role }
+import ./access { Admin, Login, Role }
 import ./api { Added, Paging }
 
-pub fn add_routes(edit router: http.Router<Text>) {
+pub fn add_routes(edit router: http.Router<Login>) {
   router.read("GET /accounts", list_accounts)
   router.change("POST /accounts", add_account)
 

@@ -8,11 +8,11 @@ import server/db { Page, Tx }
 import server/http
 import server/row
 import server/verbs { Verbs }
-import ./access { Amender, Reader }
+import ./access { Amender, Login, Reader }
 import ./api { Added, ByTrader, Paging }
 import ./declarations { Declaration, Line }
 
-pub fn add_routes(edit router: http.Router<Text>) {
+pub fn add_routes(edit router: http.Router<Login>) {
   router.read("GET /amendments", list_amendments)
 }
 

@@ -5,12 +5,12 @@ import sql { Row }
 import server/db { Page, Tx }
 import server/http
 import server/verbs { Verbs }
-import ./access { Reader, Repayments, Settler }
+import ./access { Login, Reader, Repayments, Settler }
 import ./amounts { Money }
 import ./api { ByTrader, Paging }
 import ./claims { Claim, Status }
 
-pub fn add_routes(edit router: http.Router<Text>) {
+pub fn add_routes(edit router: http.Router<Login>) {
   router.read("GET /reports/balances", list_balances)
 }
 

@@ -8,14 +8,14 @@ import server/http { Created }
 import server/row
 import server/row_ids { Id }
 import server/verbs { Verbs }
-import ./access { ClaimLines, Claims, Reader, Settler, Trader }
+import ./access { ClaimLines, Claims, Login, Reader, Settler, Trader }
 import ./amounts { Duty, Money, PositiveQuantity }
 import ./api { Added, ByTrader, Paging }
 import ./declarations { Kind, max_lines }
 import ./matching { Draw }
 import ./unclaimed
 
-pub fn add_routes(edit router: http.Router<Text>) {
+pub fn add_routes(edit router: http.Router<Login>) {
   router.read("GET /claims", list_claims)
   router.read("GET /claims/:id", show_claim)
   router.query("GET /claims/:id/lines", list_lines)
@@ -137,7 +137,7 @@ data LineRow is Row {
 
 // Claims whatever can be matched now. The rest of those exports stays open for a later claim.
 fn prepare_claim(trader: Trader, edit tx: Tx, new: NewClaim) -> Created<Claim> {
-  access.hold_program(edit tx)
+  trader.hold_program(edit tx)
   check_exports(trader, edit tx, new.exports)
   needs = unclaimed.needs_of(trader, edit tx, new.exports)
   lots = unclaimed.lots_for(trader, edit tx, needs)

@@ -4,14 +4,14 @@ import json { Json }
 import server/db { Tx }
 import server/http { Created }
 import server/verbs { Verbs }
-import ./access { Caseworker, Settler }
+import ./access { Caseworker, Login, Settler }
 import ./amendments { Reason }
 import ./amounts { Money }
 import ./api
 import ./balances
 import ./claims { Claim, Status }
 
-pub fn add_routes(edit router: http.Router<Text>) {
+pub fn add_routes(edit router: http.Router<Login>) {
   router.with(api.small_change, group => group.change("POST /claims/:id/approval", approve_claim))
   router.with(api.large_change, group => group.change("POST /claims/:id/rejection", reject_claim))
 }

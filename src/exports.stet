@@ -7,13 +7,13 @@ import time { Date }
 import server/db { Page, Tx }
 import server/http { Created }
 import server/verbs { Verbs }
-import ./access { Amender, ExportLines, Reader, Trader, Caseworker }
+import ./access { Amender, Caseworker, ExportLines, Login, Reader, Trader }
 import ./amendments { Reason, Withdrawal }
 import ./amounts { PositiveQuantity }
 import ./api { Added, Code, Paging }
 import ./declarations { Declaration, LineNumber, Number, Search, max_lines }
 
-pub fn add_routes(edit router: http.Router<Text>) {
+pub fn add_routes(edit router: http.Router<Login>) {
   router.read("GET /exports", list_exports)
   router.query("GET /exports/:id", show_export)
   router.with(api.small_change, group => group.change("POST /exports", add_export))

@@ -6,13 +6,13 @@ import time { Date }
 import server/db { Page, Tx }
 import server/http { Created }
 import server/verbs { Verbs }
-import ./access { Amender, ImportLines, Reader, Trader, Caseworker }
+import ./access { Amender, Caseworker, ImportLines, Login, Reader, Trader }
 import ./amendments { Reason, Withdrawal }
 import ./amounts { Duty, PositiveQuantity }
 import ./api { Added, Code, Paging }
 import ./declarations { Declaration, LineNumber, Number, Search, max_lines }
 
-pub fn add_routes(edit router: http.Router<Text>) {
+pub fn add_routes(edit router: http.Router<Login>) {
   router.read("GET /imports", list_imports)
   router.query("GET /imports/:id", show_import)
   router.with(api.small_change, group => group.change("POST /imports", add_import))

@@ -8,7 +8,7 @@ import system
 import server/config
 import server/db { Db }
 import server/http
-import ./access { Role }
+import ./access { Login, Role }
 import ./accounts
 import ./amendments
 import ./balances
@@ -36,7 +36,7 @@ claim never uses access.Caseworker.settler_of_claim except [
 
 claim never uses access.Caseworker.settler_of_trader except [repayments.record_repayment]
 
-fn add_routes(edit router: http.Router<Text>) {
+fn add_routes(edit router: http.Router<Login>) {
   accounts.add_routes(edit router)
   program.add_routes(edit router)
   products.add_routes(edit router)

@@ -6,11 +6,11 @@ import sql { Row }
 import server/db { Page, Tx }
 import server/http { Created }
 import server/verbs { Verbs }
-import ./access { Reader, Trader }
+import ./access { Login, Reader, Trader }
 import ./amounts { PositiveQuantity, Quantity }
 import ./api { Added, ByTrader, Code, Paging }
 
-pub fn add_routes(edit router: http.Router<Text>) {
+pub fn add_routes(edit router: http.Router<Login>) {
   router.read("GET /products", list_products)
   router.query("GET /products/:id", show_product)
   router.with(api.small_change, group => {

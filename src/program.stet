@@ -4,10 +4,10 @@ import json { Json }
 import server/db { Page, Tx }
 import server/http { SignedIn }
 import server/verbs { Verbs }
-import ./access { Officer, Substitute, TimeLimit }
+import ./access { Login, Officer, Substitute, TimeLimit }
 import ./api { Code, Paging }
 
-pub fn add_routes(edit router: http.Router<Text>) {
+pub fn add_routes(edit router: http.Router<Login>) {
   router.read("GET /time-limits", list_time_limits)
   router.change("PUT /time-limits/general", set_general_limit)
   router.change("PUT /time-limits/:material", set_material_limit)
@@ -27,7 +27,7 @@ pub fn general_limit(edit tx: Tx) -> Days? {
   tx.one<Days>("select days from {access.time_limits()} where applies_to = {general}")
 }
 
-fn list_time_limits(_: SignedIn<Text>, paging: Paging) -> Page<TimeLimit> {
+fn list_time_limits(_: SignedIn<Login>, paging: Paging) -> Page<TimeLimit> {
   db.page<TimeLimit>(access.time_limits(), "applies_to", paging.page())
 }
 
@@ -50,7 +50,7 @@ fn remove_material_limit(officer: Officer, edit tx: Tx, material: Code) {
   tx.must_change("delete from {officer.time_limits()} where applies_to = {material}")
 }
 
-fn list_substitutes(_: SignedIn<Text>, paging: Paging) -> Page<Substitute> {
+fn list_substitutes(_: SignedIn<Login>, paging: Paging) -> Page<Substitute> {
   db.page<Substitute>(access.substitutes(), "material, substitute", paging.page())
 }
 

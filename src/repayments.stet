@@ -6,12 +6,12 @@ import server/db { Page, Tx }
 import server/http { Created }
 import server/row
 import server/verbs { Verbs }
-import ./access { Caseworker, Reader }
+import ./access { Caseworker, Login, Reader }
 import ./amounts { Money }
 import ./api { Added, ByTrader, Paging }
 import ./balances
 
-pub fn add_routes(edit router: http.Router<Text>) {
+pub fn add_routes(edit router: http.Router<Login>) {
   router.read("GET /repayments", list_repayments)
   router.with(api.small_change, group => group.change("POST /repayments", record_repayment))
 }

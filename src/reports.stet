@@ -5,7 +5,7 @@ import time { Date }
 import server/db { Page, Tx }
 import server/http
 import server/verbs { Verbs }
-import ./access { Reader }
+import ./access { Login, Reader }
 import ./amendments { ByDeclaration }
 import ./amounts { Duty, Money, PositiveQuantity }
 import ./api { ByTrader, Paging }
@@ -13,7 +13,7 @@ import ./claims { Status }
 import ./declarations { Kind }
 import ./unclaimed
 
-pub fn add_routes(edit router: http.Router<Text>) {
+pub fn add_routes(edit router: http.Router<Login>) {
   router.query("GET /reports/expiring", list_expiring)
   router.read("GET /reports/affected-claims", list_affected_claims)
 }

@@ -3,19 +3,28 @@
 import error
 import server/http
 import server/slots
+import ./access { Login }
 
 // The wait counts toward a request's time limit, which is 30 s by default.
 const max_wait = 25s
 
 pub data OneWriteEach {}
 
-pub OneWriteEach is http.Order<Text> {
-  fn answer(self, edit arrived: http.Arrived<Text>, steps: http.OrderSteps<Text>) -> http.Response {
+pub OneWriteEach is http.Order<Login> {
+  fn answer(
+    self,
+    edit arrived: http.Arrived<Login>,
+    steps: http.OrderSteps<Login>,
+  ) -> http.Response {
     arrived.require_path()
     route = arrived.require_route()
     if not route.writes { return arrived.run(steps, route) }
-    account = arrived.caller() else return arrived.run(steps, route)
-    slots.run_when_free("writes of {account}", () => 1, max_wait, () => arrived.run(steps, route))
-      else fail error.new(429, "Your earlier changes are still being made.", code: "busy")
+    login = arrived.caller() else return arrived.run(steps, route)
+    slots.run_when_free(
+      "writes of {login.account_id}",
+      () => 1,
+      max_wait,
+      () => arrived.run(steps, route),
+    ) else fail error.new(429, "Your earlier changes are still being made.", code: "busy")
   }
 }
