@@ -2,7 +2,7 @@ import keys
 import sql
 import tasks
 import server/db
-import server/scenarios
+import server/scenarios { TestClient }
 import server/test_db
 import ./scenes {
   admin, columns, exported, imported, join, send_claim, send_import, test_keys, with_bike_maker,
@@ -173,5 +173,53 @@ test "a change isn't made if its token is replaced while it waits" {
     )
 
     expect statuses == [401, 401, 401, 401, 401]
+  })
+}
+
+// Returns a new trader, and an export of theirs whose claim refunds 1.00.
+fn tin_trader(at: Int) -> (TestClient, Int) {
+  trader = join("trader {at}", :trader)
+  _ = add_product(trader, "CAN", "TIN 1 0")
+  _ = imported(trader, "T{at}", "2027-01-01", "TIN 1 1")
+  (copy trader, exported(trader, "T{at}", "2027-02-01", "CAN 1"))
+}
+
+test "a change to the program waits for a slow claim, new claims wait for it, and nothing else does" {
+  set_time_limit(120s)
+  with_bike_maker(acme => {
+    _ = imported(acme, "I1", "2027-01-01", "STEEL 30 30")
+    slow = exported(acme, "E1", "2027-02-01", "BIKE 10")
+    (officer, small) = (join("olga", :officer), List.filled_by(20, at => tin_trader(at)))
+    (reader, export_id) = tin_trader(20)
+    (_, first, changed, refunds, _) = tasks.all(
+      () => hold_up("lock table claim in share mode", 39s),
+      () => {
+        _ = tasks.sleep(1s)
+        send_claim(acme, [slow])
+      },
+      () => {
+        _ = tasks.sleep(2s)
+        officer.put("/time-limits/TIN", `{"days":90}`)
+      },
+      () => {
+        _ = tasks.sleep(3s)
+        tasks.map_index(small.size, at => send_claim(small[at].0, [small[at].1]).json_at("refund"))
+      },
+      () => {
+        _ = tasks.sleep(4s)
+        began = Clock.now()
+        expect reader.get("/exports/{export_id}").status() == 200
+        expect reader.get("/reports/expiring").status() == 200
+        expect send_import(reader, "MORE", "2027-01-01", "TIN 1 1").status() == 201
+        expect Clock.now() - began < 1s
+      },
+    )
+
+    expect first.json_at("refund") == "18.00" and changed.status() == 204
+    expect columns(reader.get("/time-limits"), ["applies_to", "days"]) == ["TIN 90", "general 100"]
+    expect refunds == List.filled(20, "1.00")
+    for id in 2..=21 {
+      expect columns(admin().get("/claims/{id}/lines"), ["expires_on"]) == ["2027-04-01"]
+    }
   })
 }
