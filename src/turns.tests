@@ -4,10 +4,12 @@ import tasks
 import server/db
 import server/scenarios { TestClient }
 import server/test_db
+import ./database
+import ./main
 import ./scenes {
   admin, columns, exported, imported, join, send_claim, send_import, test_keys, with_bike_maker,
   add_product, materials, send_export, withdraw, amend_export, approve, balances_seen, claim_for,
-  reject, repay, with_people, sign_in,
+  reject, repay, with_people, sign_in, set_limit,
 }
 
 with scenarios
@@ -15,11 +17,14 @@ with Keys, keys.KeyChecks = test_keys()
 
 // Makes every claim or amendment slow, by keeping it from being saved.
 fn hold_up(lock: sql.Statement, duration: Duration) {
-  end = Clock.now() + duration
   with db.Pool = db.new_pool(), db.Db = test_db.of_scene() {
-    db.transaction(tx => {
-      // A transaction can't sleep, but each trip to the database takes some of the test's time.
-      while Clock.now() < end { _ = tx.execute_and_count(lock) }
+    db.transaction_no_retry(tx => {
+      // Postgres ends a transaction that's idle, so this asks for the lock again and again.
+      end = Clock.now() + duration
+      while Clock.now() < end {
+        _ = tx.execute_and_count(lock)
+        _ = tasks.sleep(100ms)
+      }
     })
   }
 }
@@ -221,5 +226,60 @@ test "a change to the program waits for a slow claim, new claims wait for it, an
     for id in 2..=21 {
       expect columns(admin().get("/claims/{id}/lines"), ["expires_on"]) == ["2027-04-01"]
     }
+  })
+}
+
+type Crowd = claims | program_changes | withdrawals
+
+// Each of these has to wait, and there are more of each than the server has connections.
+test "whatever waits behind a slow claim is made in the end, and holds up no read" {
+  set_time_limit(120s)
+  (crowd, pool) = (each(Crowd.all), each(16, 4))
+  test_db.run(main.main, database.Migrations.steps, settings: ["SQL_POOL={pool}"], () => {
+    set_limit("general", 100)
+    (acme, slow) = tin_trader(99)
+    traders = List.filled_by(pool + 1, at => tin_trader(at))
+    officers = List.filled_by(pool + 1, at => join("officer {at}", :officer))
+    spare = List.filled_by(pool + 1, at => imported(acme, "I{at}", "2027-01-01", "ZINC 1 1"))
+    for at in 0..=pool {
+      set_limit("OLD{at}", 9)
+      expect admin().put("/substitutes/ZINC/OLD{at}", "").status() == 204
+    }
+
+    (_, _, statuses, _) = tasks.all(
+      () => hold_up("lock table claim in share mode", 4m),
+      () => {
+        _ = tasks.sleep(1s)
+        expect send_claim(acme.with_timeout(5m), [slow]).status() == 201
+      },
+      () => tasks.map_index(pool + 1, at => {
+        _ = tasks.sleep(2s)
+        officer = officers[at].with_timeout(5m)
+        reply = match crowd {
+          :claims => send_claim(traders[at].0.with_timeout(5m), [traders[at].1])
+          :withdrawals => withdraw(officer, "/imports/{spare[at]}")
+          :program_changes => match at % 5 {
+            0 => officer.put("/time-limits/general", `{"days":90}`)
+            1 => officer.put("/time-limits/NEW{at}", `{"days":90}`)
+            2 => officer.delete("/time-limits/OLD{at}")
+            3 => officer.put("/substitutes/ZINC/NEW{at}", "")
+            else => officer.delete("/substitutes/ZINC/OLD{at}")
+          }
+        }
+
+        reply.status()
+      }),
+      () => {
+        _ = tasks.sleep(3s)
+        began = Clock.now()
+        for path in ["/exports/{slow}", "/reports/expiring", "/claims", "/accounts"] {
+          expect admin().get(path).status() == 200
+        }
+
+        expect Clock.now() - began < 1s
+      },
+    )
+
+    expect statuses == List.filled(pool + 1, if crowd is :program_changes { 204 } else { 201 })
   })
 }
