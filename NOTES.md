@@ -29,6 +29,7 @@
 13. A stored claim keeps its amounts, however they were rounded.
 14. Rounding never changes which imports a claim uses, or how much of each.
 15. Once an account's token is replaced, or `ADMIN_TOKEN` is changed, no earlier token acts as that account.
+16. Claims that are waiting never hold up a read.
 
 ## Other rules
 
@@ -61,8 +62,11 @@
 - An account's changes are made one at a time. One that has waited 25 s for its turn is refused with 429
   and the code `busy`, and can be sent again. Different traders' changes run side by side, though one may
   wait a second or two while another's very large claim or amendment is saved.
-- A change whose token is replaced while it waits is refused, with 401 or 503. One that's past its waits is finished.
-- A change to the program waits for the claims that are being prepared, and new claims wait for it.
+- A change gets 401 if its token is replaced while it waits. One that's past its waits is finished.
+- A change to the program waits for the claims that are being prepared, and new claims wait for it. It has five
+  minutes in all, including its wait, and then gets 503 and isn't made.
+- Each copy of the server makes up to ten changes at once, of which seven may be claims, and the rest wait within
+  their time limits. That leaves connections for reads. Both numbers go up and down with `SQL_POOL`, which is 16 by default.
 - Claims and the expiry report are refused until there's a general time limit.
 - Only its trader restates a declaration. Lines are known by their numbers, any change to a line replaces
   it, and a new date replaces them all. An amendment that changes nothing is refused.

@@ -10,3 +10,6 @@ limits src/main.stet
   only src/access may use owned.owner_by_row_in  // to find the trader whose records an officer acts on
   nobody may use db.unchecked
   nobody may use other opt-outs
+
+  // A change that skipped its turn could wait with a connection that a read needs.
+  nobody may use verbs.Verbs.change, verbs.Verbs.change_after, verbs.Verbs.change_then, verbs.Verbs.write

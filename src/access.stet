@@ -170,6 +170,25 @@ pub Admin is verbs.Caller<Login> {
   }
 }
 
+// A caller who may make a change. It waits for its account's turn before they're admitted.
+pub trait Changer: verbs.Caller<Login> { login(by: Self.By) -> Login }
+
+pub Trader is Changer {
+  fn login(by: SignedIn<Login>) -> Login { by.id }
+}
+
+pub Officer is Changer {
+  fn login(by: Staff<Login>) -> Login { by.id }
+}
+
+pub Caseworker is Changer {
+  fn login(by: Staff<Login>) -> Login { by.id }
+}
+
+pub Admin is Changer {
+  fn login(by: Staff<Login>) -> Login { by.id }
+}
+
 // ## Accounts
 
 pub type Accounts {}

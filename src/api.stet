@@ -25,8 +25,7 @@ pub fn ByTrader.narrow<T: sql.Named>(self, take rows: sql.Rows<T>) -> sql.Rows<T
 
 const longest_change = 5m
 
-// For a trader's change that's quick itself, but may have to wait for an officer's large
-// withdrawal.
+// For a change that's quick itself, but may have to wait for a large claim or withdrawal.
 pub const small_change = http.Options { time_limit: longest_change }
 
 // For a route that may write a hundred thousand of a claim's lines.

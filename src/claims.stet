@@ -13,13 +13,17 @@ import ./amounts { Duty, Money, PositiveQuantity }
 import ./api { Added, ByTrader, Paging }
 import ./declarations { Kind, max_lines }
 import ./matching { Draw }
+import ./turns
 import ./unclaimed
 
 pub fn add_routes(edit router: http.Router<Login>) {
   router.read("GET /claims", list_claims)
   router.read("GET /claims/:id", show_claim)
   router.query("GET /claims/:id/lines", list_lines)
-  router.with(api.large_change, group => group.change("POST /claims", prepare_claim))
+  router.with(
+    api.large_change,
+    group => turns.change(edit group, "POST /claims", prepare_claim, is_claim: true),
+  )
 }
 
 pub type Status = pending | approved | rejected

@@ -3,17 +3,23 @@ import error
 import json { Json }
 import server/db { Tx }
 import server/http { Created }
-import server/verbs { Verbs }
 import ./access { Caseworker, Login, Settler }
 import ./amendments { Reason }
 import ./amounts { Money }
 import ./api
 import ./balances
 import ./claims { Claim, Status }
+import ./turns
 
 pub fn add_routes(edit router: http.Router<Login>) {
-  router.with(api.small_change, group => group.change("POST /claims/:id/approval", approve_claim))
-  router.with(api.large_change, group => group.change("POST /claims/:id/rejection", reject_claim))
+  router.with(
+    api.small_change,
+    group => turns.change(edit group, "POST /claims/:id/approval", approve_claim),
+  )
+  router.with(
+    api.large_change,
+    group => turns.change(edit group, "POST /claims/:id/rejection", reject_claim),
+  )
 }
 
 // A claim adds up many lines, so its refund may be more than a Duty.

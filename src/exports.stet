@@ -12,14 +12,15 @@ import ./amendments { Reason, Withdrawal }
 import ./amounts { PositiveQuantity }
 import ./api { Added, Code, Paging }
 import ./declarations { Declaration, LineNumber, Number, Search, max_lines }
+import ./turns
 
 pub fn add_routes(edit router: http.Router<Login>) {
   router.read("GET /exports", list_exports)
   router.query("GET /exports/:id", show_export)
-  router.with(api.small_change, group => group.change("POST /exports", add_export))
+  router.with(api.small_change, group => turns.change(edit group, "POST /exports", add_export))
   router.with(api.large_change, group => {
-    group.change("POST /exports/:id/amendments", amend_export)
-    group.change("POST /exports/:id/withdrawal", withdraw_export)
+    turns.change(edit group, "POST /exports/:id/amendments", amend_export)
+    turns.change(edit group, "POST /exports/:id/withdrawal", withdraw_export)
   })
 }
 

@@ -11,14 +11,15 @@ import ./amendments { Reason, Withdrawal }
 import ./amounts { Duty, PositiveQuantity }
 import ./api { Added, Code, Paging }
 import ./declarations { Declaration, LineNumber, Number, Search, max_lines }
+import ./turns
 
 pub fn add_routes(edit router: http.Router<Login>) {
   router.read("GET /imports", list_imports)
   router.query("GET /imports/:id", show_import)
-  router.with(api.small_change, group => group.change("POST /imports", add_import))
+  router.with(api.small_change, group => turns.change(edit group, "POST /imports", add_import))
   router.with(api.large_change, group => {
-    group.change("POST /imports/:id/amendments", amend_import)
-    group.change("POST /imports/:id/withdrawal", withdraw_import)
+    turns.change(edit group, "POST /imports/:id/amendments", amend_import)
+    turns.change(edit group, "POST /imports/:id/withdrawal", withdraw_import)
   })
 }
 

@@ -8,6 +8,7 @@ import system
 import server/config
 import server/db { Db }
 import server/http
+import server/kept_replies
 import ./access { Login, Role }
 import ./accounts
 import ./amendments
@@ -48,6 +49,7 @@ fn add_routes(edit router: http.Router<Login>) {
   reports.add_routes(edit router)
   repayments.add_routes(edit router)
   balances.add_routes(edit router)
+  kept_replies.delete_when_expired(edit router)
   router.health("/healthz", () => true)
 }
 
@@ -56,6 +58,7 @@ fn main() {
   system.private_file_modes()  // so that this machine's other users can't read what it saves
   host = settings.host("HOST") else "127.0.0.1"
   port = settings.port("PORT") else 8080
+  connections = settings.int("SQL_POOL", 1, 1024) else 16
   admin_token = Keys.get("ADMIN_TOKEN") else fail config.invalid("ADMIN_TOKEN", "it isn't set")
   if not keys.has_min_size(admin_token, 16) {
     fail config.invalid("ADMIN_TOKEN", "it's under 16 bytes, so it could be guessed")
@@ -69,11 +72,12 @@ fn main() {
   // What a handler has checked stays true because of the locks in src/access.stet. At serializable,
   // Postgres would see conflicts between traders, though they share no rows.
   var opened = db.open_from_settings(db.all_read_committed())
+  opened.set_max_connections(connections)
   opened.migrate<database.Migrations>()
 
   // The cores share what's created above, and the database's connections.
   cores.each(config.core_count(port), _ => {
-    with Db = opened {
+    with Db = opened, settings.Given = settings.give(turns.Shares(connections)) {
       http.serve(
         host,
         port,
@@ -81,7 +85,6 @@ fn main() {
         request => access.sign_in(request, admin_token),
         http.json_errors,
         add_routes,
-        order: turns.OneWriteEach {},
       )
     }
   })

@@ -9,13 +9,14 @@ import server/verbs { Verbs }
 import ./access { Login, Reader, Trader }
 import ./amounts { PositiveQuantity, Quantity }
 import ./api { Added, ByTrader, Code, Paging }
+import ./turns
 
 pub fn add_routes(edit router: http.Router<Login>) {
   router.read("GET /products", list_products)
   router.query("GET /products/:id", show_product)
   router.with(api.small_change, group => {
-    group.change("POST /products", add_product)
-    group.change("PUT /products/:id", correct_product)
+    turns.change(edit group, "POST /products", add_product)
+    turns.change(edit group, "PUT /products/:id", correct_product)
   })
 }
 

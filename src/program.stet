@@ -6,15 +6,18 @@ import server/http { SignedIn }
 import server/verbs { Verbs }
 import ./access { Login, Officer, Substitute, TimeLimit }
 import ./api { Code, Paging }
+import ./turns
 
 pub fn add_routes(edit router: http.Router<Login>) {
   router.read("GET /time-limits", list_time_limits)
-  router.change("PUT /time-limits/general", set_general_limit)
-  router.change("PUT /time-limits/:material", set_material_limit)
-  router.change("DELETE /time-limits/:material", remove_material_limit)
   router.read("GET /substitutes", list_substitutes)
-  router.change("PUT /substitutes/:material/:substitute", permit_substitute)
-  router.change("DELETE /substitutes/:material/:substitute", withdraw_substitute)
+  router.with(api.small_change, group => {
+    turns.change(edit group, "PUT /time-limits/general", set_general_limit)
+    turns.change(edit group, "PUT /time-limits/:material", set_material_limit)
+    turns.change(edit group, "DELETE /time-limits/:material", remove_material_limit)
+    turns.change(edit group, "PUT /substitutes/:material/:substitute", permit_substitute)
+    turns.change(edit group, "DELETE /substitutes/:material/:substitute", withdraw_substitute)
+  })
 }
 
 // A time limit applies to a material, or else is the general one. No Code is in lower case.

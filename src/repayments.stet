@@ -10,10 +10,14 @@ import ./access { Caseworker, Login, Reader }
 import ./amounts { Money }
 import ./api { Added, ByTrader, Paging }
 import ./balances
+import ./turns
 
 pub fn add_routes(edit router: http.Router<Login>) {
   router.read("GET /repayments", list_repayments)
-  router.with(api.small_change, group => group.change("POST /repayments", record_repayment))
+  router.with(
+    api.small_change,
+    group => turns.change(edit group, "POST /repayments", record_repayment),
+  )
 }
 
 type Amount = Money where it > 0

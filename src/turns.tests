@@ -283,3 +283,65 @@ test "whatever waits behind a slow claim is made in the end, and holds up no rea
     expect statuses == List.filled(pool + 1, if crowd is :program_changes { 204 } else { 201 })
   })
 }
+
+test "changes to the program have five minutes in all, and then aren't made" {
+  set_time_limit(120s)
+  with_bike_maker(_ => {
+    (acme, slow) = tin_trader(0)
+    officers = List.filled_by(12, at => join("officer {at}", :officer).with_timeout(10m))
+    _ = tasks.all(
+      () => hold_up("select pg_advisory_xact_lock_shared(hashtext('public.program'))", 6m),
+      () => tasks.map_index(officers.size, at => {
+        _ = tasks.sleep(1s)
+        began = Clock.now()
+        expect officers[at].put("/time-limits/ZINC", `{"days":90}`).status() == 503
+        expect 299s < Clock.now() - began < 301s
+      }),
+    )
+
+    expect columns(acme.get("/time-limits"), ["applies_to"]) == ["general"]
+    expect send_claim(acme, [slow]).status() == 201
+  })
+}
+
+test "changes that are sent slowly hold up no other" {
+  with_bike_maker(acme => {
+    senders = List.filled_by(17, at => join("sender {at}", :trader).with_slow_body(20s))
+    _ = tasks.all(
+      () => tasks.map_index(
+        senders.size,
+        at => imported(senders[at], "S{at}", "2027-01-01", "TIN 1 1"),
+      ),
+      () => {
+        _ = tasks.sleep(1s)
+        began = Clock.now()
+        _ = imported(acme, "I1", "2027-01-01", "TIN 1 1")
+        expect Clock.now() - began < 1s
+      },
+    )
+
+    expect acme.post("/imports", " ".repeat(2 << 20)).status() == 413
+  })
+}
+
+test "more waiting claims than the server has room for short requests hold up no read" {
+  set_time_limit(120s)
+  with_bike_maker(_ => {
+    (acme, export_id) = tin_trader(0)
+    _ = tasks.all(
+      () => hold_up("lock table claim in share mode", 30s),
+      () => tasks.map_index(600, _ => {
+        _ = tasks.sleep(1s)
+        send_claim(acme, [export_id]).status()
+      }),
+      () => {
+        _ = tasks.sleep(5s)
+        began = Clock.now()
+        expect acme.get("/exports/{export_id}").status() == 200
+        expect Clock.now() - began < 1s
+      },
+    )
+
+    expect columns(acme.get("/claims"), ["refund"]) == ["1.00"]
+  })
+}
