@@ -1,5 +1,6 @@
 """Starts two copies of the built program, and sends them requests."""
 import concurrent.futures
+import contextlib
 import json
 import os
 import subprocess
@@ -65,6 +66,38 @@ def numbered(lines):
 def declare(trader, path, number, date, lines):
     body = {"number": number, "date": date, "lines": numbered(lines)}
     return call(trader, "POST", path, body)["id"]
+
+
+def add_product(trader, code, materials):
+    """It has one of each material, and no waste."""
+    body = {"code": code, "materials": [{"material": material, "amount": 1} for material in materials]}
+    return call(trader, "POST", "/products", body)["id"]
+
+
+def imported(trader, number, lines, date="2026-01-10"):
+    named = [{"material": material, "quantity": quantity, "duty": duty} for material, quantity, duty in lines]
+    return declare(trader, "/imports", number, date, named)
+
+
+def exported(trader, number, lines, date="2026-06-01"):
+    return declare(trader, "/exports", number, date, [{"product": code, "quantity": quantity} for code, quantity in lines])
+
+
+def claim(trader, *export_ids):
+    return call(trader, "POST", "/claims", {"exports": export_ids})
+
+
+@contextlib.contextmanager
+def promptly():
+    """For what should take a second at most. It allows three, since the scripts run side by side."""
+    began = time.monotonic()
+    yield
+    assert time.monotonic() - began < 3, f"it took {time.monotonic() - began:.1f} s"
+
+
+def sql(statement):
+    command = ["psql", os.environ["DATABASE_URL"], "-XAtqc", statement]
+    return subprocess.run(command, check=True, stdout=subprocess.PIPE, text=True).stdout.strip()
 
 
 def at_once(requests, is_reversed):
