@@ -4,7 +4,7 @@
 Postgres plans by statistics, which it gathers about a minute after a table has changed. Here they're
 gathered at once, so that nothing has to wait.
 """
-from support.harness import LINES, add_product, call, claim, exported, imported, join, promptly, run, sql
+from support.harness import ADMIN, LINES, add_product, call, claim, exported, imported, join, numbered, promptly, run, sql
 
 
 def claims_on_one_import():
@@ -27,4 +27,93 @@ def claims_on_one_import():
         assert claim(bolt, export_id)["refund"] == 1
 
 
+# In each of these histories, all of a table's rows have the same value in some column.
+
+def one_import_line(trader):
+    add_product(trader, "BAR", ["STEEL"])
+    imported(trader, "A", [("STEEL", 100_000, 50_000)])
+    for at in range(3):
+        claim(trader, exported(trader, f"A{at}", [("BAR", 1)] * LINES))
+
+
+def one_export_line(trader):
+    add_product(trader, "VAT", ["OIL"])
+    for at in range(3):
+        imported(trader, f"A{at}", [("OIL", 1, 1)] * LINES)
+    claim(trader, exported(trader, "A", [("VAT", 3 * LINES)]))
+
+
+def one_withdrawal(trader):
+    add_product(trader, "KIT", ["NUT", "BOLT", "PIN"])
+    import_id = imported(trader, "A", [(material, LINES, LINES) for material in ["NUT", "BOLT", "PIN"]])
+    claim(trader, exported(trader, "A", [("KIT", 1)] * LINES))
+    call(ADMIN, "POST", f"/imports/{import_id}/withdrawal", {"reason": "Not theirs"})
+
+
+def one_small_claim(trader):
+    add_product(trader, "BAR", ["STEEL"])
+    imported(trader, "A", [("STEEL", 1, 1)])
+    claim(trader, exported(trader, "A", [("BAR", 1)]))
+
+
+def rows_read():
+    """So far, from tables and indexes. A connection's counts are only sure to be in once it has ended."""
+    return int(sql("""
+        select pg_terminate_backend(pid, 10000) from pg_stat_activity
+        where datname = current_database() and usename = current_user and pid <> pg_backend_pid();
+        select sum(pg_stat_get_tuples_returned(oid)) from pg_class where relnamespace::regnamespace::text !~ '^pg_'
+        """).split()[-1])
+
+
+def work_is_linear(history, is_newcomer):
+    """No request reads the stored rows over and over. The statistics know nothing of a newcomer's."""
+    history(join("acme"))
+    if is_newcomer:
+        sql("analyze")
+
+    bolt, codes = join("bolt"), ["TIN", "ZINC", "LEAD"]
+    products = [add_product(bolt, f"CAN{at}", codes) for at in range(200)]
+    for at in range(200):
+        imported(bolt, f"B{at}", [(code, 1, 1) for code in codes] * 7)
+    small = exported(bolt, "SMALL", [("CAN0", 1)])
+    large = exported(bolt, "LARGE", [(f"CAN{at % 100}", 1) for at in range(LINES)])
+    exported(bolt, "SPARE", [("CAN199", 1)] * LINES)
+    recounted = imported(bolt, "RECOUNTED", [("IRON", 1, 1)])
+    for at in range(200):
+        lines = numbered([{"material": "IRON", "quantity": at + 2, "duty": 1}])
+        call(bolt, "POST", f"/imports/{recounted}/amendments", {"reason": "Recounted", "date": "2026-01-10", "lines": lines})
+    if not is_newcomer:
+        sql("analyze")
+
+    counts = [rows_read()]
+
+    def counted(token, method, path, body=None):
+        reply = call(token, method, path, body)
+        counts.append(rows_read())
+        # There are under 20,000 rows in all.
+        if counts[-1] - counts[-2] > 100_000:
+            faults.append(f"{history.__name__}, {is_newcomer=}: {method} {path} read {counts[-1] - counts[-2]:,} rows")
+        return reply
+
+    def read_reports():
+        for path in ["/reports/expiring?within_days=36500", "/reports/affected-claims", "/reports/balances"]:
+            for reader in [ADMIN, bolt]:
+                counted(reader, "GET", path)
+
+    read_reports()
+    assert counted(bolt, "POST", "/claims", {"exports": [small]})["refund"] == 3
+    claim_id = counted(bolt, "POST", "/claims", {"exports": [large]})["id"]
+    counted(bolt, "GET", f"/claims/{claim_id}/lines")
+    counted(bolt, "PUT", f"/products/{products[-1]}", {"materials": [{"material": "TIN", "amount": 2}]})
+    counted(ADMIN, "POST", f"/claims/{claim_id}/approval", {"refund": 3 * LINES})
+    counted(ADMIN, "POST", f"/exports/{large}/withdrawal", {"reason": "Never left"})
+    read_reports()
+
+
 run(claims_on_one_import)
+
+faults = []
+for history in [one_import_line, one_export_line, one_withdrawal, one_small_claim]:
+    for is_newcomer in [False, True]:
+        run(lambda: work_is_linear(history, is_newcomer), schema=f"{history.__name__}_{int(is_newcomer)}")
+assert not faults, "\n".join(faults)

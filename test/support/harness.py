@@ -39,8 +39,8 @@ def call(token, method, path, body=None):
     return reply
 
 
-def start(port):
-    settings = {**os.environ, "PORT": str(port), "ADMIN_TOKEN": ADMIN}
+def start(port, database_url):
+    settings = {**os.environ, "PORT": str(port), "ADMIN_TOKEN": ADMIN, "DATABASE_URL": database_url}
     return subprocess.Popen([os.environ["PROGRAM"]], env=settings)
 
 
@@ -106,8 +106,13 @@ def at_once(requests, is_reversed):
         return list(pool.map(lambda request: send(*request), requests[::order]))[::order]
 
 
-def run(*scenes):
-    servers = [start(port) for port in PORTS]
+def run(*scenes, schema="public"):
+    """Each schema is an installation of its own, and starts empty."""
+    url = os.environ["DATABASE_URL"]
+    if schema != "public":
+        sql(f"create schema {schema}")
+        url += f"{'&' if '?' in url else '?'}schema={schema}"
+    servers = [start(port, url) for port in PORTS]
     try:
         for port in PORTS:
             wait_until_up(port)
