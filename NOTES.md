@@ -29,7 +29,8 @@
 13. A stored claim keeps its amounts, however they were rounded.
 14. Rounding never changes which imports a claim uses, or how much of each.
 15. Once an account's token is replaced, or `ADMIN_TOKEN` is changed, no earlier token acts as that account.
-16. Claims that are waiting never hold up a read.
+16. The shape of one trader's history never stalls a report or another trader's claim, and claims that are
+    waiting never hold up a read.
 
 ## Other rules
 

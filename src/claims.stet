@@ -105,6 +105,8 @@ data ClaimLine is Json, Row {
   struck_by: Int?,  // The amendment that took this line off the claim, if one has.
 }
 
+// The `offset 0`s keep each of these a lookup by id, however few rows Postgres expects the trader
+// to have.
 fn list_lines(reader: Reader, edit tx: Tx, id: Int, paging: Paging) -> Page<ClaimLine> {
   _ = error.found(tx.find<Added>(access.claims(reader), id))
   lines: sql.Rows<ClaimLine> = """
@@ -116,10 +118,18 @@ fn list_lines(reader: Reader, edit tx: Tx, id: Int, paging: Paging) -> Page<Clai
       claim_line.quantity, claim_line.duty, claim_line.duty - refund as waste_deduction, refund,
       struck_by
     from {access.claim_lines(reader, :included)}
-    join {access.export_lines(reader, :included)} on export_line.id = export_line_id
-    join {access.declarations(reader)} export on export.id = export_line.declaration_id
-    join {access.import_lines(reader, :included)} on import_line.id = import_line_id
-    join {access.declarations(reader)} import on import.id = import_line.declaration_id
+    cross join lateral (
+      select * from {access.export_lines(reader, :included)}
+      where export_line.id = claim_line.export_line_id offset 0) export_line
+    cross join lateral (
+      select number from {access.declarations(reader)}
+      where declaration.id = export_line.declaration_id offset 0) export
+    cross join lateral (
+      select * from {access.import_lines(reader, :included)}
+      where import_line.id = claim_line.import_line_id offset 0) import_line
+    cross join lateral (
+      select number from {access.declarations(reader)}
+      where declaration.id = import_line.declaration_id offset 0) import
     where claim_id = {id}
     """
   tx.page<ClaimLine>(lines, "id", paging.page())

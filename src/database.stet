@@ -632,5 +632,37 @@ pub Migrations is db.Schema {
         alter table account add constraint first_admin_has_no_token check (id <> 1 or token_hash is null)
         """,
     ),
+
+    // If most rows share a value, Postgres expects as many for every value, and reads the whole
+    // table for each. So it's told to expect one. It's also told that one trader may have all the
+    // products, or it might go through a trader's to find one. That applies from a table's next
+    // analysis, which mustn't be while it's empty, or Postgres would plan for that.
+    db.step(
+      "expect_few_claims_per_line",
+      """
+        alter table claim_line
+          alter import_line_id set (n_distinct = -1), alter export_line_id set (n_distinct = -1);
+        do $$ begin if exists (select 1 from claim_line) then analyze claim_line; end if; end $$
+        """,
+    ),
+    db.step(
+      "expect_many_products_per_trader",
+      """
+        alter table product alter trader_id set (n_distinct = 1), alter code set (n_distinct = -1);
+        alter table component alter trader_id set (n_distinct = 1), alter product_id set (n_distinct = -1);
+        do $$ begin if exists (select 1 from product) then analyze product, component; end if; end $$
+        """,
+    ),
+
+    // While the statistics know of no strikes, struck_by_claim looks empty, and Postgres would read
+    // all of it for each amendment. Put this way, a search by amendment can only use its own index.
+    db.step(
+      "index_strikes_apart",
+      """
+        create index concurrently if not exists struck_in_amendment
+          on claim_line (coalesce(struck_by, 0), claim_id) where coalesce(struck_by, 0) > 0
+        """,
+    ),
+    db.step("drop_strike_index", "drop index concurrently if exists struck_by_amendment"),
   ]
 }

@@ -64,8 +64,9 @@ fn add_product(trader: Trader, edit tx: Tx, new: NewProduct) -> Created<Added> {
 fn correct_product(trader: Trader, edit tx: Tx, id: Int, correction: Correction) {
   product = error.found(tx.find<Product>(trader.products(), id))
   claim_id = tx.one<Int>("""
-    select claim_id from {trader.claim_lines()}
-    join {trader.export_lines()} on export_line.id = export_line_id
+    select claim_id from {trader.export_lines()} cross join lateral (
+      select claim_id from {trader.claim_lines()}
+      where claim_line.export_line_id = export_line.id limit 1) claimed
     where export_line.product = {product.code} limit 1
     """)
   if claim_id is not none {

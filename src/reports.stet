@@ -40,8 +40,9 @@ fn list_expiring(reader: Reader, edit tx: Tx, soon: Soon, paging: Paging) -> Pag
   lines = ByTrader { trader_id: soon.trader_id }.narrow(access.import_lines(reader))
   stock = unclaimed.stock(edit tx, lines, access.claim_lines(reader))
   rows: sql.Rows<Expiring> = """
-    select stock.*, declaration.number from {stock} stock
-    join {access.declarations(reader)} on declaration.id = stock.declaration_id
+    select stock.*,
+      (select number from {access.declarations(reader)} where declaration.id = stock.declaration_id)
+    from {stock} stock
     where expires_on between {today} and {today}::date + {soon.within_days}::int
     """
   tx.page<Expiring>(rows, "expires_on, declaration_id, line", paging.page())
@@ -64,6 +65,7 @@ data AffectedClaim is Json, Row {
   was_approved: Bool,  // Whether the claim's approval came before the amendment.
 }
 
+// The `coalesce`s match the index struck_in_amendment.
 fn list_affected_claims(reader: Reader, by: ByDeclaration, paging: Paging) -> Page<AffectedClaim> {
   rows: sql.Rows<AffectedClaim> = """
     select amendment.id as amendment_id, amended_at, amended_by, reason, amendment.trader_id,
@@ -74,9 +76,14 @@ fn list_affected_claims(reader: Reader, by: ByDeclaration, paging: Paging) -> Pa
     cross join lateral (
       select claim_id, count(*) as struck_lines, sum(claim_line.refund) as struck_refund
       from {access.claim_lines(reader, :included)}
-      where struck_by = amendment.id group by claim_id) struck
-    join {access.declarations(reader)} on declaration.id = declaration_id
-    join {access.claims(reader)} on claim.id = claim_id
+      where coalesce(struck_by, 0) = amendment.id and coalesce(struck_by, 0) > 0
+      group by claim_id) struck
+    cross join lateral (
+      select kind, number from {access.declarations(reader)}
+      where declaration.id = amendment.declaration_id offset 0) declaration
+    cross join lateral (
+      select number, status, approved_after from {access.claims(reader)}
+      where claim.id = struck.claim_id offset 0) claim
     """
   db.page<AffectedClaim>(rows, "amendment_id, claim_id", paging.page())
 }

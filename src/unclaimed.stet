@@ -101,8 +101,10 @@ pub fn needs_of(trader: Trader, edit tx: Tx, export_ids: [Int]) -> List<Need> {
         where claim_line.export_line_id = export_line.id
           and claim_line.material = component.material) as claimed
     from {trader.export_lines()}
-    join {trader.products()} on product.code = export_line.product
-    join {trader.components()} on component.product_id = product.id
+    cross join lateral (
+      select id from {trader.products()} where product.code = export_line.product offset 0) product
+    cross join lateral (
+      select * from {trader.components()} where component.product_id = product.id offset 0) component
     where declaration_id = any({export_ids})
     order by exported_on, declaration_id, line, component.material
     """)

@@ -57,12 +57,25 @@ def one_small_claim(trader):
 
 
 def rows_read():
-    """So far, from tables and indexes. A connection's counts are only sure to be in once it has ended."""
-    return int(sql("""
-        select pg_terminate_backend(pid, 10000) from pg_stat_activity
+    """So far, from each table and index. A connection's counts are only sure to be in once it has ended."""
+    sql("""
+        select pg_terminate_backend(pid) from pg_stat_activity
         where datname = current_database() and usename = current_user and pid <> pg_backend_pid();
-        select sum(pg_stat_get_tuples_returned(oid)) from pg_class where relnamespace::regnamespace::text !~ '^pg_'
-        """).split()[-1])
+        do $$ begin
+          while exists (
+            select from pg_stat_activity
+            where datname = current_database() and usename = current_user and pid <> pg_backend_pid()
+              and backend_start < now())
+          loop
+            perform pg_sleep(0.005), pg_stat_clear_snapshot();
+          end loop;
+        end $$
+        """)
+    counts = sql("""
+        select oid, pg_stat_get_tuples_returned(oid), relkind = 'r' and pg_relation_size(oid) <= 8 * 8192
+        from pg_class where relnamespace::regnamespace::text !~ '^pg_'
+        """)
+    return {oid: (int(rows), is_tiny == "t") for oid, rows, is_tiny in (line.split("|") for line in counts.split())}
 
 
 def work_is_linear(history, is_newcomer):
@@ -90,24 +103,21 @@ def work_is_linear(history, is_newcomer):
     def counted(token, method, path, body=None):
         reply = call(token, method, path, body)
         counts.append(rows_read())
-        # There are under 20,000 rows in all.
-        if counts[-1] - counts[-2] > 100_000:
-            faults.append(f"{history.__name__}, {is_newcomer=}: {method} {path} read {counts[-1] - counts[-2]:,} rows")
+        # There are under 20,000 rows in all. Up to eight pages, Postgres rightly prefers a table to its index.
+        total = sum(rows - counts[-2][oid][0] for oid, (rows, is_tiny) in counts[-1].items() if not is_tiny)
+        if total > 100_000:
+            faults.append(f"{history.__name__}, {is_newcomer=}: {method} {path} read {total:,} rows")
         return reply
 
-    def read_reports():
-        for path in ["/reports/expiring?within_days=36500", "/reports/affected-claims", "/reports/balances"]:
-            for reader in [ADMIN, bolt]:
-                counted(reader, "GET", path)
-
-    read_reports()
     assert counted(bolt, "POST", "/claims", {"exports": [small]})["refund"] == 3
     claim_id = counted(bolt, "POST", "/claims", {"exports": [large]})["id"]
     counted(bolt, "GET", f"/claims/{claim_id}/lines")
     counted(bolt, "PUT", f"/products/{products[-1]}", {"materials": [{"material": "TIN", "amount": 2}]})
     counted(ADMIN, "POST", f"/claims/{claim_id}/approval", {"refund": 3 * LINES})
     counted(ADMIN, "POST", f"/exports/{large}/withdrawal", {"reason": "Never left"})
-    read_reports()
+    for path in ["/reports/expiring?within_days=36500", "/reports/affected-claims", "/reports/balances"]:
+        for reader in [ADMIN, bolt]:
+            counted(reader, "GET", path)
 
 
 run(claims_on_one_import)

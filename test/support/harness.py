@@ -96,7 +96,7 @@ def promptly():
 
 
 def sql(statement):
-    command = ["psql", os.environ["DATABASE_URL"], "-XAtqc", statement]
+    command = ["psql", os.environ["DATABASE_URL"], "-XAtq", "-c", "set client_min_messages = error", "-c", statement]
     return subprocess.run(command, check=True, stdout=subprocess.PIPE, text=True).stdout.strip()
 
 
