@@ -1,0 +1,44 @@
+#!/usr/bin/env python3
+"""Claims on a large stock of a substitute that's permitted for all of a product's 100 materials."""
+from support.harness import ADMIN, LINES, MATERIALS, add_product, call, claim, exported, imported, join, run
+
+CODES = [f"M{at}" for at in range(MATERIALS)]
+
+
+def permit():
+    call(ADMIN, "PUT", "/time-limits/general", {"days": 1095})
+    for code in CODES:
+        call(ADMIN, "PUT", f"/substitutes/{code}/SUB")
+
+
+def stocked(name, imports):
+    trader = join(name)
+    add_product(trader, "P", CODES)
+    for at in range(imports):
+        imported(trader, f"{name}{at}", [("SUB", 1, 1)] * LINES)
+    return trader
+
+
+def imports_used(trader, prepared):
+    lines = call(trader, "GET", f"/claims/{prepared['id']}/lines")["items"]
+    return [(line["import_number"], line["import_line"]) for line in lines]
+
+
+def one_unit():
+    """A claim for one unit, among 200,000 open import lines."""
+    trader = stocked("A", 200)
+    export_id = exported(trader, "A", [("P", 1)])
+    first = claim(trader, export_id)
+    assert first["refund"] == 100, first
+    assert imports_used(trader, first) == [("A0", line) for line in range(1, 101)]
+
+    # The same again, with an older import of one of the materials, and one of the substitute that has expired.
+    call(ADMIN, "POST", f"/claims/{first['id']}/rejection", {"reason": "To be made again"})
+    imported(trader, "OLDER", [("M7", 1, 3)], "2026-01-05")
+    imported(trader, "EXPIRED", [("SUB", 1, 50)], "2022-01-05")
+    second = claim(trader, export_id)
+    assert second["refund"] == 102, second
+    assert sorted(imports_used(trader, second)) == [("A0", line) for line in range(1, 100)] + [("OLDER", 1)]
+
+
+run(permit, one_unit)
