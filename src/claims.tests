@@ -219,3 +219,18 @@ test "an export is served by line number and then by material, however they were
       == ["4 STEEL 2.000000", "4 TIN 2.000000", "10 STEEL 2.000000", "10 TIN 1.000000"]
   })
 }
+
+// The first import has plenty for the earlier export, and has expired by the later one.
+test "each export finds its imports, however much stock is ahead of them for another" {
+  with_bike_maker(acme => {
+    set_limit("general", 10)
+    _ = imported(acme, "I1", "2027-01-01", "STEEL 2 2,".repeat(9))
+    _ = imported(acme, "BETWEEN", "2027-01-05", "STEEL 2 2")
+    _ = imported(acme, "I2", "2027-01-10", "STEEL 1.999999 2, STEEL 2 2,".repeat(4))
+    ids = [
+      exported(acme, "E1", "2027-01-05", "BIKE 1"),
+      exported(acme, "E2", "2027-01-20", "BIKE 1"),
+    ]
+    expect claimed(acme, ids) == ["E1 I1 2", "E2 I2 1.999999", "E2 I2 0.000001"]
+  })
+}

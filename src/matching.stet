@@ -171,7 +171,7 @@ fn meet(
   }
 }
 
-fn is_in_time(lot: Lot, exported_on: Date) -> Bool {
+pub fn is_in_time(lot: Lot, exported_on: Date) -> Bool {
   lot.imported_on < exported_on <= lot.expires_on
 }
 
@@ -204,7 +204,7 @@ fn lots_by_material(lots: [Lot]) -> Map<Text, List<Size>> {
 
 // ## The terms that the claims use
 
-spec fn can_supply(lot: Lot, material: Text) -> Bool {
+pub spec fn can_supply(lot: Lot, material: Text) -> Bool {
   lot.material == material or lot.stands_in_for.has(material)
 }
 

@@ -55,6 +55,7 @@ pub fn stock(
 pub fn lots_for(trader: Trader, edit tx: Tx, needs: [Need]) -> List<Lot> {
   // There may be millions of lots, so nothing is loaded that these needs have no use for.
   tested claim if succeeds { result.all(lot => is_only_for(lot, needs)) }
+  tested claim if succeeds { every at, lot in result { may_be_reached(lot, result[..at], needs) } }
 
   rows = stock(edit tx, trader.import_lines().read_only(), trader.claim_lines().read_only())
   earliest = needs.min_by(need => need.exported_on) else return []
@@ -80,6 +81,17 @@ spec fn is_only_for(lot: Lot, needs: [Need]) -> Bool {
   (every material in lot.stands_in_for {
     any need in needs { need.material == material }
   }) and (not lot.stands_in_for.is_empty() or any need in needs { need.material == lot.material })
+}
+
+// Whether, on some export's day, the earlier lots of its material might run out.
+spec fn may_be_reached(lot: Lot, earlier: [Lot], needs: [Need]) -> Bool {
+  wanted = needs.sum(need => if matching.can_supply(lot, need.material) { need.quantity.units } else { 0 })
+  any need in needs {
+    matching.is_in_time(lot, need.exported_on) and wanted > earlier.sum(other => {
+      is_ahead = other.material == lot.material and matching.is_in_time(other, need.exported_on)
+      if is_ahead { other.unclaimed.units } else { 0 }
+    })
+  }
 }
 
 // One material of an export line.
