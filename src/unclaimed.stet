@@ -1,10 +1,11 @@
 // What's left to claim, on imports and on exports. It's always worked out from the claims' lines,
 // so there's no balance that could drift from them.
 import error
+import json
 import sql { Row }
 import time { Date }
 import server/db { Tx }
-import ./access { ClaimLines, ImportLines, Trader }
+import ./access { ClaimLines, ImportLines, Substitute, Trader }
 import ./amounts { Duty, PositiveQuantity, Quantity }
 import ./matching { Lot, Need }
 import ./program
@@ -55,26 +56,52 @@ pub fn stock(
 pub fn lots_for(trader: Trader, edit tx: Tx, needs: [Need]) -> List<Lot> {
   // There may be millions of lots, so nothing is loaded that these needs have no use for.
   tested claim if succeeds { result.all(lot => is_only_for(lot, needs)) }
-  tested claim if succeeds { every at, lot in result { may_be_reached(lot, result[..at], needs) } }
+  tested claim if succeeds {
+    every at, lot in result { may_be_reached(lot, result[..at], needs) }
+  }
 
   rows = stock(edit tx, trader.import_lines().read_only(), trader.claim_lines().read_only())
-  earliest = needs.min_by(need => need.exported_on) else return []
-  latest = needs.max_by(need => need.exported_on) else return []
+  days = Set.of(needs.map(need => need.exported_on)).keys().sorted()
+  latest = days.last() else return []
   materials = Set.of(needs.map(need => copy need.material)).keys()
   substitutes =
-    tx.all<Text>("select substitute from {access.substitutes()} where material = any({materials})")
+    tx.all<Substitute>("select * from {access.substitutes()} where material = any({materials})")
+  wanted = most_wanted(needs, substitutes)
 
+  // A material's lots that expire between the same two exports are used strictly in order, since
+  // each is in time for any export that a later one is. So only the first few can be reached.
   tx.all<Lot>("""
-    select stock.*, coalesce(permitted.materials, array[]::text[]) as stands_in_for
-    from {rows} stock
+    select lot.*, coalesce(permitted.materials, array[]::text[]) as stands_in_for
+    from (
+      select *, sum(unclaimed) over queue - unclaimed as ahead
+      from (
+        select *, ({days}::date[])[width_bucket(expires_on, {days}::date[])] as last_export
+        from {rows} stock where material = any({wanted.keys()}) and imported_on < {latest}) stock
+      where imported_on < last_export
+      window queue as (partition by material, last_export order by imported_on, declaration_id, line)) lot
     left join (
       select substitute.substitute, array_agg(substitute.material) as materials
       from {access.substitutes()} where substitute.material = any({materials})
-      group by substitute.substitute) permitted on permitted.substitute = stock.material
-    where stock.material = any({materials + substitutes})
-      and imported_on < {latest.exported_on} and expires_on >= {earliest.exported_on}
+      group by substitute.substitute) permitted on permitted.substitute = lot.material
+    where ahead * 1000000 < ((select {json.encode(wanted)}::text::jsonb) ->> material)::numeric
     order by expires_on, imported_on, declaration_id, line
     """)
+}
+
+// For each material that could be drawn on, the most millionths that the needs could take of it.
+fn most_wanted(needs: [Need], substitutes: [Substitute]) -> Map<Text, i128> {
+  var needed = Map<Text, i128>()
+  for need in needs {
+    needed.get_or_insert(need.material, 0) += need.quantity.units
+  }
+
+  var wanted = copy needed
+  for pair in substitutes {
+    wanted.get_or_insert(pair.substitute, 0) += needed.get(pair.material)
+      else panic("it was asked for")
+  }
+
+  wanted
 }
 
 spec fn is_only_for(lot: Lot, needs: [Need]) -> Bool {
@@ -85,12 +112,14 @@ spec fn is_only_for(lot: Lot, needs: [Need]) -> Bool {
 
 // Whether, on some export's day, the earlier lots of its material might run out.
 spec fn may_be_reached(lot: Lot, earlier: [Lot], needs: [Need]) -> Bool {
-  wanted = needs.sum(need => if matching.can_supply(lot, need.material) { need.quantity.units } else { 0 })
+  wanted =
+    needs.sum(need => if matching.can_supply(lot, need.material) { need.quantity.units } else { 0 })
   any need in needs {
-    matching.is_in_time(lot, need.exported_on) and wanted > earlier.sum(other => {
-      is_ahead = other.material == lot.material and matching.is_in_time(other, need.exported_on)
-      if is_ahead { other.unclaimed.units } else { 0 }
-    })
+    matching.is_in_time(lot, need.exported_on)
+      and wanted > earlier.sum(other => {
+        is_ahead = other.material == lot.material and matching.is_in_time(other, need.exported_on)
+        if is_ahead { other.unclaimed.units } else { 0 }
+      })
   }
 }
 
