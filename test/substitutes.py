@@ -1,6 +1,6 @@
 #!/usr/bin/env python3
 """Claims on a large stock of a substitute that's permitted for all of a product's 100 materials."""
-from support.harness import ADMIN, LINES, MATERIALS, add_product, call, claim, exported, imported, join, run
+from support.harness import ADMIN, LINES, MATERIALS, add_product, call, claim, exported, imported, join, run, send, sql
 
 CODES = [f"M{at}" for at in range(MATERIALS)]
 
@@ -41,4 +41,15 @@ def one_unit():
     assert sorted(imports_used(trader, second)) == [("A0", line) for line in range(1, 100)] + [("OLDER", 1)]
 
 
-run(permit, one_unit)
+def largest():
+    """A claim of 100,000 lines, each on an import line of its own."""
+    trader = stocked("B", 100)
+    export_id = exported(trader, "B", [("P", 1)] * LINES)
+    prepared = claim(trader, export_id)
+    assert (prepared["number"], prepared["refund"]) == (1, 100_000), prepared
+    assert sql(f"select count(*) from claim_line where claim_id = {prepared['id']}") == "100000"
+    status, again = send(trader, "POST", "/claims", {"exports": [export_id]})
+    assert (status, again.get("code")) == (409, "nothing_to_claim"), again
+
+
+run(permit, one_unit, largest)
