@@ -79,3 +79,32 @@ test "nothing comes of nothing" {
   expect matched([need_of(0, 10)], [steel(1, 20)]).is_empty()
   expect matched([need_of(5, 10)], [steel(1, 20, unclaimed: 0)]).is_empty()
 }
+
+type Obstacle = used_up | expired | too_new
+
+// Going past each of these lots for each need would take more steps than a test is allowed.
+test "matching takes time for its needs and its lots, and not for each pair of them" {
+  (count, obstacle, is_substitute) = (100_000, each(Obstacle.all), each(false, true))
+  in_the_way = match obstacle {
+    :used_up => steel(1, 5000, unclaimed: 1)
+    :expired => steel(1, 5)
+    :too_new => steel(4000, 5000)
+  }
+
+  alloy = Lot {
+    ..steel(1, 9000),
+    material: "ALLOY",
+    stands_in_for: ["STEEL", "TIN"],
+    quantity: 100_000,
+    unclaimed: 100_000,
+  }
+
+  var lots = List.filled(count, Lot { ..in_the_way, stands_in_for: ["TIN"] })
+  lots.push(alloy)
+  needs = List.filled_by(
+    count,
+    at => need_of(1, 10 + at / 100, if is_substitute { "TIN" } else { "STEEL" }),
+  )
+  expect matched(needs, lots)
+    == List.filled_by(count, at => (Int(at), Int(if obstacle is :used_up { at } else { count }), 1))
+}
