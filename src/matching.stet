@@ -8,7 +8,6 @@ import ./refunds { Usage }
 pub data Lot {
   id: Int,
   material: Text,
-  stands_in_for: List<Text>,
   imported_on: Date,
   expires_on: Date,  // The last day on which an export that it supports may leave.
   quantity: PositiveQuantity,
@@ -23,6 +22,7 @@ pub Lot is Row
 pub data Need {
   export_line_id: Int,
   material: Text,
+  substitutes: Frozen<List<Text>>,  // The materials that may stand in for it.
   exported_on: Date,
   usage: Usage,
   quantity: Quantity,
@@ -32,9 +32,11 @@ pub data Need {
 pub data Draw { need: Size, lot: Size, quantity: PositiveQuantity, duty: Duty, refund: Duty }
 
 // Meets each need in turn, from the eligible lots that expire soonest. `lots` has to be in order of
-// expiry, and that order also settles ties.
+// expiry, and that order also settles ties. A material has one time limit, so its lots are then in
+// order of import too, and it panics if they aren't.
 pub fn match_needs(needs: [Need], lots: [Lot]) -> List<Draw> {
   require every at in 1..lots.size { lots[at - 1].expires_on <= lots[at].expires_on }
+  require every at in 1..needs.size { needs[at - 1].exported_on <= needs[at].exported_on }
 
   // An import supports only the exports that it's eligible for.
   claim every draw in result { is_sound(draw, needs, lots) }
@@ -70,7 +72,7 @@ pub fn match_needs(needs: [Need], lots: [Lot]) -> List<Draw> {
   // No need takes units that an earlier one went short of.
   claim every draw in result { waits_its_turn(draw, result, needs, lots) }
 
-  positions = lots_by_material(lots)
+  var queues = Queues.of(lots)
   var left = lots.map(lot => lot.unclaimed), duty_left = lots.map(lot => lot.unrefunded)
   var draws = List<Draw>()
   for need_at, need in needs {
@@ -81,9 +83,12 @@ pub fn match_needs(needs: [Need], lots: [Lot]) -> List<Draw> {
     }
 
     invariant every at in 0..need_at { is_settled(at, needs[at], draws, left, lots) }
+    invariant are_linked(queues.next, lots, 0)
+    invariant need_at == needs.size
+      or skips_only_spent(queues.first, lots, left, needs[need_at].exported_on)
 
-    candidates = positions.get(need.material) else continue
-    meet(needs, need_at, lots, candidates, edit left, edit duty_left, edit draws)
+    fronts = queues.fronts_for(need, lots, left)
+    meet(needs, need_at, lots, queues.next, fronts, edit left, edit duty_left, edit draws)
   }
 
   prove every turn, draw in draws {
@@ -99,19 +104,20 @@ pub fn match_needs(needs: [Need], lots: [Lot]) -> List<Draw> {
   draws
 }
 
-// Draws on each of `candidates` in turn, until one need is met. `left` and `duty_left` are what
-// remains of each lot.
+// Draws on the soonest of `fronts`, and moves that along its queue, until one need is met. `left`
+// and `duty_left` are what remains of each lot.
 fn meet(
   needs: [Need],
   need_at: Size,
   lots: [Lot],
-  candidates: [Size],
+  next: [Size],
+  take fronts: List<Size>,
   edit left: List<Quantity>,
   edit duty_left: List<Duty>,
   edit draws: List<Draw>,
 ) {
   proved require need_at < needs.size, is_by_expiry(lots)
-  proved require lists_suppliers(candidates, needs[need_at].material, lots, lots.size, lots.size)
+  proved require are_linked(next, lots, 0), lead_to_all(fronts, needs[need_at], lots, left)
   proved require is_tallied(draws, left, lots), are_in_order(draws, needs, lots)
   proved require is_duty_tallied(draws, duty_left, lots), are_priced(draws, needs, lots)
   proved require every draw in draws { is_sound(draw, needs, lots) }
@@ -131,7 +137,7 @@ fn meet(
 
   need = needs[need_at]
   var wanted = need.quantity
-  for tried, lot_at in candidates {
+  while wanted > 0 {
     invariant is_tallied(draws, left, lots), are_in_order(draws, needs, lots)
     invariant is_duty_tallied(draws, duty_left, lots), are_priced(draws, needs, lots)
     invariant every draw in draws { is_sound(draw, needs, lots) }
@@ -145,11 +151,15 @@ fn meet(
       (old draws).has(draw) or (draw.need == need_at and (old left)[draw.lot] > 0)
     }
 
-    invariant wanted == 0
-      or every at in candidates[..tried] { left[at] == 0 or not is_eligible(lots[at], need) }
+    invariant wanted == 0 or lead_to_all(fronts, need, lots, left)
 
-    if wanted == 0 { return }
+    queue = fronts.find_min_by(at => at) else return
+    lot_at = fronts[queue]
+    if lot_at == lots.size { return }
     lot = lots[lot_at]
+
+    // If this lot came in too late, so did the rest of its queue.
+    fronts[queue] = if lot.imported_on < need.exported_on { next[lot_at] } else { lots.size }
     if left[lot_at] == 0 or not is_in_time(lot, need.exported_on) { continue }
 
     quantity = min(wanted, left[lot_at])
@@ -175,41 +185,75 @@ pub fn is_in_time(lot: Lot, exported_on: Date) -> Bool {
   lot.imported_on < exported_on <= lot.expires_on
 }
 
-// For each material, the positions of the lots that can supply it, in order.
-fn lots_by_material(lots: [Lot]) -> Map<Text, List<Size>> {
-  claim is_index(result, lots, lots.size)
+// Each material's lots, as positions that are linked in order. A queue ends at `lots.size`. A lot
+// is in just one, however many materials it may stand in for.
+type Queues { first: Map<Text, Size>, next: List<Size> }
 
-  var positions = Map<Text, List<Size>>()
-  for at, lot in lots {
-    invariant is_index(positions, lots, at)
+fn Queues.of(lots: [Lot]) -> Queues {
+  claim are_linked(result.next, lots, 0), start_from(result.first, lots, 0)
 
-    supplied = [copy lot.material] + lot.stands_in_for
-    for done, material in supplied {
-      invariant every other: Text {
-        lists_suppliers(
-          positions.get(other) else [],
-          other,
-          lots,
-          at + 1,
-          if supplied[..done].has(other) { at + 1 } else { at },
-        )
-      }
+  var first = Map<Text, Size>(), next = List<Size>.filled(lots.size, lots.size)
+  for at, lot in reverse lots {
+    invariant are_linked(next, lots, at), start_from(first, lots, at)
 
-      positions.get_or_insert(material, []).push(at)
+    if first.get(lot.material) is some(later) {
+      if lots[later].imported_on < lot.imported_on { panic("a material has one time limit") }
+      next[at] = later
+    } else {
+      next[at] = lots.size
     }
+
+    first[lot.material] = at
   }
 
-  positions
+  Queues { first, next }
+}
+
+// Where the queue now begins for the need's material, and for each of its substitutes.
+fn Queues.fronts_for(edit self, need: Need, lots: [Lot], left: [Quantity]) -> List<Size> {
+  proved require are_linked(@next, lots, 0), skips_only_spent(@first, lots, left, need.exported_on)
+  claim @next == old @next, skips_only_spent(@first, lots, left, need.exported_on)
+  claim lead_to_all(result, need, lots, left)
+
+  var fronts: List<Size> = [@front(need.material, need.exported_on, lots, left)]
+  for done, substitute in need.substitutes.value {
+    invariant @next == old @next, skips_only_spent(@first, lots, left, need.exported_on)
+    invariant fronts.size == done + 1
+    invariant every queue, front in fronts {
+      is_front(front, supplier(need, queue), lots, left, need.exported_on)
+    }
+
+    fronts.push(@front(substitute, need.exported_on, lots, left))
+  }
+
+  fronts
+}
+
+// Drops the lots that are used up or have expired by `day`, since no later need can use them.
+fn Queues.front(edit self, material: Text, day: Date, lots: [Lot], left: [Quantity]) -> Size {
+  proved require are_linked(@next, lots, 0), skips_only_spent(@first, lots, left, day)
+  claim @next == old @next, skips_only_spent(@first, lots, left, day)
+  claim is_front(result, material, lots, left, day)
+
+  var at = @first.get(material) else return lots.size
+  while at < lots.size and (left[at] == 0 or lots[at].expires_on < day) {
+    invariant is_front(at, material, lots, left, day)
+
+    at = @next[at]
+  }
+
+  @first[material] = at
+  at
 }
 
 // ## The terms that the claims use
 
-pub spec fn can_supply(lot: Lot, material: Text) -> Bool {
-  lot.material == material or lot.stands_in_for.has(material)
+pub spec fn can_supply(lot: Lot, need: Need) -> Bool {
+  lot.material == need.material or need.substitutes.has(lot.material)
 }
 
 spec fn is_eligible(lot: Lot, need: Need) -> Bool {
-  can_supply(lot, need.material)
+  can_supply(lot, need)
     and need.exported_on > lot.imported_on
     and need.exported_on <= lot.expires_on
 }
@@ -319,28 +363,60 @@ spec fn is_by_expiry(lots: [Lot]) -> Bool {
   }
 }
 
-// `listed` is in order, and has only lots before `end` that can supply `material`. It has all of
-// those that are before `complete_to`.
-spec fn lists_suppliers(
-  listed: [Size],
-  material: Text,
-  lots: [Lot],
-  end: Int,
-  complete_to: Int,
-) -> Bool {
-  end <= lots.size
-    and complete_to <= end
-    and listed.is_sorted()
-    and (every at in listed { at < end and can_supply(lots[at], material) })
-    and (every at in 0..complete_to {
-      if can_supply(lots[at], material) { listed.has(at) }
-    })
+// From `start` on, each lot is linked to the next of its material, and none of those is older.
+spec fn are_linked(next: [Size], lots: [Lot], start: Int) -> Bool {
+  next.size == lots.size and start >= 0 and every at in start..lots.size {
+    at < next[at] <= lots.size
+      and (next[at] == lots.size or lots[next[at]].material == lots[at].material)
+      and every later in at + 1..lots.size {
+        if lots[later].material == lots[at].material {
+          next[at] <= later and lots[at].imported_on <= lots[later].imported_on
+        }
+      }
+  }
 }
 
-spec fn is_index(positions: Map<Text, List<Size>>, lots: [Lot], end: Int) -> Bool {
+// Each material's queue begins at its first lot from `start` on.
+spec fn start_from(first: Map<Text, Size>, lots: [Lot], start: Int) -> Bool {
+  start >= 0
+    and (every material, at in first { start <= at < lots.size and lots[at].material == material })
+    and every at in start..lots.size { first.get(lots[at].material) is some(front) and front <= at }
+}
+
+// It's a place in the material's queue, and nothing before it is of use on `day` or later.
+spec fn is_front(front: Int, material: Text, lots: [Lot], left: [Quantity], day: Date) -> Bool {
+  left.size == lots.size
+    and 0 <= front <= lots.size
+    and (front == lots.size or lots[front].material == material)
+    and every at in 0..front {
+      if lots[at].material == material { left[at] == 0 or lots[at].expires_on < day }
+    }
+}
+
+spec fn skips_only_spent(first: Map<Text, Size>, lots: [Lot], left: [Quantity], day: Date) -> Bool {
   every material: Text {
-    lists_suppliers(positions.get(material) else [], material, lots, end, end)
+    is_front(first.get(material) else lots.size, material, lots, left, day)
   }
+}
+
+spec fn supplier(need: Need, queue: Int) -> Text {
+  need.substitutes.get(queue - 1) else need.material
+}
+
+// There's a front in each queue that can supply the need, and nothing before it is left and in
+// time.
+spec fn lead_to_all(fronts: [Size], need: Need, lots: [Lot], left: [Quantity]) -> Bool {
+  left.size == lots.size
+    and fronts.size == need.substitutes.size + 1
+    and every queue, front in fronts {
+      front <= lots.size
+        and (front == lots.size or lots[front].material == supplier(need, queue))
+        and every at in 0..front {
+          if lots[at].material == supplier(need, queue) {
+            left[at] == 0 or not is_in_time(lots[at], need.exported_on)
+          }
+        }
+    }
 }
 
 spec fn is_tallied(draws: [Draw], left: [Quantity], lots: [Lot]) -> Bool {

@@ -5,7 +5,6 @@ fn steel(imported: Int, expires: Int, unclaimed: Quantity = 100) -> Lot {
   Lot {
     id: 0,
     material: "STEEL",
-    stands_in_for: [],
     imported_on: day(imported),
     expires_on: day(expires),
     quantity: 100,
@@ -15,9 +14,27 @@ fn steel(imported: Int, expires: Int, unclaimed: Quantity = 100) -> Lot {
   }
 }
 
+fn alloy(imported: Int, expires: Int, unclaimed: Quantity = 100) -> Lot {
+  Lot { ..steel(imported, expires, unclaimed), material: "ALLOY" }
+}
+
+// Alloy may stand in for steel, and both may for iron.
 fn need_of(quantity: Quantity, exported: Int, material: Str = "STEEL") -> Need {
+  substitutes: List<Text> = match material {
+    "STEEL" => ["ALLOY"]
+    "IRON" => ["ALLOY", "STEEL"]
+    else => []
+  }
+
   usage = Usage { amount: 1, salable_waste: 0.1 }
-  Need { export_line_id: 0, material, exported_on: day(exported), usage, quantity }
+  Need {
+    export_line_id: 0,
+    material,
+    substitutes: Frozen.of(substitutes),
+    exported_on: day(exported),
+    usage,
+    quantity,
+  }
 }
 
 // Each draw's need, lot and whole units.
@@ -32,12 +49,12 @@ test "an export has to leave after the import, and by its last day" {
 }
 
 test "the lot that expires soonest goes first, even if it came later" {
-  lots = [steel(5, 20, unclaimed: 30), steel(1, 40)]
+  lots = [alloy(5, 20, unclaimed: 30), steel(1, 40)]
   expect matched([need_of(50, 10), need_of(90, 10)], lots) == [(0, 0, 30), (0, 1, 20), (1, 1, 80)]
 }
 
 test "a lot that's too new for one export is kept for the next" {
-  lots = [steel(15, 20), steel(1, 40)]
+  lots = [alloy(15, 20), steel(1, 40)]
   expect matched([need_of(5, 10), need_of(5, 16)], lots) == [(0, 1, 5), (1, 0, 5)]
 }
 
@@ -46,9 +63,8 @@ test "lots that expire together go in the order given" {
 }
 
 test "a substitute shares its units between the materials that it supplies" {
-  alloy = Lot { ..steel(1, 20), material: "ALLOY", stands_in_for: ["STEEL"] }
   needs = [need_of(60, 10), need_of(60, 10, "ALLOY"), need_of(1, 10, "TIN")]
-  expect matched(needs, [alloy, steel(1, 30)]) == [(0, 0, 60), (1, 0, 40)]
+  expect matched(needs, [alloy(1, 20), steel(1, 30)]) == [(0, 0, 60), (1, 0, 40)]
 }
 
 test "a draw is refunded its share of the duty, less the waste's" {
@@ -91,20 +107,17 @@ test "matching takes time for its needs and its lots, and not for each pair of t
     :too_new => steel(4000, 5000)
   }
 
-  alloy = Lot {
-    ..steel(1, 9000),
-    material: "ALLOY",
-    stands_in_for: ["STEEL", "TIN"],
-    quantity: 100_000,
-    unclaimed: 100_000,
-  }
-
-  var lots = List.filled(count, Lot { ..in_the_way, stands_in_for: ["TIN"] })
-  lots.push(alloy)
+  lots = List.filled(count, in_the_way)
+    + [Lot { ..alloy(1, 9000), quantity: 100_000, unclaimed: 100_000 }]
   needs = List.filled_by(
     count,
-    at => need_of(1, 10 + at / 100, if is_substitute { "TIN" } else { "STEEL" }),
+    at => need_of(1, 10 + at / 100, if is_substitute { "IRON" } else { "STEEL" }),
   )
   expect matched(needs, lots)
     == List.filled_by(count, at => (Int(at), Int(if obstacle is :used_up { at } else { count }), 1))
+}
+
+test "a material that's listed twice as a substitute gives its units once" {
+  need = Need { ..need_of(250, 10), substitutes: Frozen.of(["ALLOY", "STEEL", "ALLOY"]) }
+  expect matched([need], [alloy(1, 20), steel(1, 30)]) == [(0, 0, 100), (0, 1, 100)]
 }

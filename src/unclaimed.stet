@@ -55,7 +55,12 @@ pub fn stock(
 // together, the older import comes first, and then the one that was submitted first.
 pub fn lots_for(trader: Trader, edit tx: Tx, needs: [Need]) -> List<Lot> {
   // There may be millions of lots, so nothing is loaded that these needs have no use for.
-  tested claim if succeeds { result.all(lot => is_only_for(lot, needs)) }
+  tested claim if succeeds {
+    every lot in result {
+      any need in needs { matching.can_supply(lot, need) }
+    }
+  }
+
   tested claim if succeeds {
     every at, lot in result { may_be_reached(lot, result[..at], needs) }
   }
@@ -63,57 +68,39 @@ pub fn lots_for(trader: Trader, edit tx: Tx, needs: [Need]) -> List<Lot> {
   rows = stock(edit tx, trader.import_lines().read_only(), trader.claim_lines().read_only())
   days = Set.of(needs.map(need => need.exported_on)).keys().sorted()
   latest = days.last() else return []
-  materials = Set.of(needs.map(need => copy need.material)).keys()
-  substitutes =
-    tx.all<Substitute>("select * from {access.substitutes()} where material = any({materials})")
-  wanted = most_wanted(needs, substitutes)
+  wanted = most_wanted(needs)
 
   // A material's lots that expire between the same two exports are used strictly in order, since
   // each is in time for any export that a later one is. So only the first few can be reached.
   tx.all<Lot>("""
-    select lot.*, coalesce(permitted.materials, array[]::text[]) as stands_in_for
-    from (
+    select * from (
       select *, sum(unclaimed) over queue - unclaimed as ahead
       from (
         select *, ({days}::date[])[width_bucket(expires_on, {days}::date[])] as last_export
         from {rows} stock where material = any({wanted.keys()}) and imported_on < {latest}) stock
       where imported_on < last_export
       window queue as (partition by material, last_export order by imported_on, declaration_id, line)) lot
-    left join (
-      select substitute.substitute, array_agg(substitute.material) as materials
-      from {access.substitutes()} where substitute.material = any({materials})
-      group by substitute.substitute) permitted on permitted.substitute = lot.material
     where ahead * 1000000 < ((select {json.encode(wanted)}::text::jsonb) ->> material)::numeric
     order by expires_on, imported_on, declaration_id, line
     """)
 }
 
 // For each material that could be drawn on, the most millionths that the needs could take of it.
-fn most_wanted(needs: [Need], substitutes: [Substitute]) -> Map<Text, i128> {
-  var needed = Map<Text, i128>()
-  for need in needs {
-    needed.get_or_insert(need.material, 0) += need.quantity.units
-  }
-
-  var wanted = copy needed
-  for pair in substitutes {
-    wanted.get_or_insert(pair.substitute, 0) += needed.get(pair.material)
-      else panic("it was asked for")
+fn most_wanted(needs: [Need]) -> Map<Text, i128> {
+  var wanted = Map<Text, i128>()
+  for material, same in needs.group_by(need => copy need.material) {
+    total = same.sum(need => i128(need.quantity.units))
+    for supplier in [copy material] + same[0].substitutes.value {
+      wanted.get_or_insert(supplier, 0) += total
+    }
   }
 
   wanted
 }
 
-spec fn is_only_for(lot: Lot, needs: [Need]) -> Bool {
-  (every material in lot.stands_in_for {
-    any need in needs { need.material == material }
-  }) and (not lot.stands_in_for.is_empty() or any need in needs { need.material == lot.material })
-}
-
 // Whether, on some export's day, the earlier lots of its material might run out.
 spec fn may_be_reached(lot: Lot, earlier: [Lot], needs: [Need]) -> Bool {
-  wanted =
-    needs.sum(need => if matching.can_supply(lot, need.material) { need.quantity.units } else { 0 })
+  wanted = needs.sum(need => if matching.can_supply(lot, need) { need.quantity.units } else { 0 })
   any need in needs {
     matching.is_in_time(lot, need.exported_on)
       and wanted > earlier.sum(other => {
@@ -150,10 +137,25 @@ pub fn needs_of(trader: Trader, edit tx: Tx, export_ids: [Int]) -> List<Need> {
     order by exported_on, declaration_id, line, component.material
     """)
 
-  contents.map(content => need_of(content)).filter(need => need.quantity > 0)
+  substitutes =
+    substitutes_for(edit tx, Set.of(contents.map(content => copy content.material)).keys())
+  contents
+    .map(
+      content => need_of(content, substitutes.get(content.material) else panic("it was asked for"))
+    )
+    .filter(need => need.quantity > 0)
 }
 
-fn need_of(content: Content) -> Need {
+// A material may be in a thousand needs, so they share its list.
+fn substitutes_for(edit tx: Tx, materials: [Text]) -> Map<Text, Frozen<List<Text>>> {
+  pairs =
+    tx.all<Substitute>("select * from {access.substitutes()} where material = any({materials})")
+  var lists = Map<Text, List<Text>>()
+  for pair in pairs { lists.get_or_insert(pair.material, []).push(pair.substitute) }
+  Map.of(materials, material => (copy material, Frozen.of(copy lists.get(material) else [])))
+}
+
+fn need_of(content: Content, take substitutes: Frozen<List<Text>>) -> Need {
   // What's been claimed and what's open come to the material that went in, to the last millionth.
   spec exact = content.exported.units * content.usage.amount.units
   claim if succeeds {
@@ -164,6 +166,7 @@ fn need_of(content: Content) -> Need {
   claim if succeeds {
     result.export_line_id == content.export_line_id
       and result.material == content.material
+      and result.substitutes == old substitutes
       and result.exported_on == content.exported_on
       and result.usage == content.usage
   }
@@ -180,6 +183,7 @@ fn need_of(content: Content) -> Need {
   Need {
     export_line_id: content.export_line_id,
     material: content.material,
+    substitutes,
     exported_on: content.exported_on,
     usage: content.usage,
     quantity: used - content.claimed,
