@@ -52,8 +52,8 @@ def one_withdrawal(trader):
 
 def one_small_claim(trader):
     add_product(trader, "BAR", ["STEEL"])
-    imported(trader, "A", [("STEEL", 1, 1)])
-    claim(trader, exported(trader, "A", [("BAR", 1)]))
+    imported(trader, "A", [("STEEL", 150, 150)])
+    claim(trader, exported(trader, "A", [("BAR", 1)] * 150))
 
 
 def rows_read():
@@ -72,7 +72,8 @@ def rows_read():
         end $$
         """)
     counts = sql("""
-        select oid, pg_stat_get_tuples_returned(oid), relkind = 'r' and pg_relation_size(oid) <= 8 * 8192
+        select oid, pg_stat_get_tuples_returned(oid),
+          relkind = 'r' and relname <> 'claim_line' and pg_relation_size(oid) <= 8 * 8192
         from pg_class where relnamespace::regnamespace::text !~ '^pg_'
         """)
     return {oid: (int(rows), is_tiny == "t") for oid, rows, is_tiny in (line.split("|") for line in counts.split())}
@@ -103,7 +104,8 @@ def work_is_linear(history, is_newcomer):
     def counted(token, method, path, body=None):
         reply = call(token, method, path, body)
         counts.append(rows_read())
-        # There are under 20,000 rows in all. Up to eight pages, Postgres rightly prefers a table to its index.
+        # There are under 20,000 rows in all. Up to eight pages, Postgres rightly prefers a table to its index,
+        # except for claim_line, which may be searched for each of millions of import lines.
         total = sum(rows - counts[-2][oid][0] for oid, (rows, is_tiny) in counts[-1].items() if not is_tiny)
         if total > 100_000:
             faults.append(f"{history.__name__}, {is_newcomer=}: {method} {path} read {total:,} rows")
