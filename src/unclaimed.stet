@@ -26,6 +26,15 @@ pub data Stock is Row {
   unrefunded: Duty,
 }
 
+// While there are only a few hundred claim lines, Postgres would read them all for each line that's
+// looked at here. This lasts until the transaction ends. It inflates the estimated costs, which
+// would have Postgres compile even the smallest statement.
+fn keep_to_indexes(edit tx: Tx) {
+  _ = tx.one<Text>(
+    "select set_config('enable_seqscan', 'off', true) || set_config('jit', 'off', true)"
+  )
+}
+
 // Fails until there's a general time limit, since nobody can say when an import expires.
 pub fn stock(
   edit tx: Tx,
@@ -37,6 +46,7 @@ pub fn stock(
     code: "no_time_limit",
   )
 
+  keep_to_indexes(edit tx)
   """
     select import_line.id, import_line.trader_id, declaration_id, line, material, imported_on,
       imported_on + coalesce(time_limit.days, {general_days}::int) as expires_on,
@@ -122,6 +132,7 @@ data Content is Row {
 
 // What the trader's exports with these ids have still to be claimed for, earliest export first.
 pub fn needs_of(trader: Trader, edit tx: Tx, export_ids: [Int]) -> List<Need> {
+  keep_to_indexes(edit tx)
   contents = tx.all<Content>("""
     select export_line.id as export_line_id, exported_on, export_line.quantity as exported,
       component.material, amount, salable_waste, (
