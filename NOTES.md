@@ -2,18 +2,14 @@
 
 ## Open questions
 
-- **Is it right that a line is cut short when its import's duty runs out?** To the nearest cent, three thirds of
-  200.00 would refund 200.01, and SPEC.md says that refunds never exceed the duty paid. That rule is kept, so
-  the third gets 66.66. It's the one exception to rounding each line by itself.
-- **Should anything stop a trader from splitting exports to gain by rounding?** If 1,000 screws paid 5.00, then
-  500 export lines of one screw each refund all of it, though half of the screws never left. Nothing does now.
+None.
 
 ## What must always hold
 
 1. An import supports only exports that leave after it and within the time limit, and that are made
    of its material or of one that it may stand in for.
 2. No imported unit is claimed twice among the claims that aren't rejected.
-3. Refunds never exceed the duty paid on their import line, and salable waste earns none.
+3. Refunds never exceed the duty paid on their import line, and salable waste earns none, except by rounding.
 4. Among eligible imports, the one expiring soonest is used first.
 5. Among those claims, no export is claimed for more material than went into it.
 6. No claim goes on relying on a line that has been amended or a declaration that has been withdrawn, and
@@ -53,6 +49,10 @@
 - Only refunds are held to the duty paid. With salable waste, the `duty` of an import line's claims may add up to more.
 - Rounding adds up over lines, either way. If 100,000 screws paid 700.00, then 1,000 export lines of one screw each
   refund 10.00, where one line of 1,000 refunds 7.00. If they paid 400.00, those lines refund 0.00 and not 4.00.
+- Rounding can give back some of the waste deduction, or lose a small line's whole refund. If 1,000 units paid 15.00
+  and half of each is salable waste, 1,000 lines of one unit refund 10.00 and not 7.50. If they paid 10.00 and 1% is
+  waste, those lines refund 0.00 and not 9.90.
+- Nothing stops a trader from splitting exports to gain by rounding, since an officer can reject the claim.
 - A claim serves its exports by date, then in the order that they were submitted, then by line and by
   material. Of imports that expire together, the older goes first, and then the one submitted first.
 - An import with no duty is matched like any other.

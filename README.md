@@ -88,6 +88,11 @@ affected claims with `?declaration_id=`. A write that's repeated with the same `
 its first reply. An error is `{"error": "…"}`, with a `code` if a program might act on it. `GET /healthz` needs no
 token. NOTES.md has the finer rules.
 
+**Permitting a substitute can lower a refund.** The import that expires soonest goes first, even if it's a substitute
+that another of the product's materials then lacks. Say that a product has 1 of ALU and 1 of ZINC, and a trader imports
+10 of ZINC and later 10 of ALU, each with a duty of 100.00. Exporting 10 refunds 200.00. If ZINC may stand in for ALU,
+it refunds 100.00, because ALU takes the ZINC.
+
 ## How amounts are rounded
 
 - A claim line's `duty` is its share of the import line's duty, by quantity, to the nearest cent. Exactly half a
@@ -101,6 +106,10 @@ token. NOTES.md has the finer rules.
 cut to the most whose refund fits. So three thirds of 200.00 get 66.67, 66.67 and 66.66, in one claim or in several.
 After many small lines that were rounded up, the cut can be more than a cent, and may leave 0.00. Lines that were
 struck or rejected don't count.
+
+**Officers should look out for claims of many tiny lines, which can refund far more than is due.** If 1,000 screws
+paid 5.00, then 500 export lines of one screw each refund all of it, though half of the screws never left. Nothing
+stops a trader from splitting exports in that way, so reject such a claim.
 
 Claims that were prepared when `duty` was rounded down keep their amounts.
 

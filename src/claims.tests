@@ -234,3 +234,29 @@ test "each export finds its imports, however much stock is ahead of them for ano
     expect claimed(acme, ids) == ["E1 I1 2", "E2 I2 1.999999", "E2 I2 0.000001"]
   })
 }
+
+test "permitting a substitute can lower a refund, since the soonest to expire still goes first" {
+  with_bike_maker(acme => {
+    set_limit("general", 1095)
+    is_permitted = each(false, true)
+    if is_permitted {
+      expect admin().put("/substitutes/ALU/ZINC", "").status() == 204
+    }
+
+    _ = add_product(acme, "CAN", "ALU 1 0, ZINC 1 0")
+    _ = imported(acme, "I1", "2026-01-10", "ZINC 10 100")
+    _ = imported(acme, "I2", "2026-02-10", "ALU 10 100")
+    expect send_claim(acme, [exported(acme, "E1", "2026-06-01", "CAN 10")]).json_at("refund")
+      == if is_permitted { "100.00" } else { "200.00" }
+  })
+}
+
+test "small lines can get back some of the waste deduction, or lose all of their refund" {
+  with_bike_maker(acme => {
+    (waste, duty, refund) = each(("0.5", "15", "10.00"), ("0.01", "10", "0.00"))
+    _ = add_product(acme, "KIT", "SCREW 1 {waste}")
+    _ = imported(acme, "I1", "2027-01-01", "SCREW 1000 {duty}")
+    id = exported(acme, "E1", "2027-02-01", "KIT 1,".repeat(1000))
+    expect send_claim(acme, [id]).json_at("refund") == refund
+  })
+}
