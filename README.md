@@ -63,7 +63,7 @@ is recorded as that account's. The only sign is that its own token stops working
 | Who | Route | Body |
 |-|-|-|
 | Admin | `GET /accounts`, `POST /accounts` | `name`, `role` |
-| Admin | `POST /accounts/:id/token`, which ends the last token that it gave | |
+| Admin | `POST /accounts/:id/token`, for any account but 1, which ends its last token | |
 | Officer | `PUT /time-limits/general`, `PUT` or `DELETE /time-limits/:material` | `days` |
 | Officer | `PUT` or `DELETE /substitutes/:material/:substitute` | |
 | Officer | `POST /imports/:id/withdrawal`, `POST /exports/:id/withdrawal`, for any trader's | `reason` |
@@ -173,9 +173,10 @@ trader who had it.
   repayments use those by which staff settle with one. That staff have no other way in is only tested.
 
 **The proofs stop at SQL.** They say nothing of which rows are loaded, in what order, or what's saved. They take as
-given each import's expiry date, what it may stand in for, and what earlier claims have used. So the rules that span
-several claims aren't proved, such as that no unit is claimed twice and that refunds never exceed the duty paid.
-Nor are striking a claim's lines, debts, set-offs or what's paid. Those are checked or tested, as follows.
+given each import's expiry date, each material's substitutes, and what earlier claims have used. So the rules that
+span several claims aren't proved, such as that no unit is claimed twice and that refunds never exceed the duty paid.
+Nor are striking a claim's lines, debts, set-offs or what's paid. Those are checked or tested, as follows. That lines
+were loaded in order of their dates is checked on every claim.
 
 **Checked by the database** on each write, whichever route makes it:
 
@@ -201,12 +202,13 @@ Nor are striking a claim's lines, debts, set-offs or what's paid. Those are chec
 
 The last two count on a trader's changes taking turns, which the server sees to.
 
-**Only tested:** that a claim finds every open import and export, and lists them in the right order, so that
-the soonest to expire really goes first; that it finds how much of each import's duty is left; that stored claims
-keep their amounts through an upgrade; that an amendment saves what was picked out, in the name of whoever
-sent it; that a claimed product can't be corrected; claims' numbers; the reports, including the balances; who
-may see and do what; and that changes to a trader's records which are sent at once take turns, whoever makes
-them. The tests include:
+**Only tested:** that a claim finds every open export, and every open import that it could reach, and lists them in
+the right order, so that the soonest to expire really goes first; that it loads no other import; that it finds how
+much of each import's duty is left; that stored claims keep their amounts through an upgrade; that an amendment saves
+what was picked out, in the name of whoever sent it; that a claimed product can't be corrected; claims' numbers; the
+reports, including the balances; who may see and do what; that a token ends when it's replaced; that changes to a
+trader's records which are sent at once take turns, whoever makes them; and how long anything takes or waits. The
+tests include:
 
 - A plain model with two traders, several products, fractions and declarations of several lines. Claims,
   their totals, amendments, officers' withdrawals, decisions, repayments and all three reports are compared with it
@@ -227,3 +229,13 @@ them. The tests include:
 - Claims sent at once to two servers, several traders' large claims at once, a claim while the program
   changes, and a claim of 100,000 lines, which takes about ten seconds. Another as large uses up its import's duty
   halfway through.
+- Generated replacements of tokens and of `ADMIN_TOKEN`, and changes whose token is replaced while they wait.
+- Reads while more claims, withdrawals or changes to the program are waiting than the server has connections. In slow/,
+  which the gate doesn't run, a change to the program and 20 claims wait for a claim of 600,000 lines.
+- A substitute that's permitted for 100 materials: a claim for one unit among 200,000 of its open import lines, which
+  takes under a second, and a claim that uses 100,000 of them, which takes about ten.
+- A count of the rows that Postgres reads for one trader's claims and for the reports, after four lopsided histories of
+  another's. A claim still adds up its own trader's open lines of the materials that it needs, and the expiry report
+  all that its reader can see. Each takes a second or two for 600,000.
+
+The scripts in test/ need Python 3 and `psql`.
