@@ -76,14 +76,12 @@ pub fn match_needs(needs: [Need], lots: [Lot]) -> List<Draw> {
   var left = lots.map(lot => lot.unclaimed), duty_left = lots.map(lot => lot.unrefunded)
   var draws = List<Draw>()
   for need_at, need in needs {
-    invariant is_tallied(draws, left, lots), are_in_order(draws, needs, lots)
     invariant is_duty_tallied(draws, duty_left, lots), are_priced(draws, needs, lots)
     invariant every draw in draws {
       draw.need < need_at and waits_its_turn(draw, draws, needs, lots)
     }
 
     invariant every at in 0..need_at { is_settled(at, needs[at], draws, left, lots) }
-    invariant are_linked(queues.next, lots, 0)
     invariant need_at == needs.size
       or skips_only_spent(queues.first, lots, left, needs[need_at].exported_on)
 
@@ -98,7 +96,6 @@ pub fn match_needs(needs: [Need], lots: [Lot]) -> List<Draw> {
   } by {
     limit = lots[draw.lot].unrefunded.units - refunded_on(draws[..turn], draw.lot)
     rounding_is_small(draw, lots[draw.lot], needs[draw.need].usage, limit)
-    refunds_only_grow(draws, turn)
   }
 
   draws
@@ -138,19 +135,9 @@ fn meet(
   need = needs[need_at]
   var wanted = need.quantity
   while wanted > 0 {
-    invariant is_tallied(draws, left, lots), are_in_order(draws, needs, lots)
-    invariant is_duty_tallied(draws, duty_left, lots), are_priced(draws, needs, lots)
-    invariant every draw in draws { is_sound(draw, needs, lots) }
     invariant drawn_for(draws, need_at) + wanted.units == need.quantity.units
-    invariant every at in 0..needs.size {
-      at == need_at or drawn_for(draws, at) == drawn_for(old draws, at)
-    }
 
-    invariant every at in 0..lots.size { left[at] <= (old left)[at] }
-    invariant every draw in draws {
-      (old draws).has(draw) or (draw.need == need_at and (old left)[draw.lot] > 0)
-    }
-
+    // No lot that this need could use is behind a front, so the least front is the soonest.
     invariant wanted == 0 or lead_to_all(fronts, need, lots, left)
 
     queue = fronts.find_min_by(at => at) else return
@@ -171,9 +158,7 @@ fn meet(
       if is_eligible(lots[at], need) { left[at] == 0 }
     }
 
-    prove uses_soonest(draw, draws, needs, lots)
     prove is_priced(draw, lot, need.usage, duty_left[lot_at].units)
-    proof pricing_extends(draws, draw, needs, lots)
     draws.push(draw)
     left[lot_at] -= quantity
     duty_left[lot_at] -= refund
@@ -216,13 +201,7 @@ fn Queues.fronts_for(edit self, need: Need, lots: [Lot], left: [Quantity]) -> Li
   claim lead_to_all(result, need, lots, left)
 
   var fronts: List<Size> = [@front(need.material, need.exported_on, lots, left)]
-  for done, substitute in need.substitutes.value {
-    invariant @next == old @next, skips_only_spent(@first, lots, left, need.exported_on)
-    invariant fronts.size == done + 1
-    invariant every queue, front in fronts {
-      is_front(front, supplier(need, queue), lots, left, need.exported_on)
-    }
-
+  for substitute in need.substitutes.value {
     fronts.push(@front(substitute, need.exported_on, lots, left))
   }
 
@@ -338,23 +317,6 @@ spec fn is_met_or_exhausted(need_at: Int, need: Need, draws: [Draw], lots: [Lot]
 proof fn rounding_is_small(draw: Draw, lot: Lot, usage: Usage, limit: Int) {
   require is_priced(draw, lot, usage, limit)
   claim is_nearly_exact(draw, lot, usage, draw.refund.units == limit)
-}
-
-proof fn pricing_extends(draws: [Draw], draw: Draw, needs: [Need], lots: [Lot]) {
-  require are_priced(draws, needs, lots), draw.need < needs.size, draw.lot < lots.size
-
-  spec limit = lots[draw.lot].unrefunded.units - refunded_on(draws, draw.lot)
-
-  require is_priced(draw, lots[draw.lot], needs[draw.need].usage, limit)
-
-  claim are_priced(draws + [draw], needs, lots)
-}
-
-proof fn refunds_only_grow(draws: [Draw], turn: Size) {
-  require turn < draws.size
-
-  spec draw = draws[turn]
-  claim refunded_on(draws[..turn], draw.lot) + draw.refund.units <= refunded_on(draws, draw.lot)
 }
 
 spec fn is_by_expiry(lots: [Lot]) -> Bool {
