@@ -8,9 +8,9 @@ import ./claims
 import ./database
 import ./main
 import ./scenes {
-  add_product, admin, amend_export, amend_import, approve, entries_read_by, exported, imported,
-  with_bike_maker, join, materials, reject, repay, send_claim, set_limit, test_keys, with_server,
-  withdraw,
+  add_product, admin, amend_export, amend_import, approve, entries_read_by, exported, forbid,
+  imported, join, permit, reject, repay, send_claim, send_correction, set_limit, test_keys,
+  with_bike_maker, with_server, withdraw,
 }
 
 with scenarios
@@ -22,13 +22,12 @@ fn set_up_trader(name: Str) -> Customer {
   (trader, code) = (join(name, :trader), name.upper_ascii())
   set_limit("general", 70)
   set_limit("TIN", 70)
-  expect admin().put("/substitutes/STEEL/TIN", "").status() == 204
-  expect admin().delete("/substitutes/STEEL/TIN").status() == 204
+  permit("STEEL", "TIN")
+  forbid("STEEL", "TIN")
   expect admin().delete("/time-limits/TIN").status() == 204
 
   spare = add_product(trader, "{code}-SPARE", "TIN 5000 0.5")
-  correction = "\{\"materials\":{materials("TIN 6000 0.5")}}"
-  expect trader.put("/products/{spare}", correction).status() == 204
+  expect send_correction(trader, spare, "TIN 6000 0.5").status() == 204
   _ = add_product(trader, code, "STEEL 2 0.2")
 
   // Every trader has a BIKE, so that this export works for whoever it's copied to. Withdrawing a

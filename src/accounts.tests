@@ -5,8 +5,8 @@ import server/test_db
 import ./database
 import ./main
 import ./scenes {
-  add_product, admin, approve, claim_for, join, refusal, declaration, export_lines, overpay,
-  with_people, set_limit, sign_in, test_keys, with_server, with_token,
+  add_product, admin, approve, claim_for, declaration, export_lines, join, overpay, refusal,
+  set_limit, sign_in, test_keys, with_people, with_server, with_token,
 }
 
 with scenarios

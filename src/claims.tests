@@ -2,8 +2,8 @@ import keys
 import tasks
 import server/scenarios
 import ./scenes {
-  add_product, admin, claimed, columns, declaration, exported, imported, join, send_claim,
-  set_limit, test_keys, with_bike_maker, with_server,
+  add_product, admin, claimed, columns, declaration, exported, forbid, imported, join, permit,
+  send_claim, set_limit, test_keys, with_bike_maker, with_server,
 }
 
 with scenarios
@@ -71,7 +71,7 @@ test "claims that are sent at once share the import, and their numbers have no g
 
 test "a claim that races a change to the program goes by the old one or the new" {
   with_bike_maker(acme => {
-    expect admin().put("/substitutes/STEEL/ALLOY", "").status() == 204
+    permit("STEEL", "ALLOY")
     _ = imported(acme, "I1", "2027-01-01", "ALLOY 20 20, STEEL 20 10")
     id = exported(acme, "E1", "2027-02-01", "BIKE 10")
     statuses = tasks.map_index(3, at => match at {
@@ -152,7 +152,7 @@ test "only imports from the day before an export back to the time limit support 
 test "a newer substitute goes first if its own time limit ends sooner" {
   with_bike_maker(acme => {
     set_limit("ALLOY", 30)
-    expect admin().put("/substitutes/STEEL/ALLOY", "").status() == 204
+    permit("STEEL", "ALLOY")
     _ = imported(acme, "OLD", "2027-01-01", "STEEL 100 100")
     _ = imported(acme, "NEW", "2027-01-15", "ALLOY 5 5")
     expect claimed(acme, [exported(acme, "E1", "2027-02-01", "BIKE 10")])
@@ -163,7 +163,7 @@ test "a newer substitute goes first if its own time limit ends sooner" {
 test "of imports that expire together, the older goes first, and then the one submitted first" {
   with_bike_maker(acme => {
     set_limit("ALLOY", 90)
-    expect admin().put("/substitutes/STEEL/ALLOY", "").status() == 204
+    permit("STEEL", "ALLOY")
     _ = imported(acme, "NEWER", "2027-01-11", "ALLOY 9 9")
     _ = imported(acme, "OLDB", "2027-01-01", "STEEL 1 1, STEEL 2 2")
     _ = imported(acme, "OLDA", "2027-01-01", "STEEL 3 3")
@@ -174,11 +174,11 @@ test "of imports that expire together, the older goes first, and then the one su
 
 test "a substitution works one way, doesn't chain, and ends when it's withdrawn" {
   with_bike_maker(acme => {
-    for pair in ["IRON/STEEL", "STEEL/ALLOY", "ALLOY/TIN", "STEEL/ZINC"] {
-      expect admin().put("/substitutes/{pair}", "").status() == 204
-    }
-
-    expect admin().delete("/substitutes/STEEL/ZINC").status() == 204
+    permit("IRON", "STEEL")
+    permit("STEEL", "ALLOY")
+    permit("ALLOY", "TIN")
+    permit("STEEL", "ZINC")
+    forbid("STEEL", "ZINC")
     _ = imported(acme, "I1", "2027-01-01", "IRON 9 9, TIN 9 9, ZINC 9 9, ALLOY 3 3")
     expect claimed(acme, [exported(acme, "E1", "2027-02-01", "BIKE 10")]) == ["E1 I1 3"]
   })
@@ -186,10 +186,7 @@ test "a substitution works one way, doesn't chain, and ends when it's withdrawn"
 
 test "a substitute that stands in for several materials meets whichever an export needs" {
   with_bike_maker(acme => {
-    for material in ["STEEL", "TIN", "ZINC"] {
-      expect admin().put("/substitutes/{material}/ALLOY", "").status() == 204
-    }
-
+    for material in ["STEEL", "TIN", "ZINC"] { permit(material, "ALLOY") }
     _ = add_product(acme, "CAN", "TIN 3 0, LEAD 1 0")
     _ = imported(acme, "I1", "2027-01-01", "ALLOY 9 9, ZINC 9 9")
     expect claimed(acme, [exported(acme, "E1", "2027-02-01", "BIKE 1, CAN 1")])
@@ -209,7 +206,7 @@ test "the earliest export is served first, so that an old import isn't taken fro
 
 test "an export is served by line number and then by material, however they were listed" {
   with_bike_maker(acme => {
-    expect admin().put("/substitutes/TIN/STEEL", "").status() == 204
+    permit("TIN", "STEEL")
     _ = add_product(acme, "CAN", "TIN 1 0, STEEL 1 0")
     _ = imported(acme, "I1", "2027-01-01", "STEEL 7 7")
     lines = [30, 4, 10].map(line => "\{\"line\":{line},\"product\":\"CAN\",\"quantity\":2}")
@@ -239,10 +236,7 @@ test "permitting a substitute can lower a refund, since the soonest to expire st
   with_bike_maker(acme => {
     set_limit("general", 1095)
     is_permitted = each(false, true)
-    if is_permitted {
-      expect admin().put("/substitutes/ALU/ZINC", "").status() == 204
-    }
-
+    if is_permitted { permit("ALU", "ZINC") }
     _ = add_product(acme, "CAN", "ALU 1 0, ZINC 1 0")
     _ = imported(acme, "I1", "2026-01-10", "ZINC 10 100")
     _ = imported(acme, "I2", "2026-02-10", "ALU 10 100")

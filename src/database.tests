@@ -7,8 +7,8 @@ import server/test_db
 import ./amounts { Money }
 import ./scenes {
   People, add_product, admin, amend_export, amend_import, approve, claim_for, claimed,
-  entries_read_by, exported, imported, join, overpay, reject, set_limit, test_keys, with_bike_maker,
-  with_people, withdraw,
+  entries_read_by, exported, imported, join, overpay, permit, reject, set_limit, test_keys,
+  with_bike_maker, with_people, withdraw,
 }
 
 with scenarios
@@ -67,10 +67,6 @@ fn refusal_of_claim(line: Line) -> Text? {
     """)
 }
 
-fn permit(pair: Str) {
-  expect admin().put("/substitutes/{pair}", "").status() == 204
-}
-
 test "the database refuses to claim more than an import or an export has left" {
   with_a_claim(() => {
     expect refusal_of_claim(Line { quantity: 11, duty: 11, refund: 9.9 })
@@ -97,7 +93,7 @@ test "the database works out a new line's last day from the time limits" {
     expect refusal_of_claim(Line { expires_on: "2027-01-31" }) == "export_is_in_time"
 
     // A substitute keeps its own time limit.
-    permit("STEEL/ALLOY")
+    permit("STEEL", "ALLOY")
     expect refusal_of_claim(alloy) is none
 
     set_limit("STEEL", 31)
@@ -107,20 +103,22 @@ test "the database works out a new line's last day from the time limits" {
 
 test "the database refuses an import that isn't of the material or a permitted substitute" {
   with_a_claim(() => {
-    for pair in ["ALLOY/STEEL", "STEEL/TIN", "TIN/ALLOY"] { permit(pair) }
+    permit("ALLOY", "STEEL")
+    permit("STEEL", "TIN")
+    permit("TIN", "ALLOY")
     expect refusal_of_claim(alloy) == "import_supplies_material"
 
     // A bike has no alloy in it.
     expect refusal_of_claim(Line { ..alloy, material: "ALLOY" }) == "refund_is_duty_less_waste"
 
-    permit("STEEL/ALLOY")
+    permit("STEEL", "ALLOY")
     expect refusal_of_claim(alloy) is none
   })
 }
 
 test "the database refuses a line that's a cent out" {
   with_a_claim(() => {
-    permit("STEEL/ALLOY")
+    permit("STEEL", "ALLOY")
     expect refusal_of_claim(Line { ..alloy, duty: 0.68, refund: 0.61 }) == "duty_is_its_share"
     expect refusal_of_claim(Line { ..alloy, duty: 0.66, refund: 0.59 }) == "duty_is_its_share"
     expect refusal_of_claim(Line { ..alloy, refund: 0.61 }) == "refund_is_duty_less_waste"

@@ -6,7 +6,7 @@ import ./database
 import ./main
 import ./scenes {
   People, admin, amend_export, amend_import, approve, balances_seen, claim_for, claimed, columns,
-  exported, fields, imported, materials, overpay, refusal, reject, send_claim, test_keys,
+  exported, fields, imported, overpay, refusal, reject, send_claim, send_correction, test_keys,
   with_people, withdraw,
 }
 
@@ -144,18 +144,17 @@ test "a rejection frees its own units and its product, and no other claim's" {
     expect claimed(acme, [export_id]) == ["E1 I1 100"]
     _ = imported(acme, "I2", "2026-01-11", "STEEL 150 120")
     expect claimed(acme, [export_id]) == ["E1 I2 150"]
-    correction = "\{\"materials\":{materials("STEEL 2 0")}}"
 
     expect reject(officer, 1).status() == 201
     expect columns(acme.get("/reports/expiring?within_days=36500"), ["number", "unclaimed"])
       == ["I1 100.000000"]
-    expect refusal(acme.put("/products/1", correction)) == "409 product_claimed"
+    expect refusal(send_correction(acme, 1, "STEEL 2 0")) == "409 product_claimed"
     expect claimed(acme, [export_id]) == ["E1 I1 100"]
     expect refusal(send_claim(acme, [export_id])) == "409 nothing_to_claim"
 
     for id in [2, 3] { expect reject(officer, id).status() == 201 }
     expect balances_seen(acme) == ["0.00 / 0.00 / 0.00 / 0.00 / 0.00"]
-    expect acme.put("/products/1", correction).status() == 204
+    expect send_correction(acme, 1, "STEEL 2 0").status() == 204
     expect claimed(acme, [export_id]) == ["E1 I1 100", "E1 I2 100"]
   })
 }

@@ -27,9 +27,9 @@ test "an export can only have the trader's own products" {
     (acme, bolt) = (join("acme", :trader), join("bolt", :trader))
     _ = add_product(acme, "BIKE", "STEEL 2 0")
     _ = add_product(bolt, "CAN", "TIN 1 0")
-    refusal = send_export(acme, "E1", "2027-02-01", "BIKE 1, CAN 1")
-    expect refusal.status() == 422
-    expect refusal.text_at("error") == "Line 2 has a product that you haven't entered."
+    refused = send_export(acme, "E1", "2027-02-01", "BIKE 1, CAN 1")
+    expect refused.status() == 422
+    expect refused.text_at("error") == "Line 2 has a product that you haven't entered."
     expect send_export(acme, "E1", "2027-02-01", "BIKE 1").status() == 201
   })
 }

@@ -3,8 +3,8 @@ import keys
 import tasks
 import server/scenarios { TestClient }
 import ./scenes {
-  add_product, admin, amend_export, amend_import, columns, exported, imported, join, materials,
-  send_claim, set_limit, test_keys, with_bike_maker, with_server,
+  add_product, admin, amend_export, amend_import, columns, exported, forbid, imported, join, permit,
+  send_claim, send_correction, set_limit, test_keys, with_bike_maker, with_server,
 }
 
 with scenarios
@@ -13,8 +13,7 @@ with Keys, keys.KeyChecks = test_keys()
 // Makes each kind of change that a trader can, and expects it to be saved.
 fn trade(trader: TestClient, number: Str) {
   product = add_product(trader, "BIKE", "STEEL 1 0")
-  expect trader.put("/products/{product}", "\{\"materials\":{materials("STEEL 2 0.2")}}").status()
-    == 204
+  expect send_correction(trader, product, "STEEL 2 0.2").status() == 204
 
   import_id = imported(trader, number, "2027-01-01", "STEEL 30 30")
   export_id = exported(trader, number, "2027-02-01", "BIKE 10")
@@ -47,14 +46,14 @@ test "a change to the program can't come in the middle of a claim" {
   with_bike_maker(acme => {
     _ = imported(acme, "I1", "2027-01-01", "ALLOY 100 200, STEEL 100 100")
     for delay in 0..40 {
-      expect admin().put("/substitutes/STEEL/ALLOY", "").status() == 204
+      permit("STEEL", "ALLOY")
       id = exported(acme, "E{delay}", "2027-02-01", "BIKE 1")
       (reply, _) = tasks.all(
         () => send_claim(acme, [id]),
         () => {
           _ = tasks.sleep(Duration.from_ms(delay))
           if delay % 2 == 0 { return set_limit("general", 100 + delay) }
-          expect admin().delete("/substitutes/STEEL/ALLOY").status() == 204
+          forbid("STEEL", "ALLOY")
         },
       )
 

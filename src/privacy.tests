@@ -5,8 +5,8 @@ import server/scenarios { Reply, TestClient }
 import server/test_db
 import server/two_worlds
 import ./scenes {
-  add_product, admin, amend_export, amend_import, approve, imported, join, materials, repay,
-  send_claim, send_export, set_limit, test_keys, with_server,
+  add_product, admin, amend_export, amend_import, approve, imported, join, repay, send_claim,
+  send_correction, send_export, set_limit, test_keys, with_server,
 }
 
 with scenarios
@@ -59,7 +59,7 @@ test "a trader's replies don't depend on another trader's records" {
     // It uses the same code, material and idempotency key, and needs the steel that Acme has left.
     own = trade(bolt, "BOLT").int_at("id")
     expect amend_export(bolt, own, "2027-02-01", "BIKE 20").status() == 201
-    expect bolt.put("/products/3", "\{\"materials\":{materials("STEEL 3 0")}}").status() == 204
+    expect send_correction(bolt, 3, "STEEL 3 0").status() == 204
     expect send_claim(bolt, [own]).status() == 201
 
     worlds.also_get(["/imports?limit=1", "/claims?limit=3", "/reports/expiring?limit=1"])

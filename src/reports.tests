@@ -1,8 +1,8 @@
 import keys
 import server/scenarios { TestClient, day, wait }
 import ./scenes {
-  add_product, amend_export, amend_import, claimed, columns, exported, imported, join, set_limit,
-  test_keys, with_bike_maker,
+  amend_export, amend_import, claimed, columns, exported, imported, join, set_limit, test_keys,
+  with_bike_maker,
 }
 
 with scenarios

@@ -3,6 +3,7 @@
 import json
 import keys { FakeKeys }
 import sql
+import tasks
 import server/db { Schema }
 import server/row
 import server/scenarios { Reply, TestClient, as_user }
@@ -73,7 +74,7 @@ pub fn send_export(trader: TestClient, number: Str, date: Str, lines: Str) -> Re
 }
 
 // A product's materials each have an amount and its salable waste, as in "STEEL 2.5 0.25, TIN 1 0".
-pub fn materials(list: Str) -> Text {
+fn materials(list: Str) -> Text {
   items = list.split(',').map(item => {
     words = item.words().list()
     "\{\"material\":\"{words[0]}\",\"amount\":{words[1]},\"salable_waste\":{words[2]}}"
@@ -82,13 +83,30 @@ pub fn materials(list: Str) -> Text {
   "[{items.join(",")}]"
 }
 
+pub fn send_product(trader: TestClient, code: Str, list: Str) -> Reply {
+  trader.post("/products", "\{\"code\":\"{code}\",\"materials\":{materials(list)}}")
+}
+
 pub fn add_product(trader: TestClient, code: Str, list: Str) -> Int {
-  trader.post("/products", "\{\"code\":\"{code}\",\"materials\":{materials(list)}}").int_at("id")
+  send_product(trader, code, list).int_at("id")
+}
+
+pub fn send_correction(trader: TestClient, id: Int, list: Str) -> Reply {
+  trader.put("/products/{id}", "\{\"materials\":{materials(list)}}")
 }
 
 pub fn set_limit(applies_to: Str, days: Int) {
   expect admin().put("/time-limits/{applies_to}", json.object().int("days", days).finish()).status()
     == 204
+}
+
+// Lets `substitute` stand in for `material`.
+pub fn permit(material: Str, substitute: Str) {
+  expect admin().put("/substitutes/{material}/{substitute}", "").status() == 204
+}
+
+pub fn forbid(material: Str, substitute: Str) {
+  expect admin().delete("/substitutes/{material}/{substitute}").status() == 204
 }
 
 pub fn send_claim(trader: TestClient, exports: [Int]) -> Reply {
@@ -177,7 +195,26 @@ pub fn fields(reply: Reply, names: [Str]) -> Text {
   names.map(name => reply.json_at(name)).join(" ")
 }
 
+// The status and the code of a request that was refused, as in "409 withdrawn".
 pub fn refusal(reply: Reply) -> Text { "{reply.status()} {reply.text_at("code")}" }
+
+// Sends `first` at 20 ms, and `second` at `delay`.
+pub fn race(
+  delay: Int,
+  first: concurrent fn() -> Reply,
+  second: concurrent fn() -> Reply,
+) -> (Reply, Reply) {
+  tasks.all(
+    () => {
+      _ = tasks.sleep(20ms)
+      first()
+    },
+    () => {
+      _ = tasks.sleep(Duration.from_ms(delay))
+      second()
+    },
+  )
+}
 
 // Claims for a new export of these bikes, on steel of their own that refunds 1.80 a bike. Returns
 // the export's id and the claim's.

@@ -4,8 +4,8 @@ import tasks
 import server/scenarios { Reply, TestClient }
 import ./scenes {
   People, add_product, admin, amend_export, amend_import, approve, balances_seen, claim_for,
-  columns, exported, fields, imported, join, materials, overpay, refusal, reject, repay, send_claim,
-  test_keys, with_people, withdraw,
+  columns, exported, fields, imported, join, overpay, race, refusal, reject, repay, send_claim,
+  send_correction, test_keys, with_people, withdraw,
 }
 
 with scenarios
@@ -82,16 +82,15 @@ fn reject_a_wrong_recipe(people: People) {
   ex3 = exported(acme, "EX3", "2026-08-01", "CART 130")
   id = prepare(acme, ex3, 4, "390.00")
   report = "/reports/expiring?within_days=36500"
-  correction = "\{\"materials\":{materials("STEEL 4 0")}}"
   expect acme.get(report).int_at("items.size") == 0
-  expect refusal(acme.put("/products/{cart}", correction)) == "409 product_claimed"
+  expect refusal(send_correction(acme, cart, "STEEL 4 0")) == "409 product_claimed"
 
   rejected = reject(officer, id, "A cart takes 4")
   expect fields(rejected, ["rejection_reason", "duty", "rejected_refund", "refund", "paid"])
     == `"A cart takes 4" 390.00 390.00 0.00 0.00`
   expect columns(acme.get("/claims/{id}/lines"), ["quantity"]) == ["650.000000"]
   expect columns(acme.get(report), ["number", "unclaimed"]) == ["IM1 650.000000"]
-  expect acme.put("/products/{cart}", correction).status() == 204
+  expect send_correction(acme, cart, "STEEL 4 0").status() == 204
   _ = prepare(acme, ex3, 5, "312.00")
 }
 
@@ -184,24 +183,6 @@ fn in_either_order(round: fn(People, Int) -> Text) {
   })
 }
 
-// Sends `first` at 20 ms, and `second` at `delay`.
-fn race(
-  delay: Int,
-  first: concurrent fn() -> Reply,
-  second: concurrent fn() -> Reply,
-) -> (Reply, Reply) {
-  tasks.all(
-    () => {
-      _ = tasks.sleep(20ms)
-      first()
-    },
-    () => {
-      _ = tasks.sleep(Duration.from_ms(delay))
-      second()
-    },
-  )
-}
-
 fn outcome(reply: Reply) -> Text {
   if reply.status() == 201 { "201" } else { refusal(reply) }
 }
@@ -215,7 +196,7 @@ test "an approval that races an amendment is refused, or leaves a debt" {
     (approval, amended) = race(
       delay,
       () => approve(officer, id, "72"),
-      () => { amend_export(acme, export_id, "2026-06-01", "") },
+      () => amend_export(acme, export_id, "2026-06-01", ""),
     )
 
     expect amended.status() == 201

@@ -3,8 +3,8 @@ import keys
 import server/scenarios { Reply, TestClient, kill, start }
 import ./model { Component, Declaration, Kind, Line, Match, Model, Status, Trader }
 import ./scenes {
-  add_product, admin, approve, balances_seen, columns, declaration, join, materials, reject, repay,
-  send_claim, set_limit, test_keys, with_server, withdraw,
+  add_product, admin, approve, balances_seen, columns, declaration, join, reject, repay, send_claim,
+  send_correction, set_limit, test_keys, with_server, withdraw,
 }
 
 with scenarios
@@ -153,7 +153,8 @@ fn line_text(m: Match) -> Text {
     + "{date(m.expires)} {units(m.millionths)} {money(m.duty)} {money(m.refund)}"
 }
 
-fn refusal(reply: Reply) -> Text? {
+// It's none if the request succeeded, as the model's answer is.
+fn error_code(reply: Reply) -> Text? {
   if reply.status() < 300 { none } else { reply.text_at("code") }
 }
 
@@ -197,7 +198,7 @@ fn Trial.run(edit self, trader: Trader, step: Step) {
     }
     :reject(pick) => {
       at = @pick_claim(trader, pick)
-      expect refusal(reject(@officer, @claim_ids[at])) == @model.reject(at)
+      expect error_code(reject(@officer, @claim_ids[at])) == @model.reject(at)
     }
     :repay(share) => @repay(trader, share)
     :limit(material, days) => {
@@ -240,13 +241,13 @@ fn Trial.submit(edit self, new: Declaration) {
 
 fn Trial.amend(edit self, at: Int, after: Declaration) {
   body = scenes.amendment(date(after.day), lines_json(after.kind, after.lines))
-  expect refusal(@client(after.trader).post("{@path(at)}/amendments", body))
+  expect error_code(@client(after.trader).post("{@path(at)}/amendments", body))
     == @model.amend(at, after)
   @compare_declaration(at)
 }
 
 fn Trial.withdraw(edit self, at: Int) {
-  expect refusal(withdraw(@officer, @path(at))) == @model.withdraw(at)
+  expect error_code(withdraw(@officer, @path(at))) == @model.withdraw(at)
   @compare_declaration(at)
 }
 
@@ -267,8 +268,7 @@ fn Trial.compare_declaration(self, at: Int) {
 fn Trial.correct(edit self, trader: Trader, code: Text, components: List<Component>) {
   expected = @model.correct(trader, code, components)
   if @product_ids.get((trader, code)) is some(id) {
-    body = "\{\"materials\":{materials(recipe(components))}}"
-    expect refusal(@client(trader).put("/products/{id}", body)) == expected
+    expect error_code(send_correction(@client(trader), id, recipe(components))) == expected
   } else {
     @product_ids[(trader, code)] = add_product(@client(trader), code, recipe(components))
   }
@@ -276,8 +276,8 @@ fn Trial.correct(edit self, trader: Trader, code: Text, components: List<Compone
 
 fn Trial.prepare(edit self, trader: Trader, exports: [Int]) {
   reply = send_claim(@client(trader), exports.map(at => @declaration_ids[at]))
-  expect refusal(reply) == @model.prepare(trader, exports)
-  if refusal(reply) is none {
+  expect error_code(reply) == @model.prepare(trader, exports)
+  if error_code(reply) is none {
     @claim_ids.push(reply.int_at("id"))
     expect reply.body == @client(trader).get("/claims/{reply.int_at("id")}").body
   }
@@ -285,10 +285,10 @@ fn Trial.prepare(edit self, trader: Trader, exports: [Int]) {
 
 fn Trial.approve(edit self, at: Int, examined: Int) {
   reply = approve(@officer, @claim_ids[at], money(examined))
-  expect refusal(reply) == @model.approve(at, examined)
+  expect error_code(reply) == @model.approve(at, examined)
 
   // Nobody is paid and left in debt.
-  if refusal(reply) is none and reply.json_at("paid") != "0.00" {
+  if error_code(reply) is none and reply.json_at("paid") != "0.00" {
     expect @client(@model.claims[at].trader).get("/reports/balances").json_at("items.0.owed")
       == "0.00"
   }
@@ -303,7 +303,8 @@ fn Trial.repay(edit self, trader: Trader, share: Share) {
     :a_cent_more => owed + 1
   }
 
-  expect refusal(repay(@officer, account_id(trader), money(cents))) == @model.repay(trader, cents)
+  expect error_code(repay(@officer, account_id(trader), money(cents)))
+    == @model.repay(trader, cents)
 }
 
 fn Trial.toggle_substitute(edit self, material: Text, substitute: Text) {

@@ -7,9 +7,9 @@ import server/test_db
 import ./database
 import ./main
 import ./scenes {
-  admin, columns, exported, imported, join, send_claim, send_import, test_keys, with_bike_maker,
-  add_product, materials, send_export, withdraw, amend_export, approve, balances_seen, claim_for,
-  reject, repay, with_people, sign_in, set_limit,
+  add_product, admin, amend_export, approve, balances_seen, claim_for, columns, exported, imported,
+  join, permit, reject, repay, send_claim, send_correction, send_export, send_import, send_product,
+  set_limit, sign_in, test_keys, with_bike_maker, with_people, withdraw,
 }
 
 with scenarios
@@ -104,12 +104,11 @@ test "a trader's small change waits for a slow withdrawal" {
       },
       () => {
         _ = tasks.sleep(2s)
-        tin = materials("TIN 2 0")
         tasks.map_index(4, at => match at {
           0 => send_export(traders[0], "E1", "2027-02-01", "BIKE 1").status()
           1 => send_import(traders[1], "I1", "2027-01-01", "TIN 1 1").status()
-          2 => traders[2].post("/products", "\{\"code\":\"CAN\",\"materials\":{tin}}").status()
-          else => traders[3].put("/products/{product}", "\{\"materials\":{tin}}").status()
+          2 => send_product(traders[2], "CAN", "TIN 2 0").status()
+          else => send_correction(traders[3], product, "TIN 2 0").status()
         })
       },
     )
@@ -243,7 +242,7 @@ test "whatever waits behind a slow claim is made in the end, and holds up no rea
     spare = List.filled_by(pool + 1, at => imported(acme, "I{at}", "2027-01-01", "ZINC 1 1"))
     for at in 0..=pool {
       set_limit("OLD{at}", 9)
-      expect admin().put("/substitutes/ZINC/OLD{at}", "").status() == 204
+      permit("ZINC", "OLD{at}")
     }
 
     (_, _, statuses, _) = tasks.all(

@@ -3,7 +3,7 @@ import keys
 import tasks
 import server/scenarios { Reply, TestClient, anonymous }
 import ./scenes {
-  People, admin, amend_export, amend_import, columns, exported, fields, imported, refusal,
+  People, admin, amend_export, amend_import, columns, exported, fields, imported, race, refusal,
   send_claim, send_export, send_import, set_limit, test_keys, with_people, withdraw,
 }
 
@@ -129,25 +129,6 @@ test "a repeated withdrawal gets its first reply, and leaves whoever has the num
   })
 }
 
-// Sends the trader's change at 20 ms, and the withdrawal at `delay`. Returns their replies.
-fn race(
-  officer: TestClient,
-  path: Str,
-  delay: Int,
-  change: concurrent fn() -> Reply,
-) -> (Reply, Reply) {
-  tasks.all(
-    () => {
-      _ = tasks.sleep(20ms)
-      change()
-    },
-    () => {
-      _ = tasks.sleep(Duration.from_ms(delay))
-      withdraw(officer, path)
-    },
-  )
-}
-
 test "a claim that races a withdrawal is struck, or finds nothing, even as the program changes" {
   with_people(people => {
     People { acme, officer, analyst, .. } = people
@@ -157,7 +138,7 @@ test "a claim that races a withdrawal is struck, or finds nothing, even as the p
       export_id = exported(acme, "E{delay}", "2026-06-01", "BIKE 100")
       path = if delay % 2 == 0 { "/imports/{import_id}" } else { "/exports/{export_id}" }
       ((prepared, withdrawal), _) = tasks.all(
-        () => race(officer, path, delay, () => send_claim(acme, [export_id])),
+        () => race(delay, () => send_claim(acme, [export_id]), () => withdraw(officer, path)),
         () => {
           _ = tasks.sleep(20ms)
           set_limit("general", 1000 + delay)
@@ -188,9 +169,11 @@ test "a withdrawal that races an amendment takes all of it away, or comes first"
     var outcomes = Set<Text>()
     for delay in 0..40 {
       id = imported(acme, "I1", "2026-01-10", "STEEL 1 1")
-      (amended, withdrawal) = race(officer, "/imports/{id}", delay, () => {
-        amend_import(acme, id, "2026-01-11", "STEEL 1 1, TIN 1 1")
-      })
+      (amended, withdrawal) = race(
+        delay,
+        () => amend_import(acme, id, "2026-01-11", "STEEL 1 1, TIN 1 1"),
+        () => withdraw(officer, "/imports/{id}"),
+      )
 
       expect withdrawal.status() == 201
       shown = fields(acme.get("/imports/{id}"), ["is_withdrawn", "date", "lines"])
