@@ -6,11 +6,12 @@ import server/scenarios
 import server/test_db
 import ./claims
 import ./database
+import ./direct { entries_read_by, run_sql }
 import ./main
 import ./scenes {
-  add_product, admin, amend_export, amend_import, approve, entries_read_by, exported, forbid,
-  imported, join, permit, reject, repay, send_claim, send_correction, set_limit, test_keys,
-  with_bike_maker, with_server, withdraw,
+  add_product, admin, amend_export, amend_import, approve, exported, forbid, imported, join, permit,
+  reject, repay, send_claim, send_correction, set_limit, test_keys, with_bike_maker, with_server,
+  withdraw,
 }
 
 with scenarios
@@ -134,9 +135,7 @@ test "a claim's struck lines are found at once, even if the statistics know of o
     large = exported(acme, "LARGE", "2027-02-01", "BIKE 1,".repeat(1000))
     expect send_claim(acme, [large]).status() == 201
     expect amend_export(acme, large, "2027-02-01", "").status() == 201
-    with db.Pool = db.new_pool(), db.Db = test_db.of_scene() {
-      _ = db.execute("analyze claim_line")
-    }
+    run_sql("analyze claim_line")
 
     for at in 0..5 {
       expect send_claim(acme, [exported(acme, "E{at}", "2027-02-01", "BIKE 1")]).status() == 201

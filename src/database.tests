@@ -3,12 +3,12 @@ import error
 import keys
 import sql
 import server/scenarios
-import server/test_db
 import ./amounts { Money }
+import ./direct { entries_read_by, run_sql }
 import ./scenes {
-  People, add_product, admin, amend_export, amend_import, approve, claim_for, claimed,
-  entries_read_by, exported, imported, join, overpay, permit, reject, set_limit, test_keys,
-  with_bike_maker, with_people, withdraw,
+  People, add_product, admin, amend_export, amend_import, approve, claim_for, claimed, exported,
+  imported, join, overpay, permit, reject, set_limit, test_keys, with_bike_maker, with_people,
+  withdraw,
 }
 
 with scenarios
@@ -30,10 +30,8 @@ fn with_a_claim(scene: fn()) {
 // Returns the name of the rule that refuses the statement, or none if it's saved. Any other failure
 // fails the test.
 fn refusal_of(statement: sql.Statement) -> Text? {
-  with db.Pool = db.new_pool(), db.Db = test_db.of_scene() {
-    db.transaction(tx => tx.execute(statement)) catch error.Error { code: "23R01", reason, .. } {
-      return "{reason}".trim_prefix("it broke the rule ")
-    }
+  run_sql(statement) catch error.Error { code: "23R01", reason, .. } {
+    return "{reason}".trim_prefix("it broke the rule ")
   }
 
   none
@@ -74,7 +72,7 @@ test "the database refuses to claim more than an import or an export has left" {
     expect refusal_of_claim(Line { export_line: 1 }) == "export_covers_standing_claims"
 
     // These shares are whole cents, so overdrawing the duty takes a line that's priced wrongly.
-    expect refusal_of("alter table claim_line disable trigger check_new_claim_lines") is none
+    run_sql("alter table claim_line disable trigger check_new_claim_lines")
     expect refusal_of_claim(Line { duty: 99, refund: 12.01 }) == "import_covers_standing_claims"
     expect refusal_of_claim(Line { duty: 99, refund: 12 }) is none
   })
@@ -441,7 +439,7 @@ test "a line is found at once, even if the statistics say that each trader has o
   with_bike_maker(acme => {
     _ = imported(acme, "I1", "2027-01-01", "STEEL 1 1")
     _ = exported(acme, "E1", "2027-02-01", "BIKE 1")
-    expect refusal_of("analyze import_line, export_line") is none
+    run_sql("analyze import_line, export_line")
 
     _ = imported(acme, "I2", "2027-01-01", "STEEL 1 1,".repeat(1000))
     _ = exported(acme, "E2", "2027-02-01", "BIKE 1,".repeat(1000))

@@ -1,9 +1,8 @@
 // Plays a scene twice, with and without Acme's records, and compares each byte that Bolt is sent.
 import keys
-import server/db
 import server/scenarios { Reply, TestClient }
-import server/test_db
 import server/two_worlds
+import ./direct { run_sql }
 import ./scenes {
   add_product, admin, amend_export, amend_import, approve, imported, join, repay, send_claim,
   send_correction, send_export, set_limit, test_keys, with_server,
@@ -31,10 +30,8 @@ fn trade(trader: TestClient, number: Str) -> Reply {
 // Traders draw their ids from the same sequences, so one can tell how many the others have used
 // (NOTES.md). This moves on to the same ids in both worlds, so that all else can be compared.
 fn skip_ids() {
-  with db.Pool = db.new_pool(), db.Db = test_db.of_scene() {
-    for name in ["product", "declaration", "amendment", "claim", "claim_line", "repayment"] {
-      _ = db.execute("select setval(pg_get_serial_sequence({name}, 'id'), 2)")
-    }
+  for name in ["product", "declaration", "amendment", "claim", "claim_line", "repayment"] {
+    run_sql("select setval(pg_get_serial_sequence({name}, 'id'), 2)")
   }
 }
 

@@ -2,10 +2,8 @@
 // and clock. The clock starts on 2027-03-01.
 import json
 import keys { FakeKeys }
-import sql
 import tasks
 import server/db { Schema }
-import server/row
 import server/scenarios { Reply, TestClient, as_user }
 import server/test_db
 import ./access { Role }
@@ -235,22 +233,4 @@ pub fn overpay(trader: TestClient, number: Str) {
   (export_id, claim_id) = claim_for(trader, number, "BIKE 100")
   expect approve(admin(), claim_id, "180").json_at("paid") == "180.00"
   expect amend_export(trader, export_id, "2026-06-01", "").status() == 201
-}
-
-// How many entries Postgres goes through to run `query`, in tables of lines and in their indexes.
-pub fn entries_read_by(query: sql.Statement<Int>) -> Int {
-  with db.Pool = db.new_pool(), db.Db = test_db.of_scene() {
-    db.transaction(tx => {
-      before = entries_read(edit tx)
-      _ = tx.all<Int>(query)
-      entries_read(edit tx) - before
-    })
-  }
-}
-
-fn entries_read(edit tx: db.Tx) -> Int {
-  row.required(tx.one<Int>("""
-    select sum(pg_stat_get_xact_tuples_returned(oid))::int8 from pg_class
-    where relname ~ '^(import_line|export_line|claim_line|struck_by)'
-    """))
 }

@@ -1,10 +1,9 @@
 import keys
-import sql
 import tasks
-import server/db
 import server/scenarios { TestClient }
 import server/test_db
 import ./database
+import ./direct { hold_up }
 import ./main
 import ./scenes {
   add_product, admin, amend_export, approve, balances_seen, claim_for, columns, exported, imported,
@@ -14,20 +13,6 @@ import ./scenes {
 
 with scenarios
 with Keys, keys.KeyChecks = test_keys()
-
-// Makes every claim or amendment slow, by keeping it from being saved.
-fn hold_up(lock: sql.Statement, duration: Duration) {
-  with db.Pool = db.new_pool(), db.Db = test_db.of_scene() {
-    db.transaction_no_retry(tx => {
-      // Postgres ends a transaction that's idle, so this asks for the lock again and again.
-      end = Clock.now() + duration
-      while Clock.now() < end {
-        _ = tx.execute_and_count(lock)
-        _ = tasks.sleep(100ms)
-      }
-    })
-  }
-}
 
 test "a trader's waiting changes hold up nobody else, and are refused if they wait too long" {
   with_bike_maker(acme => {
