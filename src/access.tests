@@ -9,9 +9,9 @@ import ./database
 import ./direct { entries_read_by, run_sql }
 import ./main
 import ./scenes {
-  add_product, admin, amend_export, amend_import, approve, exported, forbid, imported, join, permit,
-  reject, repay, send_claim, send_correction, set_limit, test_keys, with_bike_maker, with_server,
-  withdraw,
+  acme_id, add_product, admin, admin_id, amend_export, amend_import, approve, exported, forbid,
+  imported, join, permit, reject, repay, send_claim, send_correction, set_limit, test_keys,
+  with_bike_maker, with_server, withdraw,
 }
 
 with scenarios
@@ -141,7 +141,8 @@ test "a claim's struck lines are found at once, even if the statistics know of o
       expect send_claim(acme, [exported(acme, "E{at}", "2027-02-01", "BIKE 1")]).status() == 201
     }
 
-    rows = claims.settled_by(Settler { account_id: "1", trader: test_db.owner("2") })
+    rows =
+      claims.settled_by(Settler { account_id: "{admin_id}", trader: test_db.owner("{acme_id}") })
     expect entries_read_by("select count(*) from {rows} claim where refund > 0") == 1000
   })
 }

@@ -5,8 +5,9 @@ import server/test_db
 import ./database
 import ./main
 import ./scenes {
-  add_product, admin, approve, claim_for, declaration, export_lines, join, overpay, refusal,
-  set_limit, sign_in, test_keys, with_people, with_server, with_token,
+  acme_id, add_product, admin, admin_id, approve, claim_for, declaration, end_token, export_lines,
+  id_of, join, overpay, refusal, set_limit, test_keys, unknown_id, with_people, with_server,
+  with_token,
 }
 
 with scenarios
@@ -15,7 +16,7 @@ with Keys, keys.KeyChecks = test_keys()
 test "the admin adds accounts, and a stranger can't" {
   with_server(() => {
     body = `{"name":"Acme","role":"trader"}`
-    expect admin().post("/accounts", body).int_at("id") == 2
+    expect admin().post("/accounts", body).int_at("id") == acme_id
     expect admin().post("/accounts", `{"name":"Acme","role":"king"}`).status() == 400
     expect anonymous().post("/accounts", body).status() == 401
     expect with_token("eve", "a guess at the admin's token").post("/accounts", body).status() == 401
@@ -28,12 +29,12 @@ test "only the admin manages accounts, and a new token ends the last one" {
     for client in [copy acme, join("ana", :analyst), join("olga", :officer)] {
       expect client.get("/accounts").status() == 403
       expect client.post("/accounts", `{"name":"Me","role":"admin"}`).status() == 403
-      expect client.post("/accounts/2/token", "").status() == 403
+      expect client.post("/accounts/{acme_id}/token", "").status() == 403
     }
 
     expect admin().get("/accounts").json_at("items.1") == `{"id":2,"name":"acme","role":"trader"}`
-    expect admin().post("/accounts/99/token", "").status() == 404
-    expect admin().post("/accounts/2/token", "").status() == 201
+    expect admin().post("/accounts/{unknown_id}/token", "").status() == 404
+    expect admin().post("/accounts/{acme_id}/token", "").status() == 201
     expect acme.get("/accounts").status() == 401
   })
 }
@@ -42,13 +43,13 @@ test "nobody is issued a token for the first admin" {
   with_server(() => {
     (second, acme) = (join("second", :admin), join("acme", :trader))
     for client in [admin(), copy second] {
-      expect refusal(client.post("/accounts/1/token", "")) == "409 first_admin"
+      expect refusal(client.post("/accounts/{admin_id}/token", "")) == "409 first_admin"
     }
 
-    expect join("olga", :officer).post("/accounts/1/token", "").status() == 403
+    expect join("olga", :officer).post("/accounts/{admin_id}/token", "").status() == 403
     expect admin().get("/accounts").status() == 200
 
-    renewed = with_token("acme", second.post("/accounts/3/token", "").text_at("token"))
+    renewed = with_token("acme", second.post("/accounts/{id_of(acme)}/token", "").text_at("token"))
     expect (acme.get("/claims").status(), renewed.get("/claims").status()) == (401, 200)
   })
 }
@@ -97,7 +98,7 @@ test "only an account's newest token signs in, however it got that" (renewals: R
           setting = "the admin's token after change {at}"
           Keys.put("ADMIN_TOKEN", setting.bytes)
           start([])
-          (1, setting)
+          (admin_id, setting)
         }
       }
 
@@ -114,21 +115,22 @@ test "a change isn't made if its token is replaced while it's on its way" {
     overpay(people.acme, "A1")
     (export_id, claim_id) = claim_for(people.acme, "A2", "BIKE 100")
     second = join("second", :admin)
-    (id, client, method, path, body) = each(
-      (2, people.acme, "POST", "/exports", declaration("E", "2026-06-01", export_lines("BIKE 1"))),
-      (4, people.officer, "PUT", "/time-limits/general", `{"days":1}`),
-      (4, people.officer, "POST", "/exports/{export_id}/withdrawal", `{"reason":"Unproven"}`),
-      (4, people.officer, "POST", "/claims/{claim_id}/approval", `{"refund":180}`),
-      (4, people.officer, "POST", "/repayments", `{"trader_id":2,"amount":1,"reference":"Cheque"}`),
-      (6, second, "POST", "/accounts", `{"name":"Me again","role":"admin"}`),
-      (6, second, "POST", "/accounts/6/token", "\{}"),
+    repayment = "\{\"trader_id\":{acme_id},\"amount\":1,\"reference\":\"Cheque\"}"
+    (client, method, path, body) = each(
+      (people.acme, "POST", "/exports", declaration("E", "2026-06-01", export_lines("BIKE 1"))),
+      (people.officer, "PUT", "/time-limits/general", `{"days":1}`),
+      (people.officer, "POST", "/exports/{export_id}/withdrawal", `{"reason":"Unproven"}`),
+      (people.officer, "POST", "/claims/{claim_id}/approval", `{"refund":180}`),
+      (people.officer, "POST", "/repayments", repayment),
+      (second, "POST", "/accounts", `{"name":"Me again","role":"admin"}`),
+      (second, "POST", "/accounts/{id_of(second)}/token", "\{}"),
     )
 
     (reply, _) = tasks.all(
       () => client.with_slow_body(2s).call(method, path, body),
       () => {
         _ = tasks.sleep(1s)
-        sign_in("rightful holder", id)
+        end_token(client)
       },
     )
 

@@ -5,8 +5,8 @@ import server/test_db
 import ./database
 import ./main
 import ./scenes {
-  admin, amend_export, amend_import, claimed, columns, exported, imported, join, send_claim,
-  send_import, test_keys, with_bike_maker,
+  acme_id, admin, amend_export, amend_import, claimed, columns, exported, imported, join,
+  send_claim, send_import, test_keys, with_bike_maker,
 }
 
 with scenarios
@@ -135,7 +135,7 @@ test "an amendment shows the trader who made it" {
     _ = claimed(acme, [exported(acme, "E1", "2027-02-01", "BIKE 10")])
     expect amend_import(acme, id, "2027-01-01", "STEEL 20 15").status() == 201
     for path in ["/amendments", "/reports/affected-claims"] {
-      expect columns(acme.get(path), ["trader_id", "amended_by"]) == ["2 2"]
+      expect columns(acme.get(path), ["trader_id", "amended_by"]) == ["{acme_id} {acme_id}"]
     }
   })
 }
@@ -167,7 +167,7 @@ test "an amendment that an older build saved shows its trader too" {
   before_amended_by = database.Migrations.steps[..21]
   test_db.run(main.main, before_amended_by, inserts: old_rows, () => {
     for path in ["/amendments", "/reports/affected-claims"] {
-      expect columns(admin().get(path), ["reason", "amended_by"]) == ["Recounted 2"]
+      expect columns(admin().get(path), ["reason", "amended_by"]) == ["Recounted {acme_id}"]
     }
   })
 }

@@ -1,8 +1,8 @@
 import keys
 import server/scenarios
 import ./scenes {
-  People, amend_export, amend_import, approve, balances_seen, claim_for, columns, exported, fields,
-  imported, join, send_claim, test_keys, with_people, withdraw,
+  People, amend_export, amend_import, approve, balances_seen, bolt_id, claim_for, columns, exported,
+  fields, imported, join, send_claim, test_keys, with_people, withdraw,
 }
 
 with scenarios
@@ -55,8 +55,9 @@ test "balances are listed by trader, for those who have a claim" {
 
     bolts = "72.00 / 0.00 / 0.00 / 0.00 / 0.00"
     expect balances_seen(analyst, "?after={first.text_at("next")}") == [bolts]
-    expect balances_seen(analyst, "?trader_id=3") == [bolts] and balances_seen(bolt) == [bolts]
-    expect balances_seen(acme, "?trader_id=3").is_empty() and balances_seen(idle).is_empty()
+    only_bolt = "?trader_id={bolt_id}"
+    expect balances_seen(analyst, only_bolt) == [bolts] and balances_seen(bolt) == [bolts]
+    expect balances_seen(acme, only_bolt).is_empty() and balances_seen(idle).is_empty()
   })
 }
 

@@ -6,9 +6,9 @@ import server/scenarios
 import ./amounts { Money }
 import ./direct { entries_read_by, run_sql }
 import ./scenes {
-  People, add_product, admin, amend_export, amend_import, approve, claim_for, claimed, exported,
-  imported, join, overpay, permit, reject, set_limit, test_keys, with_bike_maker, with_people,
-  withdraw,
+  People, acme_id, add_product, admin, admin_id, amend_export, amend_import, analyst_id, approve,
+  bolt_id, claim_for, claimed, exported, imported, join, officer_id, overpay, permit, reject,
+  set_limit, test_keys, unknown_id, with_bike_maker, with_people, withdraw,
 }
 
 with scenarios
@@ -56,12 +56,13 @@ fn refusal_of_claim(line: Line) -> Text? {
   refusal_of("""
     with added as (
       insert into claim (trader_id, number, duty, refund, status)
-      select 2, max(number) + 1, {line.duty}, {line.refund}, {line.claim_status} from claim
+      select {acme_id}, max(number) + 1, {line.duty}, {line.refund}, {line.claim_status} from claim
       returning id)
     insert into claim_line (trader_id, claim_id, export_line_id, material, import_line_id,
       expires_on, quantity, duty, refund, is_released)
-    select 2, id, {line.export_line}, {line.material}, {line.import_line}, {line.expires_on}::date,
-      {line.quantity}, {line.duty}, {line.refund}, {line.is_released} from added
+    select {acme_id}, id, {line.export_line}, {line.material}, {line.import_line},
+      {line.expires_on}::date, {line.quantity}, {line.duty}, {line.refund}, {line.is_released}
+    from added
     """)
 }
 
@@ -156,10 +157,10 @@ test "the database refuses a cut on account of refunds that were rejected or str
 fn refusal_of_thirds(duties: [Money]) -> Text? {
   refusal_of("""
     with added as (
-      insert into claim (trader_id, number, duty, refund) values (2, 1, 200, 200) returning id)
+      insert into claim (trader_id, number, duty, refund) values ({acme_id}, 1, 200, 200) returning id)
     insert into claim_line (trader_id, claim_id, export_line_id, material, import_line_id,
       expires_on, quantity, duty, refund)
-    select 2, id, 1, 'STEEL', 1, '2027-04-11', 100, duty, duty
+    select {acme_id}, id, 1, 'STEEL', 1, '2027-04-11', 100, duty, duty
     from added, unnest({duties}::numeric[]) duty
     """)
 }
@@ -189,7 +190,7 @@ test "the database refuses to change a line under a claim that isn't struck" {
   with_a_claim(() => {
     expect refusal_of("""
       insert into amendment (trader_id, declaration_id, reason, changed_lines)
-      values (2, 1, 'test', array[1])
+      values ({acme_id}, 1, 'test', array[1])
       """)
       is none
     expect refusal_of("update import_line set replaced_by = 1 where id = 1")
@@ -234,12 +235,14 @@ test "the database refuses a claim whose totals aren't the sums of its lines" {
   with_a_claim(() => {
     expect refusal_of("update claim set duty = duty + 0.01") == "claim_adds_up"
     expect refusal_of("update claim set refund = refund - 0.01") == "claim_adds_up"
-    expect refusal_of("insert into claim (trader_id, number, duty, refund) values (2, 2, 0, 0)")
+    expect refusal_of("""
+      insert into claim (trader_id, number, duty, refund) values ({acme_id}, 2, 0, 0)
+      """)
       == "claim_adds_up"
     expect refusal_of("""
       insert into claim_line (trader_id, claim_id, export_line_id, material, import_line_id,
         expires_on, quantity, duty, refund)
-      values (2, 1, 2, 'STEEL', 1, '2027-04-11', 10, 10, 9)
+      values ({acme_id}, 1, 2, 'STEEL', 1, '2027-04-11', 10, 10, 9)
       """)
       == "claim_adds_up"
   })
@@ -248,14 +251,13 @@ test "the database refuses a claim whose totals aren't the sums of its lines" {
 fn refusal_of_amendment(declaration_id: Int, by: Int, reason: Str = "test") -> Text? {
   refusal_of("""
     insert into amendment (trader_id, declaration_id, amended_by, reason, changed_lines)
-    values (2, {declaration_id}, {by}, {reason}, array[1])
+    values ({acme_id}, {declaration_id}, {by}, {reason}, array[1])
     """)
 }
 
 test "the database lets only an officer or an admin amend for a trader, and only to withdraw" {
   with_bike_maker(acme => {
-    (admin_id, acme_id, bolt_id, analyst_id, officer_id, unknown_id) = (1, 2, 3, 4, 5, 6)
-    _ = (join("bolt", :trader), join("ana", :analyst), join("olga", :officer))
+    _ = (join("bolt", :trader), join("olga", :officer), join("ana", :analyst))
     in_force = imported(acme, "I1", "2027-01-01", "STEEL 1 1")
     withdrawn = imported(acme, "I2", "2027-01-01", "STEEL 1 1")
     expect amend_import(acme, withdrawn, "2027-01-01", "").status() == 201
@@ -280,14 +282,14 @@ test "the database lets only an officer or an admin amend for a trader, and only
 fn refusal_of_import_line(declaration_id: Int, date: Str) -> Text? {
   refusal_of("""
     insert into import_line (trader_id, declaration_id, line, imported_on, material, quantity, duty)
-    values (2, {declaration_id}, 9, {date}::date, 'TIN', 1, 1)
+    values ({acme_id}, {declaration_id}, 9, {date}::date, 'TIN', 1, 1)
     """)
 }
 
 fn refusal_of_export_line(declaration_id: Int, date: Str) -> Text? {
   refusal_of("""
     insert into export_line (trader_id, declaration_id, line, exported_on, product, quantity)
-    values (2, {declaration_id}, 9, {date}::date, 'BIKE', 1)
+    values ({acme_id}, {declaration_id}, 9, {date}::date, 'BIKE', 1)
     """)
 }
 
@@ -320,7 +322,7 @@ fn with_a_debt(scene: fn(People)) {
 }
 
 // By default, it's the right approval of claim 2.
-data Approval { by: Int = 4, after: Int? = 2, set_off: Money = 180, paid: Money = 72 }
+data Approval { by: Int = officer_id, after: Int? = 2, set_off: Money = 180, paid: Money = 72 }
 
 fn refusal_of_approval(approval: Approval) -> Text? {
   refusal_of("""
@@ -332,7 +334,7 @@ fn refusal_of_approval(approval: Approval) -> Text? {
 
 test "the database refuses an approval that's a cent out, or isn't an officer's" {
   with_a_debt(_ => {
-    for by in [2, 5, 99] {
+    for by in [acme_id, analyst_id, unknown_id] {
       expect refusal_of_approval(Approval { by }) == "officer_decides"
     }
 
@@ -371,7 +373,8 @@ fn refusal_of_rejection(reason: Str, releases: Bool) -> Text? {
   refusal_of("""
     with rejected as (
       update claim
-      set status = 'rejected', decided_by = 1, decided_at = now(), rejection_reason = {reason})
+      set status = 'rejected', decided_by = {admin_id}, decided_at = now(),
+        rejection_reason = {reason})
     update claim_line set is_released = true where {releases}
     """)
 }
@@ -398,7 +401,7 @@ test "the database releases a claim's lines if it's rejected, and only then" {
   })
 }
 
-fn refusal_of_repayment(trader_id: Int, amount: Money, by: Int = 4) -> Text? {
+fn refusal_of_repayment(trader_id: Int, amount: Money, by: Int = officer_id) -> Text? {
   refusal_of("""
     insert into repayment (trader_id, amount, reference, recorded_by)
     values ({trader_id}, {amount}, 'test', {by})
@@ -407,16 +410,16 @@ fn refusal_of_repayment(trader_id: Int, amount: Money, by: Int = 4) -> Text? {
 
 test "the database refuses a repayment of more than is owed, and any change to one" {
   with_a_debt(people => {
-    for by in [2, 5, 99] {
-      expect refusal_of_repayment(2, 1, by) == "officer_records_repayment"
+    for by in [acme_id, analyst_id, unknown_id] {
+      expect refusal_of_repayment(acme_id, 1, by) == "officer_records_repayment"
     }
 
-    expect refusal_of_repayment(3, 0.01) == "debt_is_not_negative"
-    expect refusal_of_repayment(2, 180.01) == "debt_is_not_negative"
-    expect refusal_of_repayment(2, 100) is none
-    expect refusal_of_repayment(2, 80.01) == "debt_is_not_negative"
+    expect refusal_of_repayment(bolt_id, 0.01) == "debt_is_not_negative"
+    expect refusal_of_repayment(acme_id, 180.01) == "debt_is_not_negative"
+    expect refusal_of_repayment(acme_id, 100) is none
+    expect refusal_of_repayment(acme_id, 80.01) == "debt_is_not_negative"
     expect approve(people.officer, 2, "252").json_at("set_off") == "80.00"
-    expect refusal_of_repayment(2, 0.01) == "debt_is_not_negative"
+    expect refusal_of_repayment(acme_id, 0.01) == "debt_is_not_negative"
 
     expect refusal_of("update repayment set reference = 'other'") == "repayment_is_final"
     expect refusal_of("delete from repayment") == "repayment_is_kept"
@@ -425,11 +428,10 @@ test "the database refuses a repayment of more than is owed, and any change to o
 
 test "the database stores no token for the first admin" {
   with_bike_maker(_ => {
-    expect refusal_of("update account set token_hash = 'new' where id = 2") is none
-    expect refusal_of("update account set token_hash = 'other' where id = 1") fails error.Error {
-      code: "23514",
-      ..,
-    }
+    expect refusal_of("update account set token_hash = 'new' where id = {acme_id}") is none
+    expect run_sql(
+      "update account set token_hash = 'other' where id = {admin_id}"
+    ) fails error.Error { code: "23514", .. }
   })
 }
 
@@ -444,8 +446,8 @@ test "a line is found at once, even if the statistics say that each trader has o
     _ = imported(acme, "I2", "2027-01-01", "STEEL 1 1,".repeat(1000))
     _ = exported(acme, "E2", "2027-02-01", "BIKE 1,".repeat(1000))
     expect (
-      entries_read_by("select line from import_line where trader_id = 2 and id = 500"),
-      entries_read_by("select line from export_line where trader_id = 2 and id = 500"),
+      entries_read_by("select line from import_line where trader_id = {acme_id} and id = 500"),
+      entries_read_by("select line from export_line where trader_id = {acme_id} and id = 500"),
     ) == (1, 1)
   })
 }

@@ -5,9 +5,9 @@ import server/test_db
 import ./database
 import ./main
 import ./scenes {
-  People, admin, amend_export, amend_import, approve, balances_seen, claim_for, claimed, columns,
-  exported, fields, imported, overpay, refusal, reject, send_claim, send_correction, test_keys,
-  with_people, withdraw,
+  People, acme_id, admin, amend_export, amend_import, approve, balances_seen, claim_for, claimed,
+  columns, exported, fields, imported, officer_id, overpay, refusal, reject, send_claim,
+  send_correction, test_keys, with_people, withdraw,
 }
 
 with scenarios
@@ -28,8 +28,8 @@ test "an officer approves a claim once, with the refund that it has now" {
 
     approved = approve(officer, id, "180")
     expect approved.status() == 201 and approved.body == acme.get("/claims/{id}").body
-    expect fields(approved, ["status", "refund", "paid", "decided_by"])
-      == `"approved" 180.00 180.00 4`
+    expect fields(approved, ["status", "refund", "paid"]) == `"approved" 180.00 180.00`
+    expect approved.int_at("decided_by") == officer_id
     expect approved.text_at("decided_at").starts_with("2027-03-01T09:")
 
     for refund in ["180", "1"] {
@@ -65,7 +65,7 @@ test "claims are listed by status, within what the reader may see" {
     for id in [2, 3] { expect approve(officer, id, "180").status() == 201 }
 
     expect columns(analyst.get("/claims?status=approved"), ["id"]) == ["2", "3"]
-    expect columns(analyst.get("/claims?status=pending&trader_id=2"), ["id"]) == ["1", "5"]
+    expect columns(analyst.get("/claims?status=pending&trader_id={acme_id}"), ["id"]) == ["1", "5"]
     expect columns(bolt.get("/claims?status=pending"), ["id"]) == ["4"]
 
     first = analyst.get("/claims?status=pending&limit=2")
@@ -116,8 +116,9 @@ test "a rejected claim keeps its lines and its strikes, and settles nothing" {
 
     rejected = reject(officer, id, "No proof of export")
     expect rejected.status() == 201
-    expect fields(rejected, ["status", "number", "decided_by", "rejection_reason"])
-      == `"rejected" 2 4 "No proof of export"`
+    expect fields(rejected, ["status", "number", "rejection_reason"])
+      == `"rejected" 2 "No proof of export"`
+    expect rejected.int_at("decided_by") == officer_id
     expect rejected.text_at("decided_at").starts_with("2027-03-01T09:")
     expect fields(rejected, ["struck_refund", "rejected_refund", "refund", "set_off", "paid"])
       == "72.00 180.00 0.00 0.00 0.00"

@@ -1,7 +1,7 @@
 import keys
 import tasks
 import server/scenarios
-import ./scenes { declaration, join, send_import, test_keys, with_server }
+import ./scenes { bolt_id, declaration, join, send_import, test_keys, with_server }
 
 with scenarios
 with Keys, keys.KeyChecks = test_keys()
@@ -16,7 +16,7 @@ test "a trader submits an import, which staff can read and other traders can't" 
     expect ana.get("/imports/{id}").json_at("lines.0")
       == `{"line":1,"material":"STEEL","quantity":100.000000,"duty":50.00}`
     expect ana.get("/imports").int_at("items.size") == 2
-    expect ana.get("/imports?number=I2").int_at("items.0.trader_id") == 3
+    expect ana.get("/imports?number=I2").int_at("items.0.trader_id") == bolt_id
     expect acme.get("/imports").int_at("items.size") == 1
     expect bolt.get("/imports/{id}").status() == 404
   })

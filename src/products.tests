@@ -1,8 +1,8 @@
 import keys
 import server/scenarios
 import ./scenes {
-  amend_export, claimed, exported, imported, join, send_correction, send_product, test_keys,
-  with_bike_maker, with_server,
+  acme_id, amend_export, claimed, exported, imported, join, send_correction, send_product,
+  test_keys, with_bike_maker, with_server,
 }
 
 with scenarios
@@ -52,9 +52,9 @@ test "staff read every trader's products, and a trader only their own" {
     expect send_product(ana, "BIKE", "STEEL 2.5 0.25").status() == 403
     expect bolt.get("/products/{id}").status() == 404
     expect send_correction(bolt, id, "TIN 1 0").status() == 404
-    expect bolt.get("/products?trader_id=2").int_at("items.size") == 0
+    expect bolt.get("/products?trader_id={acme_id}").int_at("items.size") == 0
     expect ana.get("/products").int_at("items.size") == 2
-    expect ana.get("/products?trader_id=2").json_at("items")
+    expect ana.get("/products?trader_id={acme_id}").json_at("items")
       == `[{"id":1,"trader_id":2,"code":"BIKE"}]`
   })
 }

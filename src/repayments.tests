@@ -1,15 +1,12 @@
 import keys
 import server/scenarios { anonymous }
 import ./scenes {
-  People, admin, approve, balances_seen, claim_for, columns, fields, overpay, refusal, repay,
-  test_keys, with_people,
+  People, acme_id, admin, admin_id, analyst_id, approve, balances_seen, bolt_id, claim_for, columns,
+  fields, officer_id, overpay, refusal, repay, test_keys, unknown_id, with_people,
 }
 
 with scenarios
 with Keys, keys.KeyChecks = test_keys()
-
-const acme_id = 2
-const bolt_id = 3
 
 test "repayments settle a debt, to the cent and no further" {
   with_people(people => {
@@ -39,7 +36,10 @@ test "a repayment takes an officer, a trader, an amount and a reference" {
     overpay(acme, "A1")
     for caller in [acme, bolt, analyst] { expect repay(caller, acme_id, "1").status() == 403 }
     expect repay(anonymous(), acme_id, "1").status() == 401
-    for id in [-1, 0, 1, 4, 5, 99] { expect repay(officer, id, "1").status() == 404 }
+    for id in [-1, 0, admin_id, officer_id, analyst_id, unknown_id] {
+      expect repay(officer, id, "1").status() == 404
+    }
+
     for amount in ["0", "-1", "0.001", "null"] {
       expect repay(officer, acme_id, amount).status() == 400
     }
@@ -64,7 +64,7 @@ test "staff see every repayment, and a trader their own" {
 
     first = analyst.get("/repayments?limit=2")
     expect columns(first, ["id", "trader_id", "amount", "reference", "recorded_by"])
-      == ["1 3 1.00 One 4", "2 2 2.00 Two 1"]
+      == ["1 {bolt_id} 1.00 One {officer_id}", "2 {acme_id} 2.00 Two {admin_id}"]
     expect first.text_at("items.0.recorded_at").starts_with("2027-03-01T09:")
     expect columns(analyst.get("/repayments?after={first.text_at("next")}"), ["id"]) == ["3"]
     expect columns(analyst.get("/repayments?trader_id={bolt_id}"), ["id"]) == ["1", "3"]

@@ -1,8 +1,8 @@
 import keys
 import server/scenarios { TestClient, day, wait }
 import ./scenes {
-  amend_export, amend_import, claimed, columns, exported, imported, join, set_limit, test_keys,
-  with_bike_maker,
+  acme_id, amend_export, amend_import, claimed, columns, exported, imported, join, set_limit,
+  test_keys, with_bike_maker,
 }
 
 with scenarios
@@ -30,7 +30,7 @@ test "analysts see what's unclaimed from today to the end of the horizon, soones
 
     expect expiring(ana) == ["TODAY 2027-03-01 3.000000", "DAY30 2027-03-31 2.000000"]
     expect expiring(ana, "within_days=0") == ["TODAY 2027-03-01 3.000000"]
-    expect expiring(ana, "trader_id=2") == ["DAY30 2027-03-31 2.000000"]
+    expect expiring(ana, "trader_id={acme_id}") == ["DAY30 2027-03-31 2.000000"]
     expect expiring(bolt, "within_days=99") == ["TODAY 2027-03-01 3.000000"]
     next = ana.get("/reports/expiring?limit=1").text_at("next")
     expect expiring(ana, "after={next}") == ["DAY30 2027-03-31 2.000000"]
@@ -71,6 +71,6 @@ test "analysts see each claim that an amendment affected, and by how much" {
     expect affected(ana, "declaration_id={first_import}")
       == ["import I1 1 2 18.00", "import I1 2 1 9.00"]
     expect affected(acme) == affected(ana)
-    expect affected(join("bolt", :trader), "trader_id=2").is_empty()
+    expect affected(join("bolt", :trader), "trader_id={acme_id}").is_empty()
   })
 }

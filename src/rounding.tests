@@ -7,8 +7,8 @@ import server/test_db
 import ./database
 import ./main
 import ./scenes {
-  add_product, admin, amend_export, amend_import, approve, columns, exported, fields, imported,
-  join, refusal, reject, send_claim, set_limit, sign_in, test_keys, with_server,
+  acme_id, add_product, admin, amend_export, amend_import, approve, bolt_id, columns, exported,
+  fields, imported, join, refusal, reject, send_claim, set_limit, sign_in, test_keys, with_server,
 }
 
 with scenarios
@@ -121,7 +121,7 @@ fn with_old_claims(scene: fn(TestClient, TestClient)) {
     main.main,
     old_steps,
     inserts: old_rows,
-    () => scene(sign_in("acme", 2), sign_in("bolt", 3)),
+    () => scene(sign_in("acme", acme_id), sign_in("bolt", bolt_id)),
   )
 }
 

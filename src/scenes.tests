@@ -35,6 +35,24 @@ pub fn sign_in(name: Str, id: Int) -> TestClient {
   with_token(name, admin().post("/accounts/{id}/token", "").text_at("token"))
 }
 
+// The account that `client` joined as.
+pub fn id_of(client: TestClient) -> Int {
+  accounts = admin().get("/accounts")
+  at = columns(accounts, ["name"]).find(client.name) else panic("it has joined")
+  accounts.int_at("items.{at}.id")
+}
+
+// Has the admin issue another token for the client's account, which ends the one that it has.
+pub fn end_token(client: TestClient) { _ = sign_in("rightful holder", id_of(client)) }
+
+// Accounts are numbered as they join. Most scenes have these, or the first few of them.
+pub const admin_id = 1
+pub const acme_id = 2
+pub const bolt_id = 3
+pub const officer_id = 4
+pub const analyst_id = 5
+pub const unknown_id = 99
+
 // A declaration's lines are written as "STEEL 100 50.00, TIN 5 1.25", and are numbered from 1. Each
 // has a material, its quantity and its duty.
 pub fn import_lines(lines: Str) -> Text {
@@ -177,7 +195,6 @@ pub fn repay(officer: TestClient, trader_id: Int, amount: Str, reference: Str = 
   )
 }
 
-// Their accounts' ids are 2 to 5, in this order. The admin's is 1.
 pub data People { acme: TestClient, bolt: TestClient, officer: TestClient, analyst: TestClient }
 
 pub fn with_people(scene: fn(People)) {

@@ -3,16 +3,13 @@ import keys
 import tasks
 import server/scenarios { Reply, TestClient }
 import ./scenes {
-  People, add_product, admin, amend_export, amend_import, approve, balances_seen, claim_for,
-  columns, exported, fields, imported, join, overpay, race, refusal, reject, repay, send_claim,
-  send_correction, test_keys, with_people, withdraw,
+  People, acme_id, add_product, admin, amend_export, amend_import, analyst_id, approve,
+  balances_seen, claim_for, columns, exported, fields, imported, join, officer_id, overpay, race,
+  refusal, reject, repay, send_claim, send_correction, test_keys, with_people, withdraw,
 }
 
 with scenarios
 with Keys, keys.KeyChecks = test_keys()
-
-const acme_id = 2
-const analyst_id = 5
 
 // ## Two traders' dealings
 // Each part goes on from the one before, and names what that made by its id.
@@ -41,7 +38,8 @@ fn approve_a_first_claim(people: People) {
   expect refusal(approve(officer, id, "179.99")) == "409 refund_changed"
   approved = approve(officer, id, "180.00")
   expect approved.status() == 201
-  expect fields(approved, ["status", "set_off", "paid", "decided_by"]) == `"approved" 0.00 180.00 4`
+  expect fields(approved, ["status", "set_off", "paid"]) == `"approved" 0.00 180.00`
+  expect approved.int_at("decided_by") == officer_id
   expect refusal(approve(officer, id, "1.00")) == "409 decided"
   expect refusal(reject(officer, id)) == "409 decided"
   expect officer.get("/claims?status=pending").int_at("items.size") == 0

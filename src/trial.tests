@@ -3,8 +3,9 @@ import keys
 import server/scenarios { Reply, TestClient, kill, start }
 import ./model { Component, Declaration, Kind, Line, Match, Model, Status, Trader }
 import ./scenes {
-  add_product, admin, approve, balances_seen, columns, declaration, join, reject, repay, send_claim,
-  send_correction, set_limit, test_keys, with_server, withdraw,
+  acme_id, add_product, admin, approve, balances_seen, bolt_id, columns, declaration, join,
+  officer_id, reject, repay, send_claim, send_correction, set_limit, test_keys, with_server,
+  withdraw,
 }
 
 with scenarios
@@ -160,10 +161,10 @@ fn error_code(reply: Reply) -> Text? {
 
 // ## Taking a step on both
 
-// The traders' accounts are added first, after the admin's, and then the officer's.
-const officer_id = 4
-
-fn account_id(trader: Trader) -> Int { 2 + Int(trader) }
+table account_id(trader: Trader) -> Int {
+  :acme => acme_id
+  :bolt => bolt_id
+}
 
 data Trial {
   clients: List<TestClient>,  // One for each Trader.

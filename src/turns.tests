@@ -6,9 +6,9 @@ import ./database
 import ./direct { hold_up }
 import ./main
 import ./scenes {
-  add_product, admin, amend_export, approve, balances_seen, claim_for, columns, exported, imported,
-  join, permit, reject, repay, send_claim, send_correction, send_export, send_import, send_product,
-  set_limit, sign_in, test_keys, with_bike_maker, with_people, withdraw,
+  acme_id, add_product, admin, amend_export, approve, balances_seen, claim_for, columns, end_token,
+  exported, imported, join, permit, reject, repay, send_claim, send_correction, send_export,
+  send_import, send_product, set_limit, test_keys, with_bike_maker, with_people, withdraw,
 }
 
 with scenarios
@@ -122,7 +122,7 @@ test "decisions and a repayment wait for their trader's slow amendment, and go b
         tasks.map_index(3, at => match at {
           0 => approve(officers[0], second, "18").status()
           1 => reject(officers[1], third).status()
-          else => repay(officers[2], 2, "50").status()
+          else => repay(officers[2], acme_id, "50").status()
         })
       },
     )
@@ -150,14 +150,15 @@ test "a change isn't made if its token is replaced while it waits" {
         match at {
           0 => withdraw(officers[0], "/exports/{export_id}").status()
           1 => approve(officers[1], claim_id, "180").status()
-          2 => repay(officers[2], 2, "1").status()
+          2 => repay(officers[2], acme_id, "1").status()
           3 => officers[3].put("/time-limits/ZINC", `{"days":90}`).status()
           else => send_claim(people.bolt, [queued]).status()
         }
       }),
       () => {
         _ = tasks.sleep(3s)
-        for id in [3, 6, 7, 8, 9] { _ = sign_in("rightful holder", id) }
+        end_token(people.bolt)
+        for officer in officers { end_token(officer) }
       },
     )
 

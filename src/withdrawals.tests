@@ -3,8 +3,9 @@ import keys
 import tasks
 import server/scenarios { Reply, TestClient, anonymous }
 import ./scenes {
-  People, admin, amend_export, amend_import, columns, exported, fields, imported, race, refusal,
-  send_claim, send_export, send_import, set_limit, test_keys, with_people, withdraw,
+  People, acme_id, admin, admin_id, amend_export, amend_import, bolt_id, columns, exported, fields,
+  imported, officer_id, race, refusal, send_claim, send_export, send_import, set_limit, test_keys,
+  with_people, withdraw,
 }
 
 with scenarios
@@ -21,14 +22,14 @@ test "an officer frees a number that the wrong trader took, and the right one ge
     withdrawal = withdraw(officer, "/imports/{taken}", "Not Bolt's entry")
     expect withdrawal.status() == 201
     expect columns(bolt.get("/amendments"), ["id", "amended_by", "reason", "changed_lines"])
-      == ["{withdrawal.int_at("id")} 4 Not Bolt's entry [1]"]
+      == ["{withdrawal.int_at("id")} {officer_id} Not Bolt's entry [1]"]
     expect fields(bolt.get("/imports/{taken}"), ["is_withdrawn", "date", "lines"])
       == `true "2026-01-10" []`
     expect fields(bolt.get("/claims/1"), ["struck_refund", "refund"]) == "180.00 0.00"
     for reader in [bolt, analyst] {
       shown = ["reason", "struck_lines", "struck_refund", "trader_id", "amended_by"]
       expect columns(reader.get("/reports/affected-claims"), shown)
-        == ["Not Bolt's entry 1 180.00 3 4"]
+        == ["Not Bolt's entry 1 180.00 {bolt_id} {officer_id}"]
     }
 
     // Acme has the number now, and is shown nothing of Bolt's.
@@ -64,7 +65,8 @@ test "an officer frees a number that the wrong trader took, and the right one ge
     expect analyst.get("/amendments").int_at("items.size") == 2
 
     expect amend_import(acme, im1, "2026-01-10", "STEEL 1000 600").status() == 201
-    expect columns(analyst.get("/amendments"), ["trader_id", "amended_by"]) == ["3 4", "2 1", "2 2"]
+    expect columns(analyst.get("/amendments"), ["trader_id", "amended_by"])
+      == ["{bolt_id} {officer_id}", "{acme_id} {admin_id}", "{acme_id} {acme_id}"]
   })
 }
 
@@ -125,7 +127,8 @@ test "a repeated withdrawal gets its first reply, and leaves whoever has the num
     id = imported(acme, "IM1", "2026-01-10", "STEEL 1000 800")
     expect withdraw(retrying, path).int_at("id") == first
     expect refusal(withdraw(retrying, "/imports/{id}")) == "409 key_reused"
-    expect columns(officer.get("/imports"), ["trader_id", "is_withdrawn"]) == ["3 true", "2 false"]
+    expect columns(officer.get("/imports"), ["trader_id", "is_withdrawn"])
+      == ["{bolt_id} true", "{acme_id} false"]
   })
 }
 
@@ -180,10 +183,11 @@ test "a withdrawal that races an amendment takes all of it away, or comes first"
       history =
         columns(acme.get("/amendments?declaration_id={id}"), ["amended_by", "changed_lines"])
       if amended.status() == 201 {
-        expect shown == `true "2026-01-11" []` and history == ["2 [1,2]", "4 [1,2]"]
+        expect shown == `true "2026-01-11" []`
+        expect history == ["{acme_id} [1,2]", "{officer_id} [1,2]"]
       } else {
         expect refusal(amended) == "409 withdrawn"
-        expect shown == `true "2026-01-10" []` and history == ["4 [1]"]
+        expect shown == `true "2026-01-10" []` and history == ["{officer_id} [1]"]
       }
 
       outcomes.add(shown)
