@@ -99,23 +99,6 @@ test "a retry gets the first claim, even if its reply was lost" {
   })
 }
 
-test "each line is rounded by itself, so many small ones can lose all of their duty, or gain" {
-  with_bike_maker(acme => {
-    _ = add_product(acme, "KIT", "SCREW 1 0")
-    _ = imported(acme, "I1", "2027-01-01", "SCREW 2000 8, SCREW 100000 700")
-    apart = exported(acme, "APART", "2027-02-01", "KIT 1,".repeat(1000))
-    expect send_claim(acme, [apart]).json_at("refund") == "0.00"
-    expect send_claim(acme, [apart]).text_at("code") == "nothing_to_claim"
-
-    together = exported(acme, "TOGETHER", "2027-02-01", "KIT 1000")
-    expect send_claim(acme, [together]).json_at("refund") == "4.00"
-
-    // The second line of the import paid 7.00 on as many.
-    dearer = exported(acme, "DEARER", "2027-02-01", "KIT 1,".repeat(1000))
-    expect send_claim(acme, [dearer]).json_at("refund") == "10.00"
-  })
-}
-
 test "an export that's too large to count is refused" {
   with_bike_maker(acme => {
     expect send_claim(acme, [exported(acme, "E1", "2027-02-01", "BIKE 500000000001")]).status()
@@ -242,15 +225,5 @@ test "permitting a substitute can lower a refund, since the soonest to expire st
     _ = imported(acme, "I2", "2026-02-10", "ALU 10 100")
     expect send_claim(acme, [exported(acme, "E1", "2026-06-01", "CAN 10")]).json_at("refund")
       == if is_permitted { "100.00" } else { "200.00" }
-  })
-}
-
-test "small lines can get back some of the waste deduction, or lose all of their refund" {
-  with_bike_maker(acme => {
-    (waste, duty, refund) = each(("0.5", "15", "10.00"), ("0.01", "10", "0.00"))
-    _ = add_product(acme, "KIT", "SCREW 1 {waste}")
-    _ = imported(acme, "I1", "2027-01-01", "SCREW 1000 {duty}")
-    id = exported(acme, "E1", "2027-02-01", "KIT 1,".repeat(1000))
-    expect send_claim(acme, [id]).json_at("refund") == refund
   })
 }

@@ -8,7 +8,8 @@ import ./database
 import ./main
 import ./scenes {
   acme_id, add_product, admin, amend_export, amend_import, approve, bolt_id, columns, exported,
-  fields, imported, join, refusal, reject, send_claim, set_limit, sign_in, test_keys, with_server,
+  fields, imported, join, refusal, reject, send_claim, set_limit, sign_in, test_keys,
+  with_bike_maker, with_server,
 }
 
 with scenarios
@@ -85,6 +86,35 @@ test "each import line's share is rounded by itself" {
     expect lines_of(prepared, ["import_line", "quantity", "duty"])
       == ["1 10.000000 10.01", "2 10.000000 6.67"]
     expect prepared.json_at("refund") == "16.68"
+  })
+}
+
+// ## Many small lines
+
+test "each line is rounded by itself, so many small ones can lose all of their duty, or gain" {
+  with_bike_maker(acme => {
+    _ = add_product(acme, "KIT", "SCREW 1 0")
+    _ = imported(acme, "I1", "2027-01-01", "SCREW 2000 8, SCREW 100000 700")
+    apart = exported(acme, "APART", "2027-02-01", "KIT 1,".repeat(1000))
+    expect send_claim(acme, [apart]).json_at("refund") == "0.00"
+    expect send_claim(acme, [apart]).text_at("code") == "nothing_to_claim"
+
+    together = exported(acme, "TOGETHER", "2027-02-01", "KIT 1000")
+    expect send_claim(acme, [together]).json_at("refund") == "4.00"
+
+    // The second line of the import paid 7.00 on as many.
+    dearer = exported(acme, "DEARER", "2027-02-01", "KIT 1,".repeat(1000))
+    expect send_claim(acme, [dearer]).json_at("refund") == "10.00"
+  })
+}
+
+test "small lines can get back some of the waste deduction, or lose all of their refund" {
+  with_bike_maker(acme => {
+    (waste, duty, refund) = each(("0.5", "15", "10.00"), ("0.01", "10", "0.00"))
+    _ = add_product(acme, "KIT", "SCREW 1 {waste}")
+    _ = imported(acme, "I1", "2027-01-01", "SCREW 1000 {duty}")
+    id = exported(acme, "E1", "2027-02-01", "KIT 1,".repeat(1000))
+    expect send_claim(acme, [id]).json_at("refund") == refund
   })
 }
 

@@ -125,7 +125,7 @@ fn approve_another_trader(people: People) {
   expect repay(officer, analyst_id, "1.00").status() == 404
 }
 
-// test/largest.py does this on two copies of the server.
+// test/settlement.py does this on two copies of the server.
 fn approve_two_at_once(people: People) {
   People { acme, officer, .. } = people
   _ = imported(acme, "IM3", "2026-01-10", "STEEL 1000 800.00")
