@@ -6,8 +6,8 @@ import ./database
 import ./main
 import ./scenes {
   acme_id, add_product, admin, admin_id, approve, claim_for, declaration, end_token, export_lines,
-  id_of, join, overpay, refusal, set_limit, test_keys, unknown_id, with_people, with_server,
-  with_token,
+  id_of, join, overpay, refusal, set_limit, test_keys, unknown_id, with_any_pool, with_people,
+  with_server, with_token,
 }
 
 with scenarios
@@ -36,6 +36,21 @@ test "only the admin manages accounts, and a new token ends the last one" {
     expect admin().post("/accounts/{unknown_id}/token", "").status() == 404
     expect admin().post("/accounts/{acme_id}/token", "").status() == 201
     expect acme.get("/accounts").status() == 401
+  })
+}
+
+test "a repeated request adds one account, but gets a new token each time" {
+  with_any_pool(() => {
+    adding = admin().with_header("idempotency-key", "account")
+    for _ in 0..2 {
+      expect adding.post("/accounts", `{"name":"Acme","role":"trader"}`).int_at("id") == acme_id
+    }
+
+    issuing = admin().with_header("idempotency-key", "token")
+    replies = List.filled_by(2, _ => issuing.post("/accounts/{acme_id}/token", ""))
+    expect replies.map(reply => reply.status()) == [201, 201]
+    holders = replies.map(reply => with_token("acme", reply.text_at("token")))
+    expect holders.map(holder => holder.get("/claims").status()) == [401, 200]
   })
 }
 

@@ -5,8 +5,8 @@ import server/test_db
 import ./database
 import ./main
 import ./scenes {
-  acme_id, admin, amend_export, amend_import, claimed, columns, exported, imported, join,
-  send_claim, send_import, test_keys, with_bike_maker,
+  acme_id, add_product, admin, amend_export, amend_import, claimed, columns, exported, imported,
+  join, send_claim, send_import, set_limit, test_keys, with_any_pool, with_bike_maker,
 }
 
 with scenarios
@@ -67,6 +67,28 @@ test "amending one line of an export leaves the claims on its other lines" {
     expect amend_export(acme, id, "2027-02-01", "BIKE 1, BIKE 3, BIKE 4").status() == 201
     expect refunds(acme) == ["3.60 9.00"]
     expect claimed(acme, [id]) == ["E1 I1 6"]
+  })
+}
+
+test "a line that's only renumbered is replaced, and is then served by its new number" {
+  with_any_pool(() => {
+    set_limit("general", 1095)
+    acme = join("acme", :trader)
+    _ = add_product(acme, "BIKE", "STEEL 2.5 0.25")
+    import_id =
+      imported(acme, "I1", "2026-01-10", "30: STEEL 100 30, 4: STEEL 100 40, 10: STEEL 100 10")
+    export_id = exported(acme, "E1", "2026-06-01", "9: BIKE 40, 2: BIKE 40")
+    expect send_claim(acme, [export_id]).json_at("refund") == "45.00"
+
+    renumbered = "30: STEEL 100 30, 40: STEEL 100 40, 10: STEEL 100 10"
+    expect amend_import(acme, import_id, "2026-01-10", renumbered).status() == 201
+    expect amend_export(acme, export_id, "2026-06-01", "1: BIKE 40, 2: BIKE 40").status() == 201
+    expect columns(acme.get("/amendments"), ["changed_lines"]) == ["[4,40]", "[1,9]"]
+    expect columns(acme.get("/reports/affected-claims"), ["struck_refund"]) == ["36.00", "9.00"]
+
+    expect send_claim(acme, [export_id]).json_at("refund") == "36.00"
+    expect columns(acme.get("/claims/2/lines"), ["export_line", "import_line", "refund"])
+      == ["1 10 9.00", "2 30 27.00"]
   })
 }
 

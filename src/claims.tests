@@ -2,8 +2,8 @@ import keys
 import tasks
 import server/scenarios
 import ./scenes {
-  add_product, admin, claimed, columns, declaration, exported, forbid, imported, join, permit,
-  send_claim, set_limit, test_keys, with_bike_maker, with_server,
+  add_product, admin, claimed, columns, exported, fields, forbid, imported, join, permit, refusal,
+  send_claim, set_limit, test_keys, with_any_pool, with_bike_maker, with_server, withdraw,
 }
 
 with scenarios
@@ -52,6 +52,27 @@ test "a claim needs a time limit, and the trader's own exports and imports" {
     expect send_claim(bolt, [id]).status() == 404
     expect send_claim(bolt, [import_id]).status() == 404
     expect send_claim(acme, []).status() == 400
+  })
+}
+
+test "a material's own time limit is no use until there's a general one" {
+  with_any_pool(() => {
+    set_limit("STEEL", 1095)
+    acme = join("acme", :trader)
+    _ = add_product(acme, "BIKE", "STEEL 2.5 0.25")
+    import_id = imported(acme, "I1", "2026-01-10", "STEEL 1000 800")
+    export_id = exported(acme, "E1", "2026-06-01", "BIKE 100")
+    expect refusal(acme.get("/reports/expiring")) == "409 no_time_limit"
+    expect refusal(send_claim(acme, [export_id])) == "409 no_time_limit"
+    expect send_claim(acme, [import_id]).status() == 404
+
+    // That's the answer even for an export that needs nothing.
+    withdrawn = exported(acme, "E2", "2026-06-01", "BIKE 1")
+    expect withdraw(admin(), "/exports/{withdrawn}").status() == 201
+    expect refusal(send_claim(acme, [withdrawn])) == "409 no_time_limit"
+
+    set_limit("general", 1)
+    expect fields(send_claim(acme, [export_id]), ["number", "refund"]) == "1 180.00"
   })
 }
 
@@ -177,6 +198,31 @@ test "a substitute that stands in for several materials meets whichever an expor
   })
 }
 
+test "a material that also stands in for two others is shared among all three, in order" {
+  with_any_pool(() => {
+    set_limit("general", 1095)
+    for material in ["IRON", "TIN"] { permit(material, "ALLOY") }
+    acme = join("acme", :trader)
+    _ = add_product(acme, "CAN", "TIN 1 0, IRON 2 0.2, ALLOY 1 0")
+    alloy = "ALLOY 10 10, ALLOY 10 20, ALLOY 10 30, ALLOY 10 40, ALLOY 10 50"
+    _ = imported(acme, "I1", "2026-01-10", alloy)
+
+    prepared = send_claim(acme, [exported(acme, "E1", "2026-06-01", "CAN 10.25")])
+    expect fields(prepared, ["duty", "waste_deduction", "refund"]) == "105.00 5.25 99.75"
+    expect columns(acme.get("/claims/1/lines"), ["material", "quantity", "import_line"]) == [
+      "ALLOY 10.000000 1",
+      "ALLOY 0.250000 2",
+      "IRON 9.750000 2",
+      "IRON 10.000000 3",
+      "IRON 0.750000 4",
+      "TIN 9.250000 4",
+      "TIN 1.000000 5",
+    ]
+    expect columns(acme.get("/reports/expiring?within_days=1095"), ["line", "unclaimed"])
+      == ["5 9.000000"]
+  })
+}
+
 test "the earliest export is served first, so that an old import isn't taken from it" {
   with_bike_maker(acme => {
     _ = imported(acme, "I1", "2027-01-01", "STEEL 20 20")
@@ -192,8 +238,7 @@ test "an export is served by line number and then by material, however they were
     permit("TIN", "STEEL")
     _ = add_product(acme, "CAN", "TIN 1 0, STEEL 1 0")
     _ = imported(acme, "I1", "2027-01-01", "STEEL 7 7")
-    lines = [30, 4, 10].map(line => "\{\"line\":{line},\"product\":\"CAN\",\"quantity\":2}")
-    id = acme.post("/exports", declaration("E1", "2027-02-01", "[{lines.join(",")}]")).int_at("id")
+    id = exported(acme, "E1", "2027-02-01", "30: CAN 2, 4: CAN 2, 10: CAN 2")
     expect send_claim(acme, [id]).status() == 201
     expect columns(acme.get("/claims/1/lines"), ["export_line", "material", "quantity"])
       == ["4 STEEL 2.000000", "4 TIN 2.000000", "10 STEEL 2.000000", "10 TIN 1.000000"]

@@ -19,6 +19,14 @@ pub fn test_keys() -> FakeKeys {
 
 pub fn with_server(scene: fn()) { test_db.run(main.main, database.Migrations.steps, scene) }
 
+// Starts the server with this many connections to the database.
+pub fn with_pool(connections: Int, scene: fn()) {
+  test_db.run(main.main, database.Migrations.steps, settings: ["SQL_POOL={connections}"], scene)
+}
+
+// Plays the scene with the usual connections, and again with just one.
+pub fn with_any_pool(scene: fn()) { with_pool(each(16, 1), scene) }
+
 pub fn with_token(name: Str, token: Str) -> TestClient {
   as_user(name).with_header("authorization", "Bearer {token}")
 }
@@ -54,7 +62,7 @@ pub const analyst_id = 5
 pub const unknown_id = 99
 
 // A declaration's lines are written as "STEEL 100 50.00, TIN 5 1.25", and are numbered from 1. Each
-// has a material, its quantity and its duty.
+// has a material, its quantity and its duty. To give one another number, write "30: TIN 5 1.25".
 pub fn import_lines(lines: Str) -> Text {
   numbered(
     lines,
@@ -66,7 +74,12 @@ fn numbered(lines: Str, fields: fn([Str]) -> Text) -> Text {
   var items = List<Text>()
   for line in lines.split(',') {
     if line.is_blank() { continue }
-    items.push("\{\"line\":{items.size + 1},{fields(line.words().list())}}")
+    (number, words) = match line.cut(':') {
+      (given, some(rest)) => (copy given.trim(), rest.words().list())
+      (_, none) => ("{items.size + 1}", line.words().list())
+    }
+
+    items.push("\{\"line\":{number},{fields(words)}}")
   }
 
   "[{items.join(",")}]"

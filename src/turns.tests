@@ -2,15 +2,12 @@
 import keys
 import tasks
 import server/scenarios { TestClient }
-import server/test_db
-import ./database
 import ./direct { hold_up }
-import ./main
 import ./scenes {
   acme_id, add_product, admin, amend_export, amend_import, approve, balances_seen, claim_for,
   columns, end_token, exported, forbid, imported, join, permit, reject, repay, send_claim,
   send_correction, send_export, send_import, send_product, set_limit, test_keys, with_bike_maker,
-  with_people, with_server, withdraw,
+  with_people, with_pool, with_server, withdraw,
 }
 
 with scenarios
@@ -278,7 +275,7 @@ type Crowd = claims | program_changes | withdrawals
 test "whatever waits behind a slow claim is made in the end, and holds up no read" {
   set_time_limit(120s)
   (crowd, pool) = (each(Crowd.all), each(16, 4))
-  test_db.run(main.main, database.Migrations.steps, settings: ["SQL_POOL={pool}"], () => {
+  with_pool(pool, () => {
     set_limit("general", 100)
     (acme, slow) = tin_trader(99)
     traders = List.filled_by(pool + 1, at => tin_trader(at))

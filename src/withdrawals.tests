@@ -3,9 +3,9 @@ import keys
 import tasks
 import server/scenarios { Reply, TestClient, anonymous }
 import ./scenes {
-  People, acme_id, admin, admin_id, amend_export, amend_import, bolt_id, columns, exported, fields,
-  imported, officer_id, race, refusal, send_claim, send_export, send_import, set_limit, test_keys,
-  with_people, withdraw,
+  People, acme_id, add_product, admin, admin_id, amend_export, amend_import, bolt_id, columns,
+  exported, fields, imported, join, officer_id, race, refusal, send_claim, send_export, send_import,
+  set_limit, test_keys, with_any_pool, with_people, withdraw,
 }
 
 with scenarios
@@ -67,6 +67,33 @@ test "an officer frees a number that the wrong trader took, and the right one ge
     expect amend_import(acme, im1, "2026-01-10", "STEEL 1000 600").status() == 201
     expect columns(analyst.get("/amendments"), ["trader_id", "amended_by"])
       == ["{bolt_id} {officer_id}", "{acme_id} {admin_id}", "{acme_id} {acme_id}"]
+  })
+}
+
+test "withdrawing an import leaves the export of the same number, and staff can find both" {
+  with_any_pool(() => {
+    set_limit("general", 1095)
+    (acme, bolt) = (join("acme", :trader), join("bolt", :trader))
+    (officer, analyst) = (join("olga", :officer), join("ana", :analyst))
+    for trader in [acme, bolt] { _ = add_product(trader, "BIKE", "STEEL 2.5 0.25") }
+    import_id = imported(acme, "D1", "2026-01-10", "STEEL 1 1")
+    _ = exported(acme, "D1", "2026-06-01", "BIKE 1")
+
+    expect withdraw(officer, "/imports/{import_id}").status() == 201
+    expect send_import(bolt, "D1", "2026-01-10", "STEEL 1 1").status() == 201
+    expect refusal(send_export(bolt, "D1", "2026-06-01", "BIKE 1")) == "409 number_taken"
+
+    shown = ["trader_id", "is_withdrawn"]
+    expect columns(analyst.get("/imports?number=D1"), shown)
+      == ["{acme_id} true", "{bolt_id} false"]
+    expect columns(analyst.get("/imports?number=D1&trader_id={bolt_id}"), shown)
+      == ["{bolt_id} false"]
+    expect columns(analyst.get("/exports?number=D1"), shown) == ["{acme_id} false"]
+    expect bolt.get("/exports?number=D1").int_at("items.size") == 0
+
+    amendments = "/amendments?declaration_id={import_id}"
+    expect analyst.get("{amendments}&trader_id={acme_id}").int_at("items.size") == 1
+    expect analyst.get("{amendments}&trader_id={bolt_id}").int_at("items.size") == 0
   })
 }
 
