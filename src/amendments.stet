@@ -1,5 +1,5 @@
-// An amendment restates a whole declaration. imports.stet and exports.stet take the requests, and
-// replace their own lines.
+// An amendment restates a whole declaration. It replaces the lines that differ, and strikes the
+// claims' lines that relied on them. All of this serves both imports and exports.
 import error
 import json { Json }
 import sql { Row }
@@ -8,33 +8,80 @@ import server/db { Page, Tx }
 import server/http
 import server/row
 import server/verbs { Verbs }
-import ./access { Amender, Login, Reader }
+import ./access { Amender, Caseworker, Login, Reader, Trader }
 import ./api { Added, ByTrader, Paging }
-import ./declarations { Declaration, Line }
+import ./declarations { Declaration, Line, max_lines }
 
 pub fn add_routes(edit router: http.Router<Login>) {
   router.read("GET /amendments", list_amendments)
 }
 
+// ## Amending and withdrawing
+
 pub type Reason = Text where 1 <= it.char_count() <= 1000
 
-// What an officer sends for an amendment that keeps the date and leaves no lines.
+pub type AmendedLines<L> = List<L> where it.size <= max_lines
+
+// A declaration as it should be. With no lines it's withdrawn, which frees its number.
+pub data Restatement<L> { reason: Reason, date: Date, lines: AmendedLines<L> }
+
+pub Restatement<L: Json> is Json
+
+pub fn amend<L: Line>(trader: Trader, edit tx: Tx, id: Int, new: Restatement<L>) -> Added {
+  amender = trader.amender()
+  declaration = declarations.find(edit tx, amender.declarations().read_only(), L.kind, id)
+  changed = check_changes(amender, edit tx, declaration, new)
+  amendment = record_and_strike(amender, edit tx, declaration, new, changed)
+  L.insert(trader, edit tx, id, new.date, changed.fresh)
+  amendment
+}
+
 pub data Withdrawal is Json { reason: Reason }
 
+// An officer's amendment, which keeps the date and leaves no lines.
+pub fn withdraw<L: Line>(officer: Caseworker, edit tx: Tx, id: Int, new: Withdrawal) -> Added {
+  amender = officer.amender_of(edit tx, id)
+  declaration = declarations.find(edit tx, amender.declarations().read_only(), L.kind, id)
+  emptied = Restatement<L> { reason: new.reason, date: declaration.date, lines: [] }
+  changed = check_changes(amender, edit tx, declaration, emptied)
+  record_and_strike(amender, edit tx, declaration, emptied, changed)
+}
+
 // The numbers of the lines that no longer hold, and the lines to add.
-pub data Changes<L> { stale: List<Int>, fresh: List<L> }
+data Changes<L> { stale: List<Int>, fresh: List<L> }
+
+// Returns what `new` would change, or refuses it.
+fn check_changes<L: Line>(
+  amender: Amender,
+  edit tx: Tx,
+  declaration: Declaration,
+  new: Restatement<L>,
+) -> Changes<L> {
+  declarations.validate(new.date, new.lines)
+  if declaration.is_withdrawn {
+    fail error.conflict("That declaration was withdrawn.", code: "withdrawn")
+  }
+
+  before = declarations.lines_of<L>(edit tx, L.writable_by(amender).read_only(), declaration)
+  changed = changes(before, new.lines, has_new_date: new.date != declaration.date)
+  if changed.stale.is_empty() and changed.fresh.is_empty() {
+    fail error.conflict("That would change nothing.", code: "no_change")
+  }
+
+  changed
+}
 
 // A new date changes every line, since it decides which imports and exports go together.
-pub fn changes<L: Line>(before: [L], after: [L], has_new_date: Bool) -> Changes<L> {
+fn changes<L: Line>(before: [L], after: [L], has_new_date: Bool) -> Changes<L> {
   // No line outlasts a change to it or to its date.
   claim every line in before {
-    if has_new_date or not after.has(line) { result.stale.has(line.number()) }
+    if has_new_date or not after.has(line) { result.stale.has(line.line_number()) }
   }
 
   // Only such a line's number is stale, so claims on the others stand.
   claim every number in result.stale {
     any line in before {
-      line.number() == number and (has_new_date or not after.has(line))
+      line.line_number() == number and (has_new_date or not after.has(line))
     }
   }
 
@@ -48,43 +95,44 @@ pub fn changes<L: Line>(before: [L], after: [L], has_new_date: Bool) -> Changes<
   Changes {
     stale: before
       .filter(line => has_new_date or not after.has(line))
-      .map(line => Int(line.number())),
+      .map(line => Int(line.line_number())),
     fresh: after.filter(line => has_new_date or not before.has(line)),
   }
 }
 
-// Saves the amendment and the declaration's new date. One that leaves no lines withdraws the
-// declaration, which frees its number.
-pub fn record<L: Line>(
+// Saves the amendment and the declaration's new date, marks the stale lines as replaced, and
+// strikes the claims' lines that relied on them.
+fn record_and_strike<L: Line>(
   amender: Amender,
   edit tx: Tx,
   declaration: Declaration,
-  before: [L],
-  reason: Reason,
-  date: Date,
-  after: [L],
-) -> (Added, Changes<L>) {
-  declarations.validate(date, after)
-  if declaration.is_withdrawn {
-    fail error.conflict("That declaration was withdrawn.", code: "withdrawn")
-  }
-
-  changed = changes(before, after, has_new_date: date != declaration.date)
-  numbers = Set.of(changed.stale + changed.fresh.map(line => Int(line.number()))).keys().sorted()
-  if numbers.is_empty() {
-    fail error.conflict("That would change nothing.", code: "no_change")
-  }
-
+  new: Restatement<L>,
+  changed: Changes<L>,
+) -> Added {
   tx.must_change("""
-    update {amender.declarations()} set date = {date}, is_withdrawn = {after.is_empty()}
+    update {amender.declarations()} set date = {new.date}, is_withdrawn = {new.lines.is_empty()}
     where id = {declaration.id}
     """)
-  added = row.required(tx.execute_one<Added>("""
+  numbers =
+    Set.of(changed.stale + changed.fresh.map(line => Int(line.line_number()))).keys().sorted()
+  amendment = row.required(tx.execute_one<Added>("""
     insert into {amender.amendments()} (declaration_id, amended_by, reason, changed_lines)
-    values ({declaration.id}, {amender.account_id}::int8, {reason}, {numbers}::int8[]) returning id
+    values ({declaration.id}, {amender.account_id}::int8, {new.reason}, {numbers}::int8[])
+    returning id
     """))
-  (added, changed)
+
+  replaced = tx.execute_all<Int>("""
+    update {L.writable_by(amender)} set replaced_by = {amendment.id}
+    where declaration_id = {declaration.id} and line = any({changed.stale}) returning id
+    """)
+  tx.execute("""
+    update {amender.claim_lines()} set struck_by = {amendment.id}
+    where {L.claim_line_column} = any({replaced})
+    """)
+  amendment
 }
+
+// ## Listing
 
 pub data Amendment is Json, Row {
   id: Int,
