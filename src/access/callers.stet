@@ -1,49 +1,77 @@
 // The callers that a handler can take. Each is proof of a role, and of the locks that it has taken.
 part of access
 
-// A trader who is making a change. Their changes run one at a time, across all copies of the
-// server, so none of their rows can change under a handler. Staff have no goods of their own, so
-// they aren't traders.
+// Staff may read every trader's records, and a trader only their own.
+pub type Reader = MaybeStaff<Login>
+
+// A caller who may make a change. `login` says whose turn it waits for, before they're admitted.
+pub trait Changer: verbs.Caller<Login> { const login: fn(Self.By) -> Login }
+
+fn member_login(by: SignedIn<Login>) -> Login { by.id }
+fn staff_login(by: Staff<Login>) -> Login { by.id }
+
+// ## Traders
+
+// A trader who is making a change. They hold their own lock, so none of their rows can change under
+// a handler. Staff have no goods of their own, so they aren't traders.
 pub check Trader { member: SignedIn<Login> }
 
-pub Trader is verbs.Caller<Login> {
+pub Trader is verbs.Caller<Login>, Changer {
   checks = ["trader"]
+  login = member_login
   fn admit(take by: SignedIn<Login>, _given: (), edit tx: Tx) -> Trader {
     claim if succeeds { Tx.lock returned _ }
 
     if by.role != Int(Role.trader) { fail error.forbidden("Only a trader may do that.") }
-    lock_trader(by, edit tx, by.owner())
+    wait_for(:trader(by.owner()), by, edit tx)
     Trader { member: by }
   }
 }
 
-// Staff may read every trader's records, and a trader only their own.
-pub type Reader = MaybeStaff<Login>
+// Keeps officers from changing the program until this transaction ends.
+pub fn Trader.hold_program(self, edit tx: Tx) { wait_for(:program_to_read, @member, edit tx) }
+
+// ## Staff
 
 // An officer who is changing the program. They wait for the claims that are being prepared.
 pub check Officer { staff: Staff<Login> }
 
-pub Officer is verbs.Caller<Login> {
+pub Officer is verbs.Caller<Login>, Changer {
   checks = ["officer"]
   role = Int(Role.officer)
+  login = staff_login
   fn admit(take by: Staff<Login>, _given: (), edit tx: Tx) -> Officer {
-    _ = tx.one<Int>("select 1 from pg_advisory_xact_lock({program_lock})")
-    confirm_token(http.caller_of_staff(by), edit tx)
+    wait_for(:program_to_change, http.caller_of_staff(by), edit tx)
     Officer { staff: by }
   }
 }
 
-// An officer who is acting on a trader's records. They mustn't hold the program's lock, since they
-// wait for the trader's, and a claim takes the two in the other order.
+// An officer who is about to act on a trader's records. They hold no lock, and can reach no table,
+// until they become that trader's Amender or Settler.
 pub check Caseworker { staff: Staff<Login> }
 
-pub Caseworker is verbs.Caller<Login> {
+pub Caseworker is verbs.Caller<Login>, Changer {
   checks = ["officer"]
   role = Int(Role.officer)
+  login = staff_login
   fn admit(take by: Staff<Login>, _given: (), edit _tx: NoDatabase) -> Caseworker {
     Caseworker { staff: by }
   }
 }
+
+pub check Admin { staff: Staff<Login> }
+
+pub Admin is verbs.Caller<Login>, Changer {
+  checks = ["admin"]
+  role = Int(Role.admin)
+  login = staff_login
+  fn admit(take by: Staff<Login>, _given: (), edit tx: Tx) -> Admin {
+    wait_for(:no_lock, http.caller_of_staff(by), edit tx)
+    Admin { staff: by }
+  }
+}
+
+// ## Acting on one trader's records
 
 // An account that's amending a trader's declaration, and holds that trader's lock. Adding lines
 // takes a Trader.
@@ -60,7 +88,7 @@ pub fn Caseworker.amender_of(self, edit tx: Tx, declaration_id: Int) -> Amender 
   }
 
   trader = error.found(owned.owner_by_row_in(edit tx, Declarations.whole(), "id", declaration_id))
-  lock_trader(http.caller_of_staff(@staff), edit tx, trader)
+  wait_for(:trader(trader), http.caller_of_staff(@staff), edit tx)
   Amender { account_id: @staff.id.account_id, trader }
 }
 
@@ -75,7 +103,7 @@ pub fn Caseworker.settler_of_claim(self, edit tx: Tx, claim_id: Int) -> Settler 
   }
 
   trader = error.found(owned.owner_by_row_in(edit tx, Claims.whole(), "id", claim_id))
-  lock_trader(http.caller_of_staff(@staff), edit tx, trader)
+  wait_for(:trader(trader), http.caller_of_staff(@staff), edit tx)
   Settler { account_id: @staff.id.account_id, trader }
 }
 
@@ -89,36 +117,6 @@ pub fn Caseworker.settler_of_trader(self, edit tx: Tx, trader_id: Int) -> Settle
   _ = error.found(
     tx.one<Int>("select id from {Accounts.readable(trader)} where role = {Role.trader}")
   )
-  lock_trader(http.caller_of_staff(@staff), edit tx, trader)
+  wait_for(:trader(trader), http.caller_of_staff(@staff), edit tx)
   Settler { account_id: @staff.id.account_id, trader }
-}
-
-pub check Admin { staff: Staff<Login> }
-
-pub Admin is verbs.Caller<Login> {
-  checks = ["admin"]
-  role = Int(Role.admin)
-  fn admit(take by: Staff<Login>, _given: (), edit tx: Tx) -> Admin {
-    confirm_token(http.caller_of_staff(by), edit tx)
-    Admin { staff: by }
-  }
-}
-
-// A caller who may make a change. It waits for its account's turn before they're admitted.
-pub trait Changer: verbs.Caller<Login> { login(by: Self.By) -> Login }
-
-pub Trader is Changer {
-  fn login(by: SignedIn<Login>) -> Login { by.id }
-}
-
-pub Officer is Changer {
-  fn login(by: Staff<Login>) -> Login { by.id }
-}
-
-pub Caseworker is Changer {
-  fn login(by: Staff<Login>) -> Login { by.id }
-}
-
-pub Admin is Changer {
-  fn login(by: Staff<Login>) -> Login { by.id }
 }

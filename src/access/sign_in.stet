@@ -38,3 +38,12 @@ fn find_login(take hash: [u8; 32]) -> auth.LookupResult<Login> {
 }
 
 fn id_of(login: Login) -> Text { login.account_id }
+
+// Refuses a caller whose token has been replaced since they were signed in.
+fn confirm_token(by: SignedIn<Login>, edit tx: Tx) {
+  hash = by.id.token_hash else return
+  if tx.one<Int>("select id from {Accounts.readable(by.owner())} where token_hash = {hash}")
+      is none {
+    fail error.new(401, "That token has been replaced.")
+  }
+}
