@@ -13,10 +13,10 @@ import ./turns
 
 pub fn add_routes(edit router: http.Router<Login>) {
   router.read("GET /accounts", list_accounts)
-  turns.change(edit router, "POST /accounts", add_account)
+  turns.change(edit router, "POST /accounts", add_account, :lock_free)
 
   // A token is never stored, so a retry can't be sent the same one. It gets a new one.
-  turns.change(edit router, "POST /accounts/:id/token", replace_token, key: :ignored)
+  turns.change(edit router, "POST /accounts/:id/token", replace_token, :lock_free, key: :ignored)
 }
 
 type Name = Text where 1 <= it.char_count() <= 200

@@ -22,11 +22,3 @@ pub data ByTrader is http.Query { trader_id: Int? = none }
 pub fn ByTrader.narrow<T: sql.Named>(self, take rows: sql.Rows<T>) -> sql.Rows<T> {
   if @trader_id is some(id) { rows.where("trader_id = {id}") } else { rows }
 }
-
-const longest_change = 5m
-
-// For a change that's quick itself, but may have to wait for a large claim or withdrawal.
-pub const small_change = http.Options { time_limit: longest_change }
-
-// For a route that may write a hundred thousand of a claim's lines.
-pub const large_change = http.Options { time_limit: longest_change, cpu: 10s, memory: 1 << 30 }

@@ -20,10 +20,7 @@ pub fn add_routes(edit router: http.Router<Login>) {
   router.read("GET /claims", list_claims)
   router.read("GET /claims/:id", show_claim)
   router.query("GET /claims/:id/lines", list_lines)
-  router.with(
-    api.large_change,
-    group => turns.change(edit group, "POST /claims", prepare_claim, is_claim: true),
-  )
+  turns.change(edit router, "POST /claims", prepare_claim, :new_claim)
 }
 
 pub type Status = pending | approved | rejected

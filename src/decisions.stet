@@ -6,20 +6,13 @@ import server/http { Created }
 import ./access { Caseworker, Login, Settler }
 import ./amendments { Reason }
 import ./amounts { Money }
-import ./api
 import ./balances
 import ./claims { Claim, Status }
 import ./turns
 
 pub fn add_routes(edit router: http.Router<Login>) {
-  router.with(
-    api.small_change,
-    group => turns.change(edit group, "POST /claims/:id/approval", approve_claim),
-  )
-  router.with(
-    api.large_change,
-    group => turns.change(edit group, "POST /claims/:id/rejection", reject_claim),
-  )
+  turns.change(edit router, "POST /claims/:id/approval", approve_claim, :small)
+  turns.change(edit router, "POST /claims/:id/rejection", reject_claim, :large)
 }
 
 // A claim adds up many lines, so its refund may be more than a Duty.

@@ -17,11 +17,9 @@ import ./turns
 pub fn add_routes(edit router: http.Router<Login>) {
   router.read("GET /exports", list_exports)
   router.query("GET /exports/:id", show_export)
-  router.with(api.small_change, group => turns.change(edit group, "POST /exports", add_export))
-  router.with(api.large_change, group => {
-    turns.change(edit group, "POST /exports/:id/amendments", amend_export)
-    turns.change(edit group, "POST /exports/:id/withdrawal", withdraw_export)
-  })
+  turns.change(edit router, "POST /exports", add_export, :small)
+  turns.change(edit router, "POST /exports/:id/amendments", amend_export, :large)
+  turns.change(edit router, "POST /exports/:id/withdrawal", withdraw_export, :large)
 }
 
 fn list_exports(reader: Reader, search: Search, paging: Paging) -> Page<Declaration> {

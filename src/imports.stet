@@ -16,11 +16,9 @@ import ./turns
 pub fn add_routes(edit router: http.Router<Login>) {
   router.read("GET /imports", list_imports)
   router.query("GET /imports/:id", show_import)
-  router.with(api.small_change, group => turns.change(edit group, "POST /imports", add_import))
-  router.with(api.large_change, group => {
-    turns.change(edit group, "POST /imports/:id/amendments", amend_import)
-    turns.change(edit group, "POST /imports/:id/withdrawal", withdraw_import)
-  })
+  turns.change(edit router, "POST /imports", add_import, :small)
+  turns.change(edit router, "POST /imports/:id/amendments", amend_import, :large)
+  turns.change(edit router, "POST /imports/:id/withdrawal", withdraw_import, :large)
 }
 
 fn list_imports(reader: Reader, search: Search, paging: Paging) -> Page<Declaration> {

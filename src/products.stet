@@ -14,10 +14,8 @@ import ./turns
 pub fn add_routes(edit router: http.Router<Login>) {
   router.read("GET /products", list_products)
   router.query("GET /products/:id", show_product)
-  router.with(api.small_change, group => {
-    turns.change(edit group, "POST /products", add_product)
-    turns.change(edit group, "PUT /products/:id", correct_product)
-  })
+  turns.change(edit router, "POST /products", add_product, :small)
+  turns.change(edit router, "PUT /products/:id", correct_product, :small)
 }
 
 // `amount` goes into one unit of the product, and includes `salable_waste`.

@@ -11,13 +11,16 @@ import ./turns
 pub fn add_routes(edit router: http.Router<Login>) {
   router.read("GET /time-limits", list_time_limits)
   router.read("GET /substitutes", list_substitutes)
-  router.with(api.small_change, group => {
-    turns.change(edit group, "PUT /time-limits/general", set_general_limit)
-    turns.change(edit group, "PUT /time-limits/:material", set_material_limit)
-    turns.change(edit group, "DELETE /time-limits/:material", remove_material_limit)
-    turns.change(edit group, "PUT /substitutes/:material/:substitute", permit_substitute)
-    turns.change(edit group, "DELETE /substitutes/:material/:substitute", withdraw_substitute)
-  })
+  turns.change(edit router, "PUT /time-limits/general", set_general_limit, :small)
+  turns.change(edit router, "PUT /time-limits/:material", set_material_limit, :small)
+  turns.change(edit router, "DELETE /time-limits/:material", remove_material_limit, :small)
+  turns.change(edit router, "PUT /substitutes/:material/:substitute", permit_substitute, :small)
+  turns.change(
+    edit router,
+    "DELETE /substitutes/:material/:substitute",
+    withdraw_substitute,
+    :small,
+  )
 }
 
 // A time limit applies to a material, or else is the general one. No Code is in lower case.

@@ -14,10 +14,7 @@ import ./turns
 
 pub fn add_routes(edit router: http.Router<Login>) {
   router.read("GET /repayments", list_repayments)
-  router.with(
-    api.small_change,
-    group => turns.change(edit group, "POST /repayments", record_repayment),
-  )
+  turns.change(edit router, "POST /repayments", record_repayment, :small)
 }
 
 type Amount = Money where it > 0

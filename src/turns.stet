@@ -1,5 +1,10 @@
-// A change that waits for one of the locks in access.stet holds a database connection. So changes
-// first queue here, where they hold none, and can't take the connections that others need.
+// How a change waits. In order, that's for:
+// 1. Its account's earlier changes.
+// 2. A place among the claims, if it's one.
+// 3. A place among all changes.
+// 4. Its locks, which are in src/access/locks.stet.
+//
+// Only the last holds a database connection, so changes that wait can't take those that reads need.
 import error
 import json
 import settings
@@ -12,6 +17,24 @@ import server/row_ids
 import server/slots
 import server/verbs
 import ./access { Changer, Login }
+
+// ## Kinds of change
+
+// Each route that saves is one of these, which sets both its limits and the queues that it joins.
+pub type Kind =
+  | lock_free  // It takes no lock, so the server's usual limits will do.
+  | small      // It's quick itself, but its lock may be held by a large one.
+  | large      // It may write a hundred thousand of a claim's lines.
+  | new_claim  // It's large, and also waits for any change to the program.
+
+// This includes all of its waits.
+const longest_change = 5m
+
+table limits(kind: Kind) -> http.Options {
+  :lock_free           => http.Options {}
+  :small               => http.Options { time_limit: longest_change }
+  :large or :new_claim => http.Options { time_limit: longest_change, cpu: 10s, memory: 1 << 30 }
+}
 
 // ## Taking turns
 
@@ -33,11 +56,14 @@ fn three_quarters(count: Int) -> Int { max(count * 3 / 4, 1) }
 type Change = fn() -> http.Response fails error.Error | json.Error
 
 // Each account's changes go one at a time, so that it can't fill a queue that others share.
-fn in_turn(login: Login, is_claim: Bool, run: Change) -> http.Response {
+fn in_turn(login: Login, kind: Kind, run: Change) -> http.Response {
   shares = settings.Given<Shares>.get()
   slots.run_when_free("writes of {login.account_id}", () => 1, max_wait_for_own, () => {
-    if not is_claim { return in_queue("changes", shares.changes, run) }
-    in_queue("claims", shares.claims, () => in_queue("changes", shares.changes, run))
+    match kind {
+      :lock_free | :small | :large => in_queue("changes", shares.changes, run)
+      :new_claim =>
+        in_queue("claims", shares.claims, () => in_queue("changes", shares.changes, run))
+    }
   }) else fail error.new(429, "Your earlier changes are still being made.", code: "busy")
 }
 
@@ -55,20 +81,22 @@ pub fn change<W: Changer, A: record of Input, O: row_ids.Searchable + verbs.Outc
   edit router: http.Router<Login>,
   route: Route<W, A>,
   handler: pure fn(W, edit Tx, ..A) -> O fails error.Error | json.Error allowing marks.InTx,
+  kind: Kind,
   key: repeats.Use = :optional,
-  is_claim: Bool = false,
 ) {
   from handler
 
   use = router.use_of_keys<O>(key)
-  router.writes(route.planned, call => in_turn(W.login(call.by), is_claim, () => {
-    verbs.change_once<http.Router<Login>, W, A, O>(
-      call,
-      repeats.key_sent(call, use),
-      use,
-      (caller, tx) => handler(caller, edit tx, ..call.inputs<A>()),
-    )
-  }))
+  router.with(limits(kind), group => {
+    group.writes(route.planned, call => in_turn(W.login(call.by), kind, () => {
+      verbs.change_once<http.Router<Login>, W, A, O>(
+        call,
+        repeats.key_sent(call, use),
+        use,
+        (caller, tx) => handler(caller, edit tx, ..call.inputs<A>()),
+      )
+    }))
+  })
 }
 
 // A method and a path, as in "POST /claims". It's checked against A, the handler's inputs.
