@@ -150,6 +150,7 @@ data LineRow is Row {
 fn prepare_claim(trader: Trader, edit tx: Tx, new: NewClaim) -> Created<Claim> {
   trader.hold_program(edit tx)
   check_exports(trader, edit tx, new.exports)
+  unclaimed.keep_to_indexes(edit tx)
   needs = unclaimed.needs_of(trader, edit tx, new.exports)
   lots = unclaimed.lots_for(trader, edit tx, needs)
   draws = matching.match_needs(needs, lots)

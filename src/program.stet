@@ -29,8 +29,13 @@ const general: Str = "general"
 pub type Days = Int where 1 <= it <= 36_500
 data NewLimit is Json { days: Days }
 
-pub fn general_limit(edit tx: Tx) -> Days? {
+// Fails until there is one, since nobody can say when an import expires.
+pub fn general_limit(edit tx: Tx) -> Days {
   tx.one<Days>("select days from {access.time_limits()} where applies_to = {general}")
+    else fail error.conflict(
+      "An officer has to set the general time limit first.",
+      code: "no_time_limit",
+    )
 }
 
 fn list_time_limits(_: SignedIn<Login>, paging: Paging) -> Page<TimeLimit> {

@@ -11,6 +11,7 @@ import ./amounts { Duty, Money, PositiveQuantity }
 import ./api { ByTrader, Paging }
 import ./claims { Status }
 import ./declarations { Kind }
+import ./program
 import ./unclaimed
 
 pub fn add_routes(edit router: http.Router<Login>) {
@@ -38,13 +39,14 @@ data Expiring is Json, Row {
 fn list_expiring(reader: Reader, edit tx: Tx, soon: Soon, paging: Paging) -> Page<Expiring> {
   today = time.date(Clock.now())
   lines = ByTrader { trader_id: soon.trader_id }.narrow(access.import_lines(reader))
-  stock = unclaimed.stock(edit tx, lines, access.claim_lines(reader))
+  stock = unclaimed.stock(lines, access.claim_lines(reader), program.general_limit(edit tx))
   rows: sql.Rows<Expiring> = """
     select stock.*,
       (select number from {access.declarations(reader)} where declaration.id = stock.declaration_id)
     from {stock} stock
     where expires_on between {today} and {today}::date + {soon.within_days}::int
     """
+  unclaimed.keep_to_indexes(edit tx)
   tx.page<Expiring>(rows, "expires_on, declaration_id, line", paging.page())
 }
 
@@ -65,7 +67,8 @@ data AffectedClaim is Json, Row {
   was_approved: Bool,  // Whether the claim's approval came before the amendment.
 }
 
-// The `coalesce`s match the index struck_in_amendment.
+// The `coalesce`s match the index struck_in_amendment. Each `offset 0` keeps its lookup by id from
+// becoming a join, which lopsided statistics could turn into a pass over the table for each row.
 fn list_affected_claims(reader: Reader, by: ByDeclaration, paging: Paging) -> Page<AffectedClaim> {
   rows: sql.Rows<AffectedClaim> = """
     select amendment.id as amendment_id, amended_at, amended_by, reason, amendment.trader_id,

@@ -6,50 +6,34 @@ import sql { Row }
 import time { Date }
 import server/db { Tx }
 import ./access { ClaimLines, ImportLines, Substitute, Trader }
-import ./amounts { Duty, PositiveQuantity, Quantity }
+import ./amounts { Measure, PositiveQuantity, Quantity, millionths_per_unit }
 import ./matching { Lot, Need }
-import ./program
+import ./program { Days }
 import ./refunds { Usage }
 
-// An import line that still has unclaimed units.
-pub data Stock is Row {
-  id: Int,
-  trader_id: Int,
-  declaration_id: Int,
-  line: Int,
-  material: Text,
-  imported_on: Date,
-  expires_on: Date,
-  quantity: PositiveQuantity,
-  duty: Duty,
-  unclaimed: Quantity,
-  unrefunded: Duty,
-}
-
-// While there are only a few hundred claim lines, Postgres would read them all for each line that's
-// looked at here. This lasts until the transaction ends. It inflates the estimated costs, which
-// would have Postgres compile even the smallest statement.
-fn keep_to_indexes(edit tx: Tx) {
+// Changes how Postgres plans every statement until the transaction ends. Call it before reading
+// anything that's unclaimed. While there are only a few hundred claim lines, Postgres would
+// otherwise read them all for each line that's looked at here. It inflates the estimated costs,
+// which would have Postgres compile even the smallest statement, so that's turned off too.
+pub fn keep_to_indexes(edit tx: Tx) {
   _ = tx.one<Text>(
     "select set_config('enable_seqscan', 'off', true) || set_config('jit', 'off', true)"
   )
 }
 
-// Fails until there's a general time limit, since nobody can say when an import expires.
+// ## Imports
+
+// A lot that still has unclaimed units, and where it was declared.
+pub data Stock is Row { lot: Lot, trader_id: Int, declaration_id: Int, line: Int }
+
 pub fn stock(
-  edit tx: Tx,
   lines: sql.Rows<ImportLines>,
   claim_lines: sql.Rows<ClaimLines>,
+  general_limit: Days,
 ) -> sql.Rows<Stock> {
-  general_days = program.general_limit(edit tx) else fail error.conflict(
-    "An officer has to set the general time limit first.",
-    code: "no_time_limit",
-  )
-
-  keep_to_indexes(edit tx)
   """
     select import_line.id, import_line.trader_id, declaration_id, line, material, imported_on,
-      imported_on + coalesce(time_limit.days, {general_days}::int) as expires_on,
+      imported_on + coalesce(time_limit.days, {general_limit}::int) as expires_on,
       quantity, duty, quantity - claimed.total as unclaimed, duty - claimed.refund as unrefunded
     from {lines}
     left join {access.time_limits()} on time_limit.applies_to = import_line.material
@@ -75,23 +59,59 @@ pub fn lots_for(trader: Trader, edit tx: Tx, needs: [Need]) -> List<Lot> {
     every at, lot in result { may_be_reached(lot, result[..at], needs) }
   }
 
-  rows = stock(edit tx, trader.import_lines().read_only(), trader.claim_lines().read_only())
-  days = Set.of(needs.map(need => need.exported_on)).keys().sorted()
-  latest = days.last() else return []
-  wanted = most_wanted(needs)
+  general_limit = program.general_limit(edit tx)
+  if needs.is_empty() { return [] }
 
-  // A material's lots that expire between the same two exports are used strictly in order, since
-  // each is in time for any export that a later one is. So only the first few can be reached.
+  wanted = most_wanted(needs)
+  export_days = Set.of(needs.map(need => need.exported_on)).keys().sorted()
+  open = stock(trader.import_lines().read_only(), trader.claim_lines().read_only(), general_limit)
+  candidates = in_time(open, wanted.keys(), export_days)
   tx.all<Lot>("""
-    select * from (
-      select *, sum(unclaimed) over queue - unclaimed as ahead
-      from (
-        select *, ({days}::date[])[width_bucket(expires_on, {days}::date[])] as last_export
-        from {rows} stock where material = any({wanted.keys()}) and imported_on < {latest}) stock
-      where imported_on < last_export
-      window queue as (partition by material, last_export order by imported_on, declaration_id, line)) lot
-    where ahead * 1000000 < ((select {json.encode(wanted)}::text::jsonb) ->> material)::numeric
+    select * from {within_reach(queued(candidates), wanted)} lot
     order by expires_on, imported_on, declaration_id, line
+    """)
+}
+
+// `last_export` is the latest of the exports' days that's no later than the lot's expiry.
+data Candidate is Row { stock: Stock, last_export: Date }
+
+// The lots of these materials that are in time for an export on one of `days`, which are in order.
+//
+// `width_bucket` is a binary search, which counts the days up to the lot's expiry. If there are
+// none, `last_export` is null and the lot is left out. The test against `latest` leaves out no more
+// than the last line does, but an index can answer it.
+fn in_time(open: sql.Rows<Stock>, materials: [Text], days: [Date]) -> sql.Rows<Candidate> {
+  require not days.is_empty()
+
+  latest = days[days.size - 1]
+  dated: sql.Rows<Candidate> = """
+    select *, ({days}::date[])[width_bucket(expires_on, {days}::date[])] as last_export
+    from {open} stock where material = any({materials}) and imported_on < {latest}
+    """
+  dated.where("imported_on < last_export")
+}
+
+// `ahead` is the unclaimed quantity of the lots that have to be used up before this one.
+data Queued is Row { stock: Stock, ahead: Measure }
+
+// A material's lots that have the same last export are used strictly in order, since each is in
+// time for any export that a later one is. So they form a queue.
+fn queued(candidates: sql.Rows<Candidate>) -> sql.Rows<Queued> {
+  """
+    select *, sum(unclaimed) over queue - unclaimed as ahead from {candidates} candidate
+    window queue as (partition by material, last_export order by imported_on, declaration_id, line)
+    """
+}
+
+// The front of each queue, up to where it holds all that's wanted of its material.
+//
+// `wanted` is sent as a JSON object, which each lot looks its material up in. As a table it would
+// need a join, which lopsided statistics could turn into a pass over all of it for each lot. The
+// inner `select` has it parsed just once.
+fn within_reach(lots: sql.Rows<Queued>, wanted: Map<Text, i128>) -> sql.Rows<Queued> {
+  lots.where("""
+    ahead * {millionths_per_unit}
+      < ((select {json.encode(wanted)}::text::jsonb) ->> material)::numeric
     """)
 }
 
@@ -120,6 +140,8 @@ spec fn may_be_reached(lot: Lot, earlier: [Lot], needs: [Need]) -> Bool {
   }
 }
 
+// ## Exports
+
 // One material of an export line.
 data Content is Row {
   export_line_id: Int,
@@ -131,8 +153,9 @@ data Content is Row {
 }
 
 // What the trader's exports with these ids have still to be claimed for, earliest export first.
+// Each `offset 0` keeps Postgres from turning its lookup into a join. If it expected the trader to
+// have few products, it would then go through all of them, or their materials, for each line.
 pub fn needs_of(trader: Trader, edit tx: Tx, export_ids: [Int]) -> List<Need> {
-  keep_to_indexes(edit tx)
   contents = tx.all<Content>("""
     select export_line.id as export_line_id, exported_on, export_line.quantity as exported,
       component.material, amount, salable_waste, (
