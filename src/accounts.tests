@@ -1,13 +1,11 @@
 import keys
 import tasks
 import server/scenarios { TestClient, anonymous, start }
-import server/test_db
 import ./database
-import ./main
 import ./scenes {
   acme_id, add_product, admin, admin_id, approve, claim_for, declaration, end_token, export_lines,
-  id_of, join, overpay, refusal, set_limit, test_keys, unknown_id, with_any_pool, with_people,
-  with_server, with_token,
+  id_of, join, overpay, refusal, set_limit, test_keys, unknown_id, with_any_pool, with_old_database,
+  with_people, with_server, with_token,
 }
 
 with scenarios
@@ -69,8 +67,6 @@ test "nobody is issued a token for the first admin" {
   })
 }
 
-const steps_before_first_admin = 43
-
 // Each account's token is its name, and that includes the first admin's.
 const old_rows: [Sql] = [
   "insert into account (name, role) values ('acme', 'trader'), ('second', 'admin')",
@@ -78,8 +74,7 @@ const old_rows: [Sql] = [
 ]
 
 test "a token that an older build issued for the first admin has ended, and no other has" {
-  old_steps = database.Migrations.steps[..steps_before_first_admin]
-  test_db.run(main.main, old_steps, inserts: old_rows, () => {
+  with_old_database(before: database.first_admin_has_no_token, old_rows, () => {
     (kept, acme) = (with_token("kept", "admin"), with_token("acme", "acme"))
     set_limit("general", 1095)
     _ = add_product(acme, "BIKE", "STEEL 2.5 0.25")

@@ -1,12 +1,11 @@
 import keys
 import tasks
 import server/scenarios { TestClient }
-import server/test_db
 import ./database
-import ./main
 import ./scenes {
   acme_id, add_product, admin, amend_export, amend_import, claimed, columns, exported, imported,
   join, send_claim, send_import, set_limit, test_keys, with_any_pool, with_bike_maker,
+  with_old_database,
 }
 
 with scenarios
@@ -186,8 +185,7 @@ const old_rows: [Sql] = [
 ]
 
 test "an amendment that an older build saved shows its trader too" {
-  before_amended_by = database.Migrations.steps[..21]
-  test_db.run(main.main, before_amended_by, inserts: old_rows, () => {
+  with_old_database(before: database.add_amended_by, old_rows, () => {
     for path in ["/amendments", "/reports/affected-claims"] {
       expect columns(admin().get(path), ["reason", "amended_by"]) == ["Recounted {acme_id}"]
     }

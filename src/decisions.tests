@@ -1,13 +1,11 @@
 import keys
 import sql
 import server/scenarios { anonymous }
-import server/test_db
 import ./database
-import ./main
 import ./scenes {
   People, acme_id, admin, amend_export, amend_import, approve, balances_seen, claim_for, claimed,
   columns, exported, fields, imported, officer_id, overpay, refusal, reject, send_claim,
-  send_correction, test_keys, with_people, withdraw,
+  send_correction, test_keys, with_old_database, with_people, withdraw,
 }
 
 with scenarios
@@ -205,11 +203,8 @@ const old_rows: [Sql] = [
     """,
 ]
 
-const steps_before_decisions = 24
-
 test "a claim that was stored before there were decisions is pending" {
-  old_steps = database.Migrations.steps[..steps_before_decisions]
-  test_db.run(main.main, old_steps, inserts: old_rows, () => {
+  with_old_database(before: database.add_approvals, old_rows, () => {
     expect columns(admin().get("/claims?status=pending"), ["refund", "paid"]) == ["9.00 0.00"]
     expect approve(admin(), 1, "9").json_at("paid") == "9.00"
     expect withdraw(admin(), "/imports/1").status() == 201

@@ -3,13 +3,11 @@ import keys
 import sql
 import tasks
 import server/scenarios { Reply, TestClient }
-import server/test_db
 import ./database
-import ./main
 import ./scenes {
   acme_id, add_product, admin, amend_export, amend_import, approve, bolt_id, columns, exported,
   fields, imported, join, refusal, reject, send_claim, set_limit, sign_in, test_keys,
-  with_bike_maker, with_server,
+  with_bike_maker, with_old_database, with_server,
 }
 
 with scenarios
@@ -120,8 +118,6 @@ test "small lines can get back some of the waste deduction, or lose all of their
 
 // ## Claims that were rounded down
 
-const steps_before_rounding = 42
-
 // Traders 2 and 3 have each claimed 66.66 for 100 of their 300 STEEL. Their exports are 3 and 4.
 const old_rows: [Sql] = [
   """
@@ -146,13 +142,9 @@ const old_rows: [Sql] = [
 ]
 
 fn with_old_claims(scene: fn(TestClient, TestClient)) {
-  old_steps = database.Migrations.steps[..steps_before_rounding]
-  test_db.run(
-    main.main,
-    old_steps,
-    inserts: old_rows,
-    () => scene(sign_in("acme", acme_id), sign_in("bolt", bolt_id)),
-  )
+  with_old_database(before: database.round_duty_to_nearest, old_rows, () => {
+    scene(sign_in("acme", acme_id), sign_in("bolt", bolt_id))
+  })
 }
 
 test "a stored claim keeps its amounts, and the next on its import is rounded to the nearest cent" {

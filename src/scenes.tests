@@ -2,6 +2,7 @@
 // and clock. The clock starts on 2027-03-01.
 import json
 import keys { FakeKeys }
+import sql
 import tasks
 import server/db { Schema }
 import server/scenarios { Reply, TestClient, as_user }
@@ -26,6 +27,14 @@ pub fn with_pool(connections: Int, scene: fn()) {
 
 // Plays the scene with the usual connections, and again with just one.
 pub fn with_any_pool(scene: fn()) { with_pool(each(16, 1), scene) }
+
+// Starts the server on an older build's database, which has these rows and has yet to run the step
+// `before`, or any after it.
+pub fn with_old_database(before: db.Step, rows: [Sql], scene: fn()) {
+  steps = database.Migrations.steps
+  at = steps.find_where(step => step.statement() == before.statement()) else panic("it's listed")
+  test_db.run(main.main, steps[..at], inserts: rows, scene)
+}
 
 pub fn with_token(name: Str, token: Str) -> TestClient {
   as_user(name).with_header("authorization", "Bearer {token}")
