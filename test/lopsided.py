@@ -4,7 +4,9 @@
 Postgres plans by statistics, which it gathers about a minute after a table has changed. Here they're
 gathered at once, so that nothing has to wait.
 """
-from support.harness import ADMIN, LINES, add_product, call, claim, exported, imported, join, numbered, promptly, run, sql
+from support.harness import (
+    ADMIN, LINES, add_product, amend_import, call, claim, exported, imported, join, promptly, run, sql,
+)
 
 
 def claims_on_one_import():
@@ -94,12 +96,11 @@ def work_is_linear(history, is_newcomer):
     exported(bolt, "SPARE", [("CAN199", 1)] * LINES)
     recounted = imported(bolt, "RECOUNTED", [("IRON", 1, 1)])
     for at in range(200):
-        lines = numbered([{"material": "IRON", "quantity": at + 2, "duty": 1}])
-        call(bolt, "POST", f"/imports/{recounted}/amendments", {"reason": "Recounted", "date": "2026-01-10", "lines": lines})
+        amend_import(bolt, recounted, [("IRON", at + 2, 1)])
     if not is_newcomer:
         sql("analyze")
 
-    counts = [rows_read()]
+    counts, faults = [rows_read()], []
 
     def counted(token, method, path, body=None):
         reply = call(token, method, path, body)
@@ -108,7 +109,7 @@ def work_is_linear(history, is_newcomer):
         # except for claim_line, which may be searched for each of millions of import lines.
         total = sum(rows - counts[-2][oid][0] for oid, (rows, is_tiny) in counts[-1].items() if not is_tiny)
         if total > 100_000:
-            faults.append(f"{history.__name__}, {is_newcomer=}: {method} {path} read {total:,} rows")
+            faults.append(f"{method} {path} read {total:,} rows")
         return reply
 
     assert counted(bolt, "POST", "/claims", {"exports": [small]})["refund"] == 3
@@ -121,11 +122,10 @@ def work_is_linear(history, is_newcomer):
         for reader in [ADMIN, bolt]:
             counted(reader, "GET", path)
 
+    assert not faults, (history.__name__, f"{is_newcomer=}", faults)
+
 
 run(claims_on_one_import)
-
-faults = []
 for history in [one_import_line, one_export_line, one_withdrawal, one_small_claim]:
     for is_newcomer in [False, True]:
         run(lambda: work_is_linear(history, is_newcomer), schema=f"{history.__name__}_{int(is_newcomer)}")
-assert not faults, "\n".join(faults)

@@ -2,7 +2,9 @@
 """Decides the largest claims in the built program, and races approvals on two copies of it."""
 from decimal import Decimal
 
-from support.harness import ADMIN, LINES, MATERIALS, PORTS, at_once, call, declare, join, run
+from support.harness import (
+    ADMIN, LINES, MATERIALS, PORTS, add_product, at_once, call, claim, exported, imported, join, run,
+)
 
 
 def balance(trader):
@@ -13,13 +15,13 @@ def balance(trader):
 def largest_decisions():
     """A claim of 100,000 lines is rejected. It's then made again, approved, struck and repaid."""
     trader, codes = join("large"), [f"{at:040}" for at in range(MATERIALS)]
-    call(trader, "POST", "/products", {"code": "CAR", "materials": [{"material": code, "amount": 1} for code in codes]})
-    declare(trader, "/imports", "LARGE", "2020-01-01", [{"material": code, "quantity": LINES, "duty": LINES} for code in codes])
-    export_id = declare(trader, "/exports", "LARGE", "2020-02-01", [{"product": "CAR", "quantity": 1}] * LINES)
+    add_product(trader, "CAR", codes)
+    imported(trader, "LARGE", [(code, LINES, LINES) for code in codes])
+    export_id = exported(trader, "LARGE", [("CAR", 1)] * LINES)
 
-    first = call(trader, "POST", "/claims", {"exports": [export_id]})
+    first = claim(trader, export_id)
     assert call(ADMIN, "POST", f"/claims/{first['id']}/rejection", {"reason": "x" * 1000})["rejected_refund"] == 100_000
-    again = call(trader, "POST", "/claims", {"exports": [export_id]})
+    again = claim(trader, export_id)
     assert call(ADMIN, "POST", f"/claims/{again['id']}/approval", {"refund": 100_000})["paid"] == 100_000
 
     call(ADMIN, "POST", f"/exports/{export_id}/withdrawal", {"reason": "Never left"})
@@ -30,30 +32,29 @@ def largest_decisions():
 def largest_debt():
     """Two claims, on 47,000 lines of the largest duty each, whose total in cents is over 64 bits."""
     trader, half = join("rich"), 47 * LINES * 10**12
-    call(trader, "POST", "/products", {"code": "BAR", "materials": [{"material": "GOLD", "amount": 1}]})
+    add_product(trader, "BAR", ["GOLD"])
     for at in range(94):
-        declare(trader, "/imports", f"GOLD{at}", "2020-01-01", [{"material": "GOLD", "quantity": 1, "duty": 10**12}] * LINES)
-    exports = [declare(trader, "/exports", f"GOLD{at}", "2020-02-01", [{"product": "BAR", "quantity": 47 * LINES}]) for at in range(2)]
+        imported(trader, f"GOLD{at}", [("GOLD", 1, 10**12)] * LINES)
+    exports = [exported(trader, f"GOLD{at}", [("BAR", 47 * LINES)]) for at in range(2)]
     for export_id in exports:
-        claim = call(trader, "POST", "/claims", {"exports": [export_id]})
-        assert call(ADMIN, "POST", f"/claims/{claim['id']}/approval", {"refund": half})["paid"] == half
+        prepared = claim(trader, export_id)
+        assert call(ADMIN, "POST", f"/claims/{prepared['id']}/approval", {"refund": half})["paid"] == half
     for export_id in exports:
         call(ADMIN, "POST", f"/exports/{export_id}/withdrawal", {"reason": "Never left"})
 
-    call(ADMIN, "POST", "/repayments", {"trader_id": claim["trader_id"], "amount": 0.01, "reference": "Coin"})
+    call(ADMIN, "POST", "/repayments", {"trader_id": prepared["trader_id"], "amount": 0.01, "reference": "Coin"})
     assert balance(trader) == [0, 0, 2 * half, Decimal("0.01"), 2 * half - Decimal("0.01")]
 
 
 def bike_maker(name):
     """Returns a trader, and a function that has them claim on a new export, at 1.80 a bike."""
     trader = join(name)
-    steel = {"material": "STEEL", "amount": 2.5, "salable_waste": 0.25}
-    call(trader, "POST", "/products", {"code": "BIKE", "materials": [steel]})
-    declare(trader, "/imports", name, "2026-01-10", [{"material": "STEEL", "quantity": 1000, "duty": 800}])
+    add_product(trader, "BIKE", ["STEEL"], amount=2.5, salable_waste=0.25)
+    imported(trader, name, [("STEEL", 1000, 800)])
 
     def claim_for(bikes):
-        export_id = declare(trader, "/exports", f"{name}X{bikes}", "2026-06-01", [{"product": "BIKE", "quantity": bikes}])
-        return export_id, call(trader, "POST", "/claims", {"exports": [export_id]})["id"]
+        export_id = exported(trader, f"{name}X{bikes}", [("BIKE", bikes)])
+        return export_id, claim(trader, export_id)["id"]
 
     return trader, claim_for
 
@@ -73,7 +74,7 @@ def two_approvals():
         replies = at_once(requests, is_reversed=at % 2 == 0)
 
         assert [status for status, _ in replies] == [201, 201], replies
-        assert [sum(claim[name] for _, claim in replies) for name in ["set_off", "paid"]] == [189, 63], replies
+        assert [sum(reply[name] for _, reply in replies) for name in ["set_off", "paid"]] == [189, 63], replies
         assert balance(trader) == [0, 252, 252, 0, 0]
 
 
@@ -87,14 +88,14 @@ def approval_or_amendment():
             (ADMIN, "POST", f"/claims/{claim_id}/approval", {"refund": 72}, PORTS[0]),
             (trader, "POST", f"/exports/{export_id}/amendments", amendment, PORTS[1]),
         ]
-        (status, claim), amended = at_once(requests, is_reversed=at % 2 == 0)
+        (status, reply), amended = at_once(requests, is_reversed=at % 2 == 0)
 
         assert amended[0] == 201, amended
         [affected] = call(trader, "GET", "/reports/affected-claims")["items"]
         if status == 201:
-            assert (claim["paid"], affected["was_approved"], balance(trader)) == (72, True, [0, 0, 72, 0, 72])
+            assert (reply["paid"], affected["was_approved"], balance(trader)) == (72, True, [0, 0, 72, 0, 72])
         else:
-            assert (status, claim.get("code")) == (409, "refund_changed"), (status, claim)
+            assert (status, reply.get("code")) == (409, "refund_changed"), (status, reply)
             assert (affected["was_approved"], balance(trader)) == (False, [0] * 5)
 
 

@@ -1,14 +1,16 @@
 #!/usr/bin/env python3
-"""Claims on a large stock of a substitute that's permitted for all of a product's 100 materials."""
-from support.harness import ADMIN, LINES, MATERIALS, add_product, call, claim, exported, imported, join, run, send, sql
+"""Claims on a large stock of a substitute that's permitted for many materials."""
+from support.harness import (
+    ADMIN, LINES, MATERIALS, add_product, call, claim, exported, imported, join, permit, run, send, sql,
+)
 
 CODES = [f"M{at}" for at in range(MATERIALS)]
 
 
-def permit():
+def set_program():
+    """SUB may stand in for each of the 100 materials of the product P."""
     call(ADMIN, "PUT", "/time-limits/general", {"days": 1095})
-    for code in CODES:
-        call(ADMIN, "PUT", f"/substitutes/{code}/SUB")
+    permit(CODES, "SUB")
 
 
 def stocked(name, imports):
@@ -52,4 +54,14 @@ def largest():
     assert (status, again.get("code")) == (409, "nothing_to_claim"), again
 
 
-run(permit, one_unit, largest)
+def many_substitutes():
+    """A claim for one unit, among 30,000 import lines of a material that stands in for 1,000 others."""
+    trader, codes = join("stockist"), [f"GRADE-{at:034}" for at in range(1000)]
+    permit(codes, "STEEL")
+    add_product(trader, "BAR", codes[:1])
+    for at in range(30):
+        imported(trader, f"STOCK{at}", [("STEEL", 1, 1)] * LINES)
+    assert claim(trader, exported(trader, "BAR", [("BAR", 1)]))["refund"] == 1
+
+
+run(set_program, one_unit, largest, many_substitutes)

@@ -59,28 +59,44 @@ def join(name, role="trader"):
     return call(ADMIN, "POST", f"/accounts/{account['id']}/token")["token"]
 
 
-def numbered(lines):
-    return [{"line": at + 1, **line} for at, line in enumerate(lines)]
+def add_product(trader, code, materials, amount=1, salable_waste=0):
+    """It has the same amount of each material."""
+    parts = [{"material": material, "amount": amount, "salable_waste": salable_waste} for material in materials]
+    return call(trader, "POST", "/products", {"code": code, "materials": parts})["id"]
 
 
-def declare(trader, path, number, date, lines):
-    body = {"number": number, "date": date, "lines": numbered(lines)}
-    return call(trader, "POST", path, body)["id"]
+def numbered(fields, lines):
+    return [{"line": at + 1, **dict(zip(fields, line))} for at, line in enumerate(lines)]
 
 
-def add_product(trader, code, materials):
-    """It has one of each material, and no waste."""
-    body = {"code": code, "materials": [{"material": material, "amount": 1} for material in materials]}
-    return call(trader, "POST", "/products", body)["id"]
+def import_lines(lines):
+    return numbered(["material", "quantity", "duty"], lines)
 
 
-def imported(trader, number, lines, date="2026-01-10"):
-    named = [{"material": material, "quantity": quantity, "duty": duty} for material, quantity, duty in lines]
-    return declare(trader, "/imports", number, date, named)
+def declare(trader, path, number, date, lines, port=PORTS[0]):
+    status, reply = send(trader, "POST", path, {"number": number, "date": date, "lines": lines}, port)
+    assert status == 201, (path, number, status, reply)
+    return reply["id"]
+
+
+def imported(trader, number, lines, date="2026-01-10", port=PORTS[0]):
+    """Each line has a material, its quantity and its duty."""
+    return declare(trader, "/imports", number, date, import_lines(lines), port)
 
 
 def exported(trader, number, lines, date="2026-06-01"):
-    return declare(trader, "/exports", number, date, [{"product": code, "quantity": quantity} for code, quantity in lines])
+    """Each line has a product and its quantity."""
+    return declare(trader, "/exports", number, date, numbered(["product", "quantity"], lines))
+
+
+def amend_import(trader, import_id, lines, date="2026-01-10"):
+    body = {"reason": "Recounted", "date": date, "lines": import_lines(lines)}
+    return call(trader, "POST", f"/imports/{import_id}/amendments", body)
+
+
+def permit(materials, substitute):
+    for material in materials:
+        call(ADMIN, "PUT", f"/substitutes/{material}/{substitute}")
 
 
 def claim(trader, *export_ids):
@@ -100,7 +116,7 @@ def sql(statement):
     return subprocess.run(command, check=True, stdout=subprocess.PIPE, text=True).stdout.strip()
 
 
-def at_once(requests, is_reversed):
+def at_once(requests, is_reversed=False):
     order = -1 if is_reversed else 1
     with concurrent.futures.ThreadPoolExecutor(len(requests)) as pool:
         return list(pool.map(lambda request: send(*request), requests[::order]))[::order]
