@@ -5,7 +5,7 @@ limits src/main.stet
   may listen on ($HOST or 127.0.0.1):($PORT or 8080)
   may connect to $DATABASE_URL
 
-  // One file says which rows a statement can reach. Plain SQL or an opt-out could reach any.
+  // One module says which rows a statement can reach. Plain SQL or an opt-out could reach any.
   only src/access may use server/tables
   only src/access may use owned.owner_by_row_in  // to find the trader whose records an officer acts on
   nobody may use db.unchecked

@@ -69,8 +69,8 @@ fn main() {
   // Check the settings first, since a migration can't be undone.
   http_config.validate(host)
 
-  // What a handler has checked stays true because of the locks in src/access.stet. At serializable,
-  // Postgres would see conflicts between traders, though they share no rows.
+  // What a handler has checked stays true because of the locks in src/access/locks.stet. At
+  // serializable, Postgres would see conflicts between traders, though they share no rows.
   var opened = db.open_from_settings(db.all_read_committed())
   opened.set_max_connections(connections)
   opened.migrate<database.Migrations>()

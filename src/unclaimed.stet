@@ -59,7 +59,7 @@ pub fn lots_for(trader: Trader, edit tx: Tx, needs: [Need]) -> List<Lot> {
     every at, lot in result { may_be_reached(lot, result[..at], needs) }
   }
 
-  general_limit = program.general_limit(edit tx)
+  general_limit = program.general_limit(edit tx)  // This refusal comes first, even with no needs.
   if needs.is_empty() { return [] }
 
   wanted = most_wanted(needs)
